@@ -1,0 +1,111 @@
+// One flight, from leaving a station to touching another, a fixed step of map time at a time.
+import vectors { vec2 }
+import ./calendar { Step, step_years }
+import ./gear { Gear }
+import ./relativity { Momentum, Pace, Vector, at_rest }
+import ./stations { Station }
+
+// Where the nose points, in notches counterclockwise from the right of the map.
+pub type Heading = Int where 0 <= it < notches
+
+pub const notches = 180
+pub const notch_degrees = 2
+
+pub fn direction_of(heading: Heading) -> Vector {
+  angle = F64(heading * notch_degrees).to_radians()
+  vec2(angle.cos(), angle.sin())
+}
+
+pub fn heading_along(direction: Vector) -> Heading {
+  nearest = (direction.y.atan2(direction.x).to_degrees() / F64(notch_degrees)).round()
+  (nearest.to_int() else panic("a direction isn't a number")).floor_mod(notches)
+}
+
+// What the engine is set to. It stays that way, since a terminal can't tell that a key is held.
+pub type Throttle = coast | thrust | brake
+
+// Where and when a flight begins, and what the ship's clock has counted by then, in years.
+pub data Berth { station: Station, step: Step, ship_years: F64 }
+
+pub type Flight {
+  pub readonly gear: Gear,
+  pub readonly target: Station,
+  pub readonly step: Step,
+  pub readonly ship_years: F64,
+  pub readonly position: Vector,
+  pub readonly momentum: Momentum = at_rest,
+  pub readonly heading: Heading,
+  pub readonly throttle: Throttle = :coast,
+  pub readonly fuel: F64,
+}
+
+// The ship starts at rest on the map with a full tank, facing where the target appears to be.
+pub fn Flight.new(berth: Berth, gear: Gear, target: Station) -> Flight {
+  year = calendar.years_at(berth.step)
+  position = berth.station.position(year)
+  Flight {
+    gear,
+    target,
+    step: berth.step,
+    ship_years: berth.ship_years,
+    position,
+    heading: heading_along(target.position_seen(position, year) - position),
+    fuel: gear.capacity(),
+  }
+}
+
+pub fn Flight.year(self) -> F64 { calendar.years_at(@step) }
+
+// Where the target really is, which the pilot can only estimate.
+pub fn Flight.target_position(self) -> Vector { @target.position(@year()) }
+
+pub fn Flight.turn(edit self, by: Int) { @heading = (@heading + by).floor_mod(notches) }
+
+pub fn Flight.set_throttle(edit self, throttle: Throttle) { @throttle = throttle }
+
+pub fn Flight.has_fuel_to_stop(self) -> Bool { @fuel >= @momentum.rapidity() }
+
+// Lets one step of map time pass.
+pub fn Flight.advance(edit self) {
+  @run_engine()
+  @drift(@momentum.pace())
+}
+
+fn Flight.drift(edit self, pace: Pace) {
+  @step += 1
+  @position += pace.velocity * step_years
+  @ship_years += pace.aging * step_years
+}
+
+// The engine runs by the ship's clock, so a faster ship burns less in each step.
+fn Flight.run_engine(edit self) {
+  burn = min(@gear.acceleration() * step_years / @momentum.gamma(), @fuel)
+  match @throttle {
+    :coast => {}
+    :thrust => @thrust(burn)
+    :brake => @brake(burn)
+  }
+
+  if @fuel <= 0.0 { @throttle = :coast }
+}
+
+// The engine cuts out once, as it starts on the fuel that's needed to stop. The pilot may go on.
+fn Flight.thrust(edit self, burn: F64) {
+  could_stop = @has_fuel_to_stop()
+  @momentum = @momentum.boosted(direction_of(@heading), burn)
+  @fuel -= burn
+  if could_stop and not @has_fuel_to_stop() { @throttle = :coast }
+}
+
+// Braking pushes against the ship's course, wherever the nose points, and ends at rest.
+fn Flight.brake(edit self, burn: F64) {
+  rapidity = @momentum.rapidity()
+  if burn < rapidity and @momentum.course() is some(course) {
+    @momentum = @momentum.boosted(-course, burn)
+    @fuel -= burn
+  } else {
+    @momentum = at_rest
+    @fuel -= min(rapidity, burn)
+    @throttle = :coast
+  }
+}

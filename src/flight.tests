@@ -1,0 +1,83 @@
+const best_gear = Gear { computer: 1, engine: 3, tank: 3, hook: 2 }
+
+// A ship at the middle of the map, facing right.
+fn leaving_orchard(gear: Gear = Gear {}) -> Flight {
+  var flight = Flight.new(Berth { station: :orchard, step: 0, ship_years: 0.0 }, gear, :farthing)
+  flight.turn(-flight.heading)
+  flight
+}
+
+fn Flight.hold(edit self, throttle: Throttle, steps: Int) {
+  @set_throttle(throttle)
+  for _ in 0..steps { @advance() }
+}
+
+test "steady thrust follows the relativistic rocket's equations" {
+  var flight = leaving_orchard()
+  flight.hold(:thrust, 200)
+
+  // At 2 light speeds a year for 2 years. The simulation's steps account for the tolerances.
+  expect flight.momentum.speed().is_near(4.0 / 17.0.sqrt(), 0.001)
+  expect flight.position.x.is_near((17.0.sqrt() - 1.0) / 2.0, 0.01)
+  expect flight.ship_years.is_near(4.0.asinh() / 2.0, 0.01)
+  expect (5.0 - flight.fuel).is_near(flight.momentum.rapidity(), 1e-9)
+}
+
+test "flying faster ages the ship less and burns more fuel" {
+  var slow = leaving_orchard(), fast = leaving_orchard()
+  slow.hold(:thrust, 50)
+  fast.hold(:thrust, 150)
+  while slow.position.x < 8.0 { slow.hold(:coast, 1) }
+  while fast.position.x < 8.0 { fast.hold(:coast, 1) }
+  expect fast.ship_years < slow.ship_years / 2.0 and fast.fuel < slow.fuel
+}
+
+test "the largest tank, burned to the last drop, leaves the ship slower than light" {
+  var flight = leaving_orchard(best_gear)
+  while flight.fuel > 0.0 { flight.hold(:thrust, 1) }
+  flight.hold(:thrust, 1000)
+  expect 0.9999999 < flight.momentum.speed() < 1.0
+  expect flight.position.length() < flight.year() and flight.fuel == 0.0
+}
+
+test "braking ends at rest, wherever the nose points" {
+  var flight = leaving_orchard()
+  flight.hold(:thrust, 100)
+  fuel_to_speed_up = 5.0 - flight.fuel
+  flight.turn(37)
+  flight.hold(:brake, 110)
+  expect flight.momentum == at_rest and flight.throttle is :coast
+  expect flight.fuel.is_near(5.0 - 2.0 * fuel_to_speed_up, 1e-9)
+}
+
+test "thrust cuts out with half of the tank left to brake with" {
+  var flight = leaving_orchard()
+  flight.hold(:thrust, 1000)
+  expect flight.throttle is :coast and flight.fuel.is_near(2.5, 0.01)
+}
+
+test "the nose turns all the way around" {
+  var flight = leaving_orchard()
+  flight.turn(-1)
+  expect flight.heading == 179
+  heading = each(0..notches)
+  expect heading_along(direction_of(heading)) == heading
+}
+
+type Move { turn: i8, throttle: Throttle, steps: u8 }
+
+test "any flying ages the ship by the spacetime interval of each step" (gear: Gear, moves: [Move]) {
+  var flight = leaving_orchard(gear)
+  for move in moves.first_items(20) {
+    flight.turn(move.turn)
+    flight.set_throttle(move.throttle)
+    for _ in 0..move.steps {
+      before = flight
+      flight.advance()
+      distance = (flight.position - before.position).length()
+      aged = flight.ship_years - before.ship_years
+      expect distance < 0.01 and aged.is_near((0.01 * 0.01 - distance * distance).sqrt(), 1e-9)
+      expect 0.0 <= flight.fuel <= before.fuel
+    }
+  }
+}
