@@ -2,7 +2,7 @@
 import vectors { vec2 }
 import ./calendar { Step, step_years }
 import ./gear { Gear }
-import ./relativity { Momentum, Pace, Vector, at_rest }
+import ./relativity { Momentum, Vector, at_rest }
 import ./stations { Station }
 
 // Where the nose points, in notches counterclockwise from the right of the map.
@@ -24,6 +24,10 @@ pub fn heading_along(direction: Vector) -> Heading {
 // What the engine is set to. It stays that way, since a terminal can't tell that a key is held.
 pub type Throttle = coast | thrust | brake
 
+// A station catches a ship that comes near enough and slowly enough, and reels it in. The two have
+// met only when the ship is docked.
+pub type Stage = flying | reeling | docked
+
 // Where and when a flight begins, and what the ship's clock has counted by then, in years.
 pub data Berth { station: Station, step: Step, ship_years: F64 }
 
@@ -37,7 +41,13 @@ pub type Flight {
   pub readonly heading: Heading,
   pub readonly throttle: Throttle = :coast,
   pub readonly fuel: F64,
+  pub readonly stage: Stage = :flying,
+  pub readonly was_towed: Bool = false,
 }
+  // A docked ship is where its station really is, and not where that's seen or nearly so.
+  claim if @stage is :docked {
+    identical(@position, @target.position(calendar.years_at(@step)))
+  }
 
 // The ship starts at rest on the map with a full tank, facing where the target appears to be.
 pub fn Flight.new(berth: Berth, gear: Gear, target: Station) -> Flight {
@@ -61,20 +71,70 @@ pub fn Flight.target_position(self) -> Vector { @target.position(@year()) }
 
 pub fn Flight.turn(edit self, by: Int) { @heading = (@heading + by).floor_mod(notches) }
 
-pub fn Flight.set_throttle(edit self, throttle: Throttle) { @throttle = throttle }
+pub fn Flight.set_throttle(edit self, throttle: Throttle) {
+  if @stage is :flying { @throttle = throttle }
+}
 
 pub fn Flight.has_fuel_to_stop(self) -> Bool { @fuel >= @momentum.rapidity() }
 
-// Lets one step of map time pass.
+// Lets one step of map time pass, unless the flight is over.
 pub fn Flight.advance(edit self) {
-  @run_engine()
-  @drift(@momentum.pace())
+  claim if old @stage is :docked { identical(self, old self) } else { is_next_step(old self, self) }
+
+  if @stage is :docked { return }
+  destination = @target.position(calendar.years_at(@step + 1))
+  gap = destination - @position
+  is_touching = @stage is :reeling and gap.length() <= @gear.catch_speed() * step_years
+  if @stage is :flying {
+    @run_engine()
+  } else {
+    speed = min(@gear.catch_speed(), gap.length() / step_years)
+    @momentum = Momentum.of_velocity(gap.normalize_or_zero() * speed)
+  }
+
+  pace = @momentum.pace()
+  @step += 1
+  @ship_years += pace.aging * step_years
+  @position += pace.velocity * step_years
+
+  if is_touching {
+    @position = destination  // This only removes the rounding of the last step.
+    @stage = :docked
+  } else if @stage is :flying and @can_be_caught() {
+    @start_reeling()
+  }
 }
 
-fn Flight.drift(edit self, pace: Pace) {
-  @step += 1
-  @position += pace.velocity * step_years
-  @ship_years += pace.aging * step_years
+// The ship has moved and aged for a hundredth of a year, at a pace that relativity allows.
+spec fn is_next_step(before: Flight, after: Flight) -> Bool {
+  pace = after.momentum.pace()
+  relativity.is_lawful(pace)
+    and after.step == before.step + 1
+    and identical(after.ship_years, before.ship_years + pace.aging * 0.01)
+    and (after.stage is :docked
+      or identical(after.position, before.position + pace.velocity * 0.01))
+}
+
+// Has the target reel the ship in from wherever it is. The clocks run all the way.
+pub fn Flight.tow(edit self) {
+  claim @stage is :docked
+
+  if @stage is :flying {
+    @was_towed = true
+    @start_reeling()
+  }
+
+  while @stage is not :docked { @advance() }
+}
+
+fn Flight.can_be_caught(self) -> Bool {
+  (@target_position() - @position).length() <= @gear.catch_radius()
+    and @momentum.speed() <= @gear.catch_speed()
+}
+
+fn Flight.start_reeling(edit self) {
+  @stage = :reeling
+  @throttle = :coast
 }
 
 // The engine runs by the ship's clock, so a faster ship burns less in each step.

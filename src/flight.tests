@@ -64,6 +64,49 @@ test "the nose turns all the way around" {
   expect heading_along(direction_of(heading)) == heading
 }
 
+// A ship that has left Kiln, facing Orchard, which never moves.
+fn facing_orchard() -> Flight {
+  Flight.new(Berth { station: :kiln, step: 0, ship_years: 0.0 }, Gear {}, :orchard)
+}
+
+test "a slow ship is caught nearby, and the clocks run until it touches the station" {
+  var flight = facing_orchard()
+  flight.hold(:thrust, 30)
+  while flight.stage is :flying { flight.hold(:coast, 1) }
+  expect flight.position.length().is_near(0.6, 0.01)
+
+  caught = flight
+  flight.hold(:thrust, 300)
+  expect flight.stage is :docked and flight.position == vec2(0.0, 0.0)
+  expect flight.step - caught.step == 100 and flight.fuel == caught.fuel
+  expect (flight.ship_years - caught.ship_years).is_near(0.8, 0.01)
+}
+
+test "a fast ship flies straight past" {
+  var flight = facing_orchard()
+  flight.hold(:thrust, 50)
+  flight.hold(:coast, 2000)
+  expect flight.stage is :flying and flight.position.length() > 5.0
+}
+
+test "a ship parked where a station appears to be isn't caught" {
+  var flight = leaving_orchard()
+  flight.target = :whirligig
+  flight.position = flight.target.position_seen(flight.position, 0.0)
+  flight.advance()
+  expect flight.stage is :flying
+}
+
+test "a tow brings home a ship that's out of fuel, no faster than the beam can pull" {
+  var flight = leaving_orchard()
+  while flight.fuel > 0.0 { flight.hold(:thrust, 1) }
+  flight.target = each(Station.all)
+  lost = flight
+  flight.tow()
+  expect flight.was_towed and flight.position == flight.target_position()
+  expect (flight.position - lost.position).length() <= 0.6 * (flight.year() - lost.year())
+}
+
 type Move { turn: i8, throttle: Throttle, steps: u8 }
 
 test "any flying ages the ship by the spacetime interval of each step" (gear: Gear, moves: [Move]) {
@@ -72,6 +115,7 @@ test "any flying ages the ship by the spacetime interval of each step" (gear: Ge
     flight.turn(move.turn)
     flight.set_throttle(move.throttle)
     for _ in 0..move.steps {
+      if flight.stage is :docked { return }
       before = flight
       flight.advance()
       distance = (flight.position - before.position).length()
