@@ -1,4 +1,4 @@
-const best_gear = Gear { computer: 1, engine: 3, tank: 3, hook: 2 }
+const best_gear = Gear { has_computer: true, engine: 3, tank: 3, hook: 2 }
 
 // A ship at the middle of the map, facing right.
 fn leaving_orchard(gear: Gear = Gear {}) -> Flight {

@@ -1,15 +1,8 @@
 // The parts of the ship that can be upgraded, and what each level of them does.
 
-pub table Part | title: Str      | top_level: Level {
-  computer     | "Lead computer" | 1
-  engine       | "Engine"        | 3
-  tank         | "Tank"          | 3
-  hook         | "Docking hook"  | 2
-}
-
 pub type Level = Int where 0 <= it <= 3
 
-pub data Gear { computer: Level = 0, engine: Level = 0, tank: Level = 0, hook: Level = 0 }
+pub data Gear { has_computer: Bool = false, engine: Level = 0, tank: Level = 0, hook: Level = 0 }
 
 // The acceleration felt on board, in light speeds a year. One of those is about 1 g.
 pub fn Gear.acceleration(self) -> F64 { [2.0, 3.0, 4.5, 7.0][@engine] }

@@ -1,0 +1,131 @@
+// Makes up jobs, and offers only those that it has flown itself with the player's ship.
+import random { Rng }
+import ./calendar { Step, steps_per_year }
+import ./delivery { Fee, Job, ShelfLife }
+import ./flight { Berth, Flight, Heading }
+import ./gear { Gear }
+import ./navigation
+import ./stations { Station }
+
+// A way to fly a job with the pilot's own controls: turn to `heading` and thrust, and then coast
+// and brake so many steps after leaving.
+pub data Plan { heading: Heading, coast_at: Step, brake_at: Step }
+
+// A job, a rapidity that's fast enough for it, and a plan that cruises at that rapidity.
+pub data Offer { job: Job, cruise: F64, plan: Plan }
+
+// How hard a job is. Its cruise is a share of the tank, which has to pay for braking too.
+table Urgency | least_cruise: F64 | most_cruise: F64 {
+  easy        | 0.2               | 0.25
+  brisk       | 0.29              | 0.34
+  rush        | 0.38              | 0.43
+}
+
+table cargoes(urgency: Urgency) -> List<Text> {
+  :easy  => ["Peaches"]
+  :brisk => ["Cherries", "Wedding cake", "Ripe figs", "Orchids"]
+  :rush  => ["Oysters", "Raspberries", "Warm bread", "Sushi"]
+}
+
+// Customers are chosen from this many of the nearest stations.
+const neighborhood = 4
+
+// How long after the forecast a planned flight is given to dock.
+const patience = 5 * steps_per_year
+
+// Returns a job of each urgency, each for a different customer.
+pub fn post_offers(berth: Berth, gear: Gear, edit rng: Rng) -> List<Offer> {
+  claim every offer in result { can_finish(offer, berth, gear) }
+
+  var customers = nearest_stations(berth.station)
+  rng.shuffle(edit customers)
+  var drafts = List<Offer>()
+  for index, urgency in Urgency.all {
+    drafts.push(draft(urgency, Flight.new(berth, gear, customers[index]), edit rng))
+  }
+
+  replan(drafts, berth, gear)
+}
+
+// Plans the same jobs for a ship with this gear, and drops any that it couldn't finish.
+pub fn replan(offers: [Offer], berth: Berth, gear: Gear) -> List<Offer> {
+  claim every offer in result { can_finish(offer, berth, gear) }
+
+  offers
+    .map(offer => Offer {
+      ..offer,
+      plan: plan_for(Flight.new(berth, gear, offer.job.customer), offer.cruise),
+    })
+    .filter(offer => can_finish(offer, berth, gear))
+}
+
+// Flies the offer's plan, and says whether the parcel arrives on time and fresh, at a profit.
+pub fn can_finish(offer: Offer, berth: Berth, gear: Gear) -> Bool {
+  trip = fly(Flight.new(berth, gear, offer.job.customer), offer.plan)
+  delivery.judge(offer.job, berth, trip) is some(receipt)
+    and not receipt.is_late
+    and not receipt.is_spoiled
+    and receipt.profit() > 0
+}
+
+fn fly(take start: Flight, plan: Plan) -> Flight {
+  var trip = start
+  trip.turn(plan.heading - trip.heading)
+  trip.set_throttle(:thrust)
+  braking_steps = plan.coast_at  // It takes as long to stop as it did to speed up.
+  for step in 0..(plan.brake_at + braking_steps + patience) {
+    // A short run goes straight from thrusting to braking.
+    if step == plan.coast_at and step < plan.brake_at { trip.set_throttle(:coast) }
+    if step == plan.brake_at { trip.set_throttle(:brake) }
+    trip.advance()
+  }
+
+  trip
+}
+
+fn plan_for(start: Flight, cruise: F64) -> Plan {
+  forecast = navigation.forecast(start, cruise)
+  Plan {
+    heading: flight.heading_along(forecast.meeting - start.position),
+    coast_at: steps_in(forecast.run.thrust_years),
+    brake_at: steps_in(forecast.run.years - forecast.run.brake_years),
+  }
+}
+
+fn steps_in(years: F64) -> Step { rounded(years * F64(steps_per_year)) }
+
+fn rounded(number: F64) -> Int {
+  number.round().to_int() else panic("a forecast isn't a number")
+}
+
+fn nearest_stations(home: Station) -> List<Station> {
+  var others = Station.all.filter(station => station != home)
+  others.sort_by(station => (station.center() - home.center()).length())
+  others.truncate(neighborhood)
+  others
+}
+
+// Sets a job's terms by a good pilot's forecast, with slack for one who has to correct their aim.
+fn draft(urgency: Urgency, start: Flight, edit rng: Rng) -> Offer {
+  wanted = start.gear.capacity() * between(edit rng, urgency.least_cruise, urgency.most_cruise)
+  forecast = navigation.forecast(start, wanted)
+  run = forecast.run
+
+  // A short run has no room to reach the rapidity that was wanted.
+  cruise = (run.thrust_years * start.gear.acceleration()).asinh()
+  distance = (forecast.meeting - start.position).length()
+  allowed_years = run.years + between(edit rng, 1.0, 3.0)
+  shelf_years = run.ship_years + between(edit rng, 1.0, 2.0)
+  choices = cargoes(urgency)
+  job = Job {
+    cargo: choices[rng.below(choices.size)],
+    customer: start.target,
+    due: start.target.clock(start.step + steps_in(allowed_years)),
+    shelf_life: ShelfLife(calendar.reading_of(shelf_years)),
+    fee: Fee(5 * rounded(4.0 + 1.2 * distance + 6.0 * cruise * cruise)),
+  }
+
+  Offer { job, cruise, plan: plan_for(start, cruise) }
+}
+
+fn between(edit rng: Rng, low: F64, high: F64) -> F64 { low + (high - low) * rng.float() }
