@@ -1,0 +1,64 @@
+// A job that has been taken: its flight, the speed of time, and the advice that the pilot gets.
+import ./delivery { Job }
+import ./dispatch { Offer }
+import ./flight { Berth, Flight, Throttle }
+import ./gear { Gear }
+import ./navigation
+
+// How many steps of the simulation each tick runs. The steps themselves never change.
+pub type Warp = Int where 1 <= it <= max_warp
+
+const max_warp = 16
+
+// Time slows to its usual speed this many light-years before the place to brake.
+const warning_distance = 0.75
+
+pub type Mission {
+  pub readonly job: Job,
+  // A rapidity that's fast enough for the job.
+  pub readonly cruise: F64,
+  pub readonly trip: Flight,
+  // The clocks wait for the first thrust, so a job can't slip away while the pilot takes aim.
+  pub readonly has_launched: Bool = false,
+  pub readonly warp: Warp = 1,
+}
+
+pub fn Mission.new(offer: Offer, berth: Berth, gear: Gear) -> Mission {
+  Mission {
+    job: offer.job,
+    cruise: offer.cruise,
+    trip: Flight.new(berth, gear, offer.job.customer),
+  }
+}
+
+pub fn Mission.turn(edit self, by: Int) { @trip.turn(by) }
+
+pub fn Mission.set_throttle(edit self, throttle: Throttle) {
+  if throttle is :thrust { @has_launched = true }
+  if @has_launched { @trip.set_throttle(throttle) }
+}
+
+pub fn Mission.tow(edit self) { @trip.tow() }
+
+pub fn Mission.speed_up_time(edit self) { @warp = min(@warp * 2, max_warp) }
+
+pub fn Mission.slow_down_time(edit self) { @warp = max(@warp / 2, 1) }
+
+pub fn Mission.tick(edit self) {
+  if not @has_launched { return }
+  var was_near = @is_near_braking()
+  for _ in 0..@warp {
+    @trip.advance()
+    is_near = @is_near_braking()
+    if is_near and not was_near {
+      @warp = 1
+      return
+    }
+
+    was_near = is_near
+  }
+}
+
+fn Mission.is_near_braking(self) -> Bool {
+  navigation.distance_to_brake(@trip) is some(distance) and distance <= warning_distance
+}
