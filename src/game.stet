@@ -5,6 +5,7 @@ import ./dispatch { Offer }
 import ./flight { Berth }
 import ./gear { Gear }
 import ./mission { Mission }
+import ./shop { Part }
 
 pub type Phase = choosing | flying(Mission) | paid(Receipt)
 
@@ -38,6 +39,18 @@ pub fn Game.take_job(edit self, index: Size) {
 pub fn Game.show_offers(edit self) {
   if @phase is :flying(current) and current.has_launched { return }
   @phase = :choosing
+}
+
+// Buys the next level of a part, if the ship is in dock and the courier can pay.
+pub fn Game.buy(edit self, part: Part) {
+  // Shopping never leads to debt, and never takes money for nothing.
+  claim @credits == old @credits or (@credits >= 0 and @gear != old @gear)
+
+  upgrade = part.upgrade(@gear) else return
+  if @phase is not :choosing or upgrade.price > @credits { return }
+  @offers = dispatch.replan(@offers, @berth, upgrade.gear)
+  @gear = upgrade.gear
+  @credits -= upgrade.price
 }
 
 // Lets `act` fly the job in hand, if there is one, and settles up if that ends it.

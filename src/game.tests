@@ -65,3 +65,35 @@ test "a courier who is deep in debt can still fly every job, and earn" {
   game.fly_by_plan(each(0..3))
   expect game.credits > -500
 }
+
+test "an upgrade takes its full price, and leaves the jobs as they were" {
+  var game = Game.new(7)
+  game.credits = 199
+  game.buy(:engine)
+  expect game.gear == Gear {} and game.credits == 199
+
+  game.credits = 200
+  game.buy(:engine)
+  expect game.gear == Gear { engine: 1 } and game.credits == 0
+  expect game.offers.map(offer => offer.job) == Game.new(7).offers.map(offer => offer.job)
+}
+
+test "nothing is sold once a job is taken" {
+  var game = Game.new(7)
+  game.credits = 1000
+  game.take_job(0)
+  game.buy(each(Part.all))
+  expect game.gear == Gear {} and game.credits == 1000
+}
+
+test "thirty good deliveries pay for every upgrade" {
+  var game = Game.new(each(1..=3))
+  for round in 0..30 {
+    game.fly_by_plan(round % 3)
+    expect not game.receipt().is_late and not game.receipt().is_spoiled
+    game.show_offers()
+    for part in Part.all { game.buy(part) }
+  }
+
+  expect game.gear == Gear { has_computer: true, engine: 3, tank: 3, hook: 3 }
+}
