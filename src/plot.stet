@@ -16,7 +16,7 @@ pub fn Region.joined(self, other: Region) -> Region {
   Region { low: @low.min(other.low), high: @high.max(other.high) }
 }
 
-type DotCell { dots: u8 = 0, color: Color = :usual }
+type DotCell { dots: u8 = 0, color: Color = :usual, has_text: Bool = false }
 
 pub type Plot {
   columns: Size,
@@ -99,19 +99,28 @@ pub fn Plot.paint(self, edit frame: Frame) {
   }
 }
 
-// Puts a character at a point, if that's in sight.
-pub fn Plot.mark(self, edit frame: Frame, point: Vector, glyph: Str, style: Style) {
-  if @cell_at(point) is some((column, row)) { frame.put(column, row, glyph, style) }
+// Puts a character at a point, if that's in sight. Later labels keep clear of it.
+pub fn Plot.mark(edit self, edit frame: Frame, point: Vector, glyph: Str, style: Style) {
+  if @cell_at(point) is some((column, row)) { @write(edit frame, column, row, glyph, style) }
 }
 
-// Writes beside a point: on its right, or on its left if there's no room.
-pub fn Plot.label(self, edit frame: Frame, point: Vector, text: Str, style: Style) {
+// Writes beside a point, on the first side where the text fits and hides no mark or other label.
+pub fn Plot.label(edit self, edit frame: Frame, point: Vector, text: Str, style: Style) {
   (column, row) = @cell_at(point) else return
-  width = tui.display_width(text)
-  frame.put(
-    if column + 2 + width <= @columns { column + 2 } else { column - 1 - width },
-    row,
-    text,
-    style,
-  )
+  width = text.char_count()
+  centered = max(min(column - width / 2, @columns - width), 0)
+  places = [(column + 2, row), (column - 1 - width, row), (centered, row - 1), (centered, row + 1)]
+  (left, top) = places.first_where(((x, y)) => @is_free(x, y, width)) else return
+  @write(edit frame, left, top, text, style)
+}
+
+fn Plot.is_free(self, column: Int, row: Int, width: Size) -> Bool {
+  if column < 0 or column + width > @columns or row < 0 or row >= @rows { return false }
+  start = row * @columns + column
+  not @cells[start..start + width].any(cell => cell.has_text)
+}
+
+fn Plot.write(edit self, edit frame: Frame, column: Int, row: Int, text: Str, style: Style) {
+  frame.put(column, row, text, style)
+  for offset in 0..text.char_count() { @cells[row * @columns + column + offset].has_text = true }
 }

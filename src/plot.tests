@@ -25,9 +25,17 @@ test "dots that share a cell join into one character" {
 }
 
 test "a label at the right edge goes on the left of its point" {
-  plot = Plot.new(12, 7, Region.around(origin, 5.0))
+  var plot = Plot.new(12, 7, Region.around(origin, 5.0))
   var frame = Frame.new((12, 7))
   plot.mark(edit frame, vec2(4.0, 0.0), "o", Style {})
   plot.label(edit frame, vec2(4.0, 0.0), "Tern", Style {})
   expect frame.text().trim() == "Tern o"
+}
+
+test "a label keeps clear of a mark" {
+  var plot = Plot.new(20, 7, Region.around(origin, 5.0)), frame = Frame.new((20, 7))
+  plot.mark(edit frame, origin, "o", Style {})
+  plot.mark(edit frame, vec2(3.0, 0.0), "x", Style {})
+  plot.label(edit frame, origin, "Tern", Style {})
+  expect frame.text().trim() == "Tern o  x"
 }
