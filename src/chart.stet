@@ -3,13 +3,17 @@ import random
 import vectors { vec2 }
 import extra/tui { Color, Frame, Style }
 import ./calendar
+import ./flight { Flight }
 import ./game { Game }
+import ./navigation
 import ./plot { Plot, Region }
-import ./relativity { Vector }
+import ./relativity { Momentum, Vector }
 import ./stations { Station }
 
 const orbit_color: Color = :numbered(239)
 const star_color: Color = :numbered(244)
+const nose_color: Color = :numbered(252)
+const course_color: Color = :green
 
 pub table color_of(station: Station) -> Color {
   :orchard    => :numbered(216)
@@ -22,7 +26,7 @@ pub table color_of(station: Station) -> Color {
 }
 
 // The place and time that the map is seen from.
-data Eye { position: Vector, year: F64 }
+data Eye { position: Vector, year: F64, momentum: Momentum = relativity.at_rest }
 
 // A station's tail shows which way it's going, and covers this many years of its path.
 const tail_years = 5.0
@@ -40,7 +44,7 @@ pub fn draw_from_dock(edit frame: Frame, game: Game, shows_estimates: Bool) {
   year = calendar.years_at(game.berth.step)
   eye = Eye { position: game.berth.station.position(year), year }
   var plot = Plot.new(frame.columns, frame.rows, all_orbits())
-  draw_stars(edit frame, plot)
+  draw_stars(edit frame, plot, eye)
   trace_orbits(edit plot, eye)
   plot.paint(edit frame)
   mark_stations(edit frame, edit plot, eye, shows_estimates)
@@ -56,6 +60,54 @@ pub fn draw_from_dock(edit frame: Frame, game: Game, shows_estimates: Bool) {
   draw_legend(edit frame, plot, shows_estimates)
 }
 
+// The map from the ship. Unless it's to show everything, it closes in as the ship nears its target.
+pub fn draw_from_ship(edit frame: Frame, trip: Flight, shows_estimates: Bool, shows_all: Bool) {
+  eye = Eye { position: trip.position, year: trip.year(), momentum: trip.momentum }
+  approach = Region.around(trip.target.center(), trip.target.radius + trip.gear.catch_radius())
+  near = approach.joined(Region.around(trip.position, 1.0))
+  var plot =
+    Plot.new(frame.columns, frame.rows, if shows_all { near.joined(all_orbits()) } else { near })
+  draw_stars(edit frame, plot, eye)
+  trace_orbits(edit plot, eye)
+  plot.circle(
+    trip.target_as_shown(shows_estimates),
+    trip.gear.catch_radius(),
+    1,
+    color_of(trip.target),
+  )
+  course = if trip.stage is :flying { trip.momentum.course() } else { none }
+  if trip.stage is :flying {
+    plot.ray(trip.position, flight.direction_of(trip.heading), 4, nose_color)
+  }
+
+  if course is some(ahead) { plot.ray(trip.position, ahead, 1, course_color) }
+  plot.paint(edit frame)
+
+  if course is some(ahead) {
+    stop = trip.position + ahead * navigation.stopping_distance(trip)
+    plot.mark(edit frame, stop, "+", Style { color: course_color, bold: true })
+  }
+
+  mark_stations(edit frame, edit plot, eye, shows_estimates)
+  plot.mark(edit frame, trip.position, ship_glyph(trip), Style { bold: true, reverse: true })
+  for station in Station.all {
+    style = Style {
+      color: color_of(station),
+      bold: station == trip.target,
+      dim: station != trip.target,
+    }
+
+    plot.label(edit frame, station.position_seen(eye.position, eye.year), station.title, style)
+  }
+
+  draw_legend(edit frame, plot, shows_estimates)
+}
+
+fn ship_glyph(trip: Flight) -> Str {
+  arrows = ["→", "↗", "↑", "↖", "←", "↙", "↓", "↘"]
+  arrows[(trip.heading * 8 + flight.notches / 2) / flight.notches % 8]
+}
+
 fn orbit_region(station: Station) -> Region { Region.around(station.center(), station.radius) }
 
 fn all_orbits() -> Region {
@@ -64,12 +116,18 @@ fn all_orbits() -> Region {
   region
 }
 
-fn draw_stars(edit frame: Frame, plot: Plot) {
+fn draw_stars(edit frame: Frame, plot: Plot, eye: Eye) {
   for star in stars {
     if plot.cell_at(star) is some((column, row)) {
-      frame.put(column, row, ".", Style { color: star_color })
+      shift = eye.momentum.doppler_factor((star - eye.position).normalize_or_zero())
+      frame.put(column, row, ".", Style { color: starlight(shift) })
     }
   }
+}
+
+// Stars ahead of a fast ship turn blue, and those behind it red.
+fn starlight(shift: F64) -> Color {
+  if shift > 1.5 { :numbered(75) } else if shift < 1.0 / 1.5 { :numbered(131) } else { star_color }
 }
 
 fn trace_orbits(edit plot: Plot, eye: Eye) {

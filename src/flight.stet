@@ -69,6 +69,11 @@ pub fn Flight.year(self) -> F64 { calendar.years_at(@step) }
 // Where the target really is, which the pilot can only estimate.
 pub fn Flight.target_position(self) -> Vector { @target.position(@year()) }
 
+// Where the pilot takes the target to be: its estimated place, or else the place where it's seen.
+pub fn Flight.target_as_shown(self, is_estimated: Bool) -> Vector {
+  if is_estimated { @target_position() } else { @target.position_seen(@position, @year()) }
+}
+
 pub fn Flight.turn(edit self, by: Int) { @heading = (@heading + by).floor_mod(notches) }
 
 pub fn Flight.set_throttle(edit self, throttle: Throttle) {

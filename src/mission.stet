@@ -33,6 +33,12 @@ pub fn Mission.new(offer: Offer, berth: Berth, gear: Gear) -> Mission {
 
 pub fn Mission.turn(edit self, by: Int) { @trip.turn(by) }
 
+// Points the nose at the target, as the map shows it.
+pub fn Mission.face_target(edit self, is_estimated: Bool) {
+  heading = flight.heading_along(@trip.target_as_shown(is_estimated) - @trip.position)
+  @trip.turn(heading - @trip.heading)
+}
+
 pub fn Mission.set_throttle(edit self, throttle: Throttle) {
   if throttle is :thrust { @has_launched = true }
   if @has_launched { @trip.set_throttle(throttle) }

@@ -36,6 +36,9 @@ pub fn Momentum.course(self) -> Vector? { @vector().normalize() }
 // The measure of speed that simply adds up along a straight line. It's what fuel buys.
 pub fn Momentum.rapidity(self) -> F64 { @vector().length().asinh() }
 
+// How much higher the frequency of light is on board, if it comes from this unit direction.
+pub fn Momentum.doppler_factor(self, source: Vector) -> F64 { @gamma() + @vector().dot(source) }
+
 // A Lorentz boost: the momentum after gaining `rapidity` toward the unit vector `direction`, both
 // as measured on board.
 pub fn Momentum.boosted(self, direction: Vector, rapidity: F64) -> Momentum {

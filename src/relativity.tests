@@ -26,3 +26,9 @@ test "boosts never add up to more rapidity than was paid for" (angles: [u8; 20])
 }
 
 test "a ship at rest has no course" { expect at_rest.course() is none }
+
+test "at 0.6 of light speed, light from ahead doubles in frequency and light from behind halves" {
+  momentum = Momentum.of_velocity(east * 0.6)
+  expect momentum.doppler_factor(east).is_near(2.0, 1e-12)
+  expect momentum.doppler_factor(-east).is_near(0.5, 1e-12)
+}

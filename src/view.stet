@@ -1,32 +1,67 @@
 // Lays out the screen: the star map, with a status line and a panel below it.
 import extra/term_ui as ui
-import extra/tui { Frame, Style }
+import extra/tui { Frame, Run, Style }
 import ./app { App }
-import ./calendar { years_text }
+import ./calendar { Step, years_text }
 import ./chart
 import ./dock_panel
+import ./flight_panel
 import ./words
 
 const panel_rows = 5
 
+// At the usual speed of time, a year on the map takes four seconds.
+const tick_period = 40ms
+
 // This runs again after every key or timer, so it changes the state only inside a handler.
 pub fn show(edit app: App) {
-  ui.intercept_keys(event => event is :key(key, :plain) and app.press(key))
+  ui.intercept_keys(event => match event {
+    :key(:left, :shift) => app.press(:char('A'))
+    :key(:right, :shift) => app.press(:char('D'))
+    :key(key, :plain) => app.press(key)
+    else => false
+  })
+
+  if app.is_time_running() and ui.every("tick", tick_period) { app.tick() }
   if app.has_quit { ui.quit() }
 
-  ui.canvas((edit frame) => chart.draw_from_dock(edit frame, app.game, app.shows_estimates))
+  ui.canvas((edit frame) => draw_map(edit frame, app))
   ui.canvas(height: :fixed(1), (edit frame) => draw_status(edit frame, app))
-  ui.canvas(height: :fixed(panel_rows), (edit frame) => {
-    words.put_rows(edit frame, dock_panel.rows(app.game))
-  })
+  ui.canvas(height: :fixed(panel_rows), (edit frame) => words.put_rows(edit frame, panel(app)))
+}
+
+fn draw_map(edit frame: Frame, app: App) {
+  if app.game.phase is :flying(current) {
+    chart.draw_from_ship(edit frame, current.trip, app.shows_estimates, app.shows_whole_map)
+  } else {
+    chart.draw_from_dock(edit frame, app.game, app.shows_estimates)
+  }
+}
+
+fn panel(app: App) -> List<List<Run>> {
+  if app.game.phase is :flying(current) {
+    flight_panel.rows(current, app.game.berth, app.shows_estimates)
+  } else {
+    dock_panel.rows(app.game)
+  }
 }
 
 fn draw_status(edit frame: Frame, app: App) {
   berth = app.game.berth
-  place = " Docked at {berth.station.title}"
-  ship_clock = years_text(calendar.reading_of(berth.ship_years))
-  totals = "ship {ship_clock} yr · map {years_text(berth.step)} yr · {app.game.credits} cr "
+  (state, times) = if app.game.phase is :flying(current) {
+    pace = if app.is_paused { "PAUSED (p)" } else { "time ×{current.warp}" }
+    trip = current.trip
+    ("To {trip.target.title} · {pace}", elapsed_text(trip.ship_years, trip.step))
+  } else {
+    ("Docked at {berth.station.title}", elapsed_text(berth.ship_years, berth.step))
+  }
+
+  totals = " {times} · {app.game.credits} cr "
   style = Style { reverse: true }
-  frame.put(0, 0, place.pad_end(frame.columns), style)
+  frame.put(0, 0, " {state}".pad_end(frame.columns), style)
   frame.put(frame.columns - tui.display_width(totals), 0, totals, style)
+}
+
+fn elapsed_text(ship_years: F64, step: Step) -> Text {
+  "ship {years_text(calendar.reading_of(ship_years))} yr · map {years_text(step)} yr"
 }
