@@ -1,12 +1,14 @@
 // Lays out the screen: the star map, with a status line and a panel below it.
 import extra/term_ui as ui
 import extra/tui { Frame, Run, Style }
-import ./app { App }
+import ./app { App, Dialog }
 import ./calendar { Step, years_text }
 import ./chart
 import ./dock_panel
 import ./flight_panel
-import ./words
+import ./delivery
+import ./receipt_page
+import ./words { key_row, styled }
 
 const panel_rows = 5
 
@@ -28,6 +30,31 @@ pub fn show(edit app: App) {
   ui.canvas((edit frame) => draw_map(edit frame, app))
   ui.canvas(height: :fixed(1), (edit frame) => draw_status(edit frame, app))
   ui.canvas(height: :fixed(panel_rows), (edit frame) => words.put_rows(edit frame, panel(app)))
+  if app.dialog is some(dialog) {
+    show_dialog(dialog)
+  } else if app.game.phase is :paid(receipt) {
+    show_box(receipt_page.title(receipt), receipt_page.rows(receipt))
+  }
+}
+
+fn show_dialog(dialog: Dialog) {
+  match dialog {
+    :confirm_tow => show_box("Call for a tow?", [
+      [styled("Your customer will reel you in from here, for {delivery.tow_charge} cr.")],
+      [styled("It's slow, and both clocks run all the way.")],
+      key_row([("y", "tow"), ("n", "fly on")]),
+    ])
+    :confirm_quit => show_box("Quit?", [
+      [styled("The game isn't saved.")],
+      key_row([("y", "quit"), ("n", "play on")]),
+    ])
+  }
+}
+
+fn show_box(title: Str, rows: [List<Run>]) {
+  ui.dialog(title, title, width: :fit, () => {
+    for row in rows { ui.styled_text([styled(" ")] + row + [styled(" ")]) }
+  })
 }
 
 fn draw_map(edit frame: Frame, app: App) {
@@ -39,10 +66,10 @@ fn draw_map(edit frame: Frame, app: App) {
 }
 
 fn panel(app: App) -> List<List<Run>> {
-  if app.game.phase is :flying(current) {
-    flight_panel.rows(current, app.game.berth, app.shows_estimates)
-  } else {
-    dock_panel.rows(app.game)
+  match app.game.phase {
+    :choosing => dock_panel.rows(app.game)
+    :flying(current) => flight_panel.rows(current, app.game.berth, app.shows_estimates)
+    :paid(_) => []
   }
 }
 

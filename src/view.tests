@@ -33,6 +33,22 @@ fn Player.trip(self) -> Flight {
   current.trip
 }
 
+// Takes a job and flies it by the dispatcher's plan, with nothing but keys. Returns the last
+// screen.
+fn Player.fly_by_plan(edit self, index: Size) -> Text {
+  plan = @app.game.offers[index].plan
+  _ = @press("{index + 1}")
+  while @trip().heading != plan.heading { _ = @app.press(:left) }
+  _ = @press("w")
+  for step in 0..5000 {
+    if step == plan.coast_at { _ = @press(" ") }
+    if step == plan.brake_at { _ = @press("s") }
+    @app.tick()
+  }
+
+  @screen()
+}
+
 test "the first screen has every station, and three jobs with their terms" {
   var player = Player.new()
   screen = player.screen()
@@ -97,9 +113,60 @@ test "the customer's clock is seen years behind its estimate" {
   expect not player.press("e").contains("56.00")
 }
 
+test "every job on offer can be finished from the keyboard" (seed: u16) {
+  var player = Player.new(seed)
+  for index in [2, 0, 1] {
+    screen = player.fly_by_plan((index + seed) % 3)
+    expect screen.contains("ON TIME") and screen.contains("FRESH")
+    _ = player.press("\r")
+  }
+}
+
+test "a good receipt compares the clocks, and shows what was left of each limit" {
+  var player = Player.new()
+  screen = player.fly_by_plan(0)
+  expect screen.contains("Your ship's clock      0.00        5.38     5.38 yr")
+  expect screen.contains("Bellwether's clock    56.00       65.48     9.48 yr")
+  expect screen.contains("Map time               0.00        9.58     9.58 yr")
+  expect screen.contains("ON TIME  Their clock read 65.48, due by 68.54: 3.06 yr to spare.")
+  expect screen.contains("FRESH    Aged 5.38 yr by your clock, limit 7.42: 2.04 yr to spare.")
+  expect screen.contains("Total                    109 cr")
+}
+
+test "a bad receipt shows which reading broke each limit" {
+  var player = Player.new()
+  screen = player.press("1ty")
+  expect screen.contains("ON TIME  Their clock read 68.37, due by 68.54: 0.17 yr to spare.")
+  expect screen.contains("SPOILED  Aged 10.00 yr by your clock, limit 7.42: 2.58 yr over.")
+  expect screen.contains("Tow                     -100 cr")
+
+  player = Player.new()
+  late_screen = player.press("2ty")
+  late_row = late_screen.lines().first_where(line => line.contains("LATE     Their clock read"))
+  expect late_row is some(row) and row.contains("due by 214.86:") and row.contains("yr over.")
+}
+
+test "only Enter dismisses a receipt" {
+  var player = Player.new()
+  expect player.press("1ty was1+").contains("Delivered")
+  screen = player.press("\r")
+  expect not screen.contains("Delivered") and screen.contains("Docked at Bellwether")
+}
+
+test "a tow and a quit wait for a yes, and time waits too" {
+  var player = Player.new()
+  _ = player.press("1w" + each("t", "q"))
+  expect player.wait(5).contains("map 0.00 yr")
+  _ = player.press("n")
+  expect player.wait(5).contains("map 0.05 yr") and not player.session.has_quit()
+  _ = player.press("qy")
+  expect player.session.has_quit()
+}
+
 test "a screen of any size can be drawn" (columns: u8, rows: u8) {
   var player = Player.new(size: (Int(columns), Int(rows)))
   _ = player.screen()
   _ = player.press("1w")
   _ = player.wait(2)
+  _ = player.press("ty")
 }
