@@ -77,7 +77,7 @@ fn parcel_row(job: Job, clocks: Clocks) -> List<Run> {
 // The customer's clock is seen by old light too, so its present reading is an estimate.
 fn customer_row(current: Mission, clocks: Clocks, shows_estimates: Bool) -> List<Run> {
   (job, trip) = (current.job, current.trip)
-  seen = job.customer.clock(calendar.reading_of(job.customer.year_seen(trip.position, trip.year())))
+  seen = job.customer.clock_seen(trip.position, trip.year())
   var row: List<Run> = [
     styled(job.customer.title.pad_end(13), Style {
       color: chart.color_of(job.customer),

@@ -27,8 +27,15 @@ pub fn Station.position(self, year: F64) -> Vector {
 }
 
 // What the station's own clock reads at this step. A station moves, so its clock runs slow too.
-pub fn Station.clock(self, step: Step) -> Reading {
-  elapsed = (F64(step) * (1.0 - @speed * @speed).sqrt()).floor()
+pub fn Station.clock(self, step: Step) -> Reading { @clock_after(F64(step)) }
+
+// What that clock appears to read, by the light that reaches `observer` in the year `now`.
+pub fn Station.clock_seen(self, observer: Vector, now: F64) -> Reading {
+  @clock_after(@year_seen(observer, now) * F64(calendar.steps_per_year))
+}
+
+fn Station.clock_after(self, steps: F64) -> Reading {
+  elapsed = (steps * (1.0 - @speed * @speed).sqrt()).floor()
   @first_year * 100
     + (elapsed.to_int() else panic("a clock has run for longer than any game lasts"))
 }

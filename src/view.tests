@@ -109,7 +109,7 @@ test "+ speeds up time, - slows it and p stops it" {
 
 test "the customer's clock is seen years behind its estimate" {
   var player = Player.new()
-  expect player.press("1").contains("due 68.54  their clock ● 48.02 ○ 56.00")
+  expect player.press("1").contains("due 68.54  their clock ● 48.03 ○ 56.00")
   expect not player.press("e").contains("56.00")
 }
 
