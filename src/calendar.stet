@@ -8,6 +8,11 @@ pub const step_years = 0.01
 
 pub fn years_at(step: Step) -> F64 { F64(step) / F64(steps_per_year) }
 
+// The nearest whole number of steps.
+pub fn steps_in(years: F64) -> Step {
+  (years * F64(steps_per_year)).round().to_int() else panic("a time is longer than any game lasts")
+}
+
 // A clock's reading, or the time between two readings, in whole hundredths of a year. Deliveries
 // are judged on these, so that a receipt shows exactly the numbers that decided it.
 pub type Reading = Int

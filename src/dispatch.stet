@@ -1,6 +1,6 @@
 // Makes up jobs, and offers only those that it has flown itself with the player's ship.
 import random { Rng }
-import ./calendar { Step, steps_per_year }
+import ./calendar { Step, steps_in, steps_per_year }
 import ./delivery { Fee, Job, ShelfLife }
 import ./flight { Berth, Flight, Heading }
 import ./gear { Gear }
@@ -91,8 +91,6 @@ fn plan_for(start: Flight, cruise: F64) -> Plan {
     brake_at: steps_in(forecast.run.years - forecast.run.brake_years),
   }
 }
-
-fn steps_in(years: F64) -> Step { rounded(years * F64(steps_per_year)) }
 
 fn rounded(number: F64) -> Int {
   number.round().to_int() else panic("a forecast isn't a number")

@@ -1,0 +1,91 @@
+import random
+import vectors
+import ./delivery
+import ./dispatch
+import ./gear { Gear }
+import ./stations { Station }
+
+const start = Berth { station: :orchard, step: 0, ship_years: 0.0 }
+
+fn mission_from(berth: Berth, index: Size, seed: Int) -> Mission {
+  var rng = random.new(seed)
+  Mission.new(dispatch.post_offers(berth, Gear {}, edit rng)[index], berth, Gear {})
+}
+
+fn thrust_for(edit current: Mission, ticks: Int) {
+  current.set_throttle(:thrust)
+  for _ in 0..ticks { current.tick() }
+}
+
+// Does as the advice says, five times a second, starting with the nose on the estimate.
+fn obey(edit current: Mission) {
+  current.face_target(true)
+  current.set_throttle(:thrust)
+  while current.trip.stage is not :docked {
+    for _ in 0..5 { current.tick() }
+    course = flight.heading_along(current.trip.momentum.course() else vectors.vec2(1.0, 0.0))
+    is_slow = current.trip.momentum.rapidity() < current.cruise
+    match advise(current, true) {
+      :speed_up => current.turn(course - current.trip.heading)
+      :correct_course(miss) => {
+        notches = if is_slow and current.trip.throttle is :thrust { 15 } else { 45 }
+        current.turn(course - current.trip.heading + if miss > 0.0 { notches } else { -notches })
+        current.set_throttle(:thrust)
+      }
+      :brake_in(_) | :hold_course => current.set_throttle(:coast)
+      :brake_now | :turn_back => current.set_throttle(:brake)
+      :set_off_again => {
+        current.face_target(true)
+        current.set_throttle(:thrust)
+      }
+      :call_a_tow => current.tow()
+      :take_aim(_) | :keep_braking | :sit_back => {}
+    }
+  }
+}
+
+test "a beginner who aims at the estimate and follows the advice delivers" {
+  seed = each(0..105)
+  berth = Berth { station: Station.all[seed % 7], step: seed * 777, ship_years: 0.0 }
+  var current = mission_from(berth, seed % 3, seed)
+  obey(edit current)
+  receipt = delivery.judge(current.job, berth, current.trip) else panic("it didn't dock")
+  expect not receipt.is_late and not receipt.is_spoiled and not current.trip.was_towed
+}
+
+test "a miss is reported toward the side where the target will be, but only with estimates" {
+  side = each(1, -1)
+  var current = mission_from(start, 0, 7)
+  current.face_target(true)
+  current.turn(-20 * side)
+  thrust_for(edit current, 20)
+  expect advise(current, true) is :correct_course(miss) and miss * F64(side) > 3.0
+  expect advise(current, false) is :speed_up
+}
+
+test "a ship that flies the wrong way is told to turn back, and then to call a tow" {
+  var current = mission_from(start, 0, 7)
+  current.turn(90)
+  thrust_for(edit current, 400)
+  expect advise(current, true) is :turn_back
+  thrust_for(edit current, 400)
+  expect advise(current, true) is :call_a_tow
+}
+
+test "the outlook improves with speed, and is close to the receipt" {
+  var current = mission_from(start, 0, 7)
+  expect outlook(current, start) is none
+  current.turn(flight.heading_along(expected(current).meeting) - current.trip.heading)
+  thrust_for(edit current, 20)
+  expect outlook(current, start) is some(slow) and slow.freshness < 0 and slow.time_to_spare < 0
+
+  thrust_for(edit current, 60)
+  forecast = outlook(current, start) else panic("the ship is moving")
+  current.set_throttle(:coast)
+  while advise(current, true) is :brake_in(_) { current.tick() }
+  current.set_throttle(:brake)
+  for _ in 0..400 { current.tick() }
+  receipt = delivery.judge(current.job, start, current.trip) else panic("it didn't dock")
+  expect (current.job.due - receipt.clocks.customer.end - forecast.time_to_spare).abs() < 40
+  expect (current.job.shelf_life - receipt.clocks.ship.elapsed() - forecast.freshness).abs() < 40
+}
