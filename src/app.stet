@@ -1,5 +1,6 @@
 // The game, how it's being looked at, and what each key does. This module draws nothing.
 import extra/tui { Key }
+import ./copilot
 import ./game { Game }
 
 // How many notches a key turns the nose with Shift.
@@ -80,7 +81,8 @@ fn App.press_in_flight(edit self, key: Key) -> Bool {
     :right | :char('d') => @game.pilot((edit current) => current.turn(-1))
     :char('A') => @game.pilot((edit current) => current.turn(big_turn))
     :char('D') => @game.pilot((edit current) => current.turn(-big_turn))
-    :char('f') => @game.pilot((edit current) => current.face_target(is_estimated))
+    :char('f') =>
+      @game.pilot((edit current) => current.face(copilot.aim_point(current, is_estimated)))
     :up | :char('w') => @game.pilot((edit current) => current.set_throttle(:thrust))
     :down | :char('s') => @game.pilot((edit current) => current.set_throttle(:brake))
     :char(' ') => @game.pilot((edit current) => current.set_throttle(:coast))

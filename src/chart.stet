@@ -3,8 +3,10 @@ import random
 import vectors { vec2 }
 import extra/tui { Color, Frame, Style }
 import ./calendar
+import ./copilot
 import ./flight { Flight }
 import ./game { Game }
+import ./mission { Mission }
 import ./navigation
 import ./plot { Plot, Region }
 import ./relativity { Momentum, Vector }
@@ -61,7 +63,8 @@ pub fn draw_from_dock(edit frame: Frame, game: Game, shows_estimates: Bool) {
 }
 
 // The map from the ship. Unless it's to show everything, it closes in as the ship nears its target.
-pub fn draw_from_ship(edit frame: Frame, trip: Flight, shows_estimates: Bool, shows_all: Bool) {
+pub fn draw_from_ship(edit frame: Frame, current: Mission, shows_estimates: Bool, shows_all: Bool) {
+  trip = current.trip
   eye = Eye { position: trip.position, year: trip.year(), momentum: trip.momentum }
   approach = Region.around(trip.target.center(), trip.target.radius + trip.gear.catch_radius())
   near = approach.joined(Region.around(trip.position, 1.0))
@@ -89,6 +92,10 @@ pub fn draw_from_ship(edit frame: Frame, trip: Flight, shows_estimates: Bool, sh
   }
 
   mark_stations(edit frame, edit plot, eye, shows_estimates)
+  if copilot.lead_point(current) is some(lead) {
+    plot.mark(edit frame, lead, "◆", Style { color: :yellow, bold: true })
+  }
+
   plot.mark(edit frame, trip.position, ship_glyph(trip), Style { bold: true, reverse: true })
   for station in Station.all {
     style = Style {

@@ -3,6 +3,7 @@ import ./calendar { Reading }
 import ./flight { Berth, Flight }
 import ./mission { Mission }
 import ./navigation { Forecast }
+import ./relativity { Vector }
 
 // Below this speed, the ship counts as stopped.
 const crawl = 0.05
@@ -23,11 +24,22 @@ pub type Advice =
 
 // The rest of the flight: at the job's cruising speed if the ship is getting up to that, and
 // otherwise at the speed it has.
-pub fn expected(current: Mission) -> Forecast {
+fn expected(current: Mission) -> Forecast {
   trip = current.trip
   rapidity = trip.momentum.rapidity()
   is_starting = trip.momentum.speed() < crawl or is_speeding_up(trip)
   navigation.forecast(trip, if is_starting { max(rapidity, current.cruise) } else { rapidity })
+}
+
+// The meeting place, if the ship has a lead computer to work it out.
+pub fn lead_point(current: Mission) -> Vector? {
+  if not current.trip.gear.has_computer or current.trip.stage is not :flying { return none }
+  expected(current).meeting
+}
+
+// The best place to aim at that the map shows.
+pub fn aim_point(current: Mission, uses_estimates: Bool) -> Vector {
+  lead_point(current) else current.trip.target_as_shown(uses_estimates)
 }
 
 fn is_speeding_up(trip: Flight) -> Bool {

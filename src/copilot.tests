@@ -19,7 +19,7 @@ fn thrust_for(edit current: Mission, ticks: Int) {
 
 // Does as the advice says, five times a second, starting with the nose on the estimate.
 fn obey(edit current: Mission) {
-  current.face_target(true)
+  current.face(aim_point(current, true))
   current.set_throttle(:thrust)
   while current.trip.stage is not :docked {
     for _ in 0..5 { current.tick() }
@@ -35,7 +35,7 @@ fn obey(edit current: Mission) {
       :brake_in(_) | :hold_course => current.set_throttle(:coast)
       :brake_now | :turn_back => current.set_throttle(:brake)
       :set_off_again => {
-        current.face_target(true)
+        current.face(aim_point(current, true))
         current.set_throttle(:thrust)
       }
       :call_a_tow => current.tow()
@@ -56,7 +56,7 @@ test "a beginner who aims at the estimate and follows the advice delivers" {
 test "a miss is reported toward the side where the target will be, but only with estimates" {
   side = each(1, -1)
   var current = mission_from(start, 0, 7)
-  current.face_target(true)
+  current.face(aim_point(current, true))
   current.turn(-20 * side)
   thrust_for(edit current, 20)
   expect advise(current, true) is :correct_course(miss) and miss * F64(side) > 3.0
@@ -75,7 +75,7 @@ test "a ship that flies the wrong way is told to turn back, and then to call a t
 test "the outlook improves with speed, and is close to the receipt" {
   var current = mission_from(start, 0, 7)
   expect outlook(current, start) is none
-  current.turn(flight.heading_along(expected(current).meeting) - current.trip.heading)
+  current.face(expected(current).meeting)
   thrust_for(edit current, 20)
   expect outlook(current, start) is some(slow) and slow.freshness < 0 and slow.time_to_spare < 0
 
@@ -88,4 +88,15 @@ test "the outlook improves with speed, and is close to the receipt" {
   receipt = delivery.judge(current.job, start, current.trip) else panic("it didn't dock")
   expect (current.job.due - receipt.clocks.customer.end - forecast.time_to_spare).abs() < 40
   expect (current.job.shelf_life - receipt.clocks.ship.elapsed() - forecast.freshness).abs() < 40
+}
+
+test "only a lead computer shows the meeting place, which is the plan's aim" (seed: u16) {
+  var rng = random.new(seed)
+  gear = Gear { has_computer: true }
+  for offer in dispatch.post_offers(start, gear, edit rng) {
+    expect lead_point(Mission.new(offer, start, Gear {})) is none
+    var current = Mission.new(offer, start, gear)
+    current.face(aim_point(current, false))
+    expect current.trip.heading == offer.plan.heading
+  }
 }

@@ -1,7 +1,8 @@
 // The instruments that the pilot flies by.
 import extra/tui { Run, Style }
-import ./calendar { years_text }
+import ./calendar { Reading, years_text }
 import ./chart
+import ./copilot { Advice }
 import ./delivery { Clocks, Job }
 import ./flight { Berth, Flight }
 import ./mission { Mission }
@@ -9,21 +10,73 @@ import ./words { bad, good, key_row, notice, plain, quiet, strong, styled }
 
 const gauge_width = 16
 
+// The column at which the forecast for each limit begins.
+const outlook_column = 56
+
 pub fn rows(current: Mission, berth: Berth, shows_estimates: Bool) -> List<List<Run>> {
   clocks = delivery.read_clocks(berth, current.trip)
-  [
-    ship_row(current.trip),
-    parcel_row(current.job, clocks),
-    customer_row(current, clocks, shows_estimates),
-    key_row([
-      ("←→", "turn"),
-      ("↑", "thrust"),
-      ("space", "coast"),
-      ("↓", "brake"),
-      ("+-", "time"),
-      ("e", "estimate"),
-    ]),
-  ]
+  var parcel = parcel_row(current.job, clocks)
+  var customer = customer_row(current, clocks, shows_estimates)
+  if copilot.outlook(current, berth) is some(outlook) {
+    add_outlook(edit parcel, outlook.freshness, "fresh", "spoiled")
+    add_outlook(edit customer, outlook.time_to_spare, "early", "late")
+  }
+
+  advice = advice_text(copilot.advise(current, shows_estimates), current)
+  [[advice], ship_row(current.trip), parcel, customer, keys(current)]
+}
+
+fn keys(current: Mission) -> List<Run> {
+  if not current.has_launched {
+    return key_row([("←→", "aim"), ("↑", "launch"), ("e", "estimate"), ("esc", "put the job back")])
+  }
+
+  key_row([
+    ("←→", "turn"),
+    ("↑", "thrust"),
+    ("space", "coast"),
+    ("↓", "brake"),
+    ("+-", "time"),
+    ("e", "estimate"),
+  ])
+}
+
+fn advice_text(advice: Advice, current: Mission) -> Run {
+  name = current.job.customer.title
+  match advice {
+    :take_aim(_) if current.job.customer.speed == 0.0 =>
+      styled("{name} never moves, so fly straight at it.", good)
+    :take_aim(travel) => {
+      way = if current.job.customer.speed < 0.0 { "clockwise" } else { "counterclockwise" }
+      styled("Lead the target: {name} will go {travel.to_fixed(1)} ly {way} while you fly.", good)
+    }
+    :speed_up =>
+      styled("Thrust up to {words.speed_text(current.cruise.tanh())} or more, then coast.", good)
+    :correct_course(miss) => {
+      side = if miss > 0.0 { "left (←)" } else { "right (→)" }
+      styled(
+        "You'll miss by {miss.abs().to_fixed(1)} ly. Turn {side} of your course, and thrust.",
+        notice,
+      )
+    }
+    :brake_in(distance) => styled("Brake in {distance.to_fixed(1)} ly.", good)
+    :brake_now => styled(" BRAKE NOW (↓) ", Style { ..notice, reverse: true })
+    :keep_braking => styled(
+      "{name} can catch you inside its ring, at up to {current.trip.gear.catch_speed().to_fixed(1)}c.",
+      good,
+    )
+    :hold_course => styled("You're slow enough to be caught. Coast into {name}'s ring.", good)
+    :turn_back => styled("{name} is behind you. Brake (↓), face it (f) and thrust.", notice)
+    :set_off_again => styled("You've stopped. Face {name} (f) and thrust.", notice)
+    :call_a_tow => styled("There isn't enough fuel left to dock. Press t for a tow.", bad)
+    :sit_back => styled("Caught! {name} is reeling you in. The clocks run until you touch.", good)
+  }
+}
+
+fn add_outlook(edit row: List<Run>, margin: Reading, if_kept: Str, if_broken: Str) {
+  row.push(styled(" ".repeat(max(outlook_column - tui.row_width(row), 1)) + "→ ", quiet))
+  (verdict, style) = if margin >= 0 { (if_kept, good) } else { (if_broken, bad) }
+  row.push(styled("{verdict} by {(F64(margin.abs()) / 100.0).to_fixed(1)} yr", style))
 }
 
 fn ship_row(trip: Flight) -> List<Run> {

@@ -4,6 +4,7 @@ import ./dispatch { Offer }
 import ./flight { Berth, Flight, Throttle }
 import ./gear { Gear }
 import ./navigation
+import ./relativity { Vector }
 
 // How many steps of the simulation each tick runs. The steps themselves never change.
 pub type Warp = Int where 1 <= it <= max_warp
@@ -33,10 +34,8 @@ pub fn Mission.new(offer: Offer, berth: Berth, gear: Gear) -> Mission {
 
 pub fn Mission.turn(edit self, by: Int) { @trip.turn(by) }
 
-// Points the nose at the target, as the map shows it.
-pub fn Mission.face_target(edit self, is_estimated: Bool) {
-  heading = flight.heading_along(@trip.target_as_shown(is_estimated) - @trip.position)
-  @trip.turn(heading - @trip.heading)
+pub fn Mission.face(edit self, point: Vector) {
+  @trip.turn(flight.heading_along(point - @trip.position) - @trip.heading)
 }
 
 pub fn Mission.set_throttle(edit self, throttle: Throttle) {

@@ -59,7 +59,7 @@ fn show_box(title: Str, rows: [List<Run>]) {
 
 fn draw_map(edit frame: Frame, app: App) {
   if app.game.phase is :flying(current) {
-    chart.draw_from_ship(edit frame, current.trip, app.shows_estimates, app.shows_whole_map)
+    chart.draw_from_ship(edit frame, current, app.shows_estimates, app.shows_whole_map)
   } else {
     chart.draw_from_dock(edit frame, app.game, app.shows_estimates)
   }

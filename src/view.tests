@@ -100,6 +100,33 @@ test "thrust runs until it's switched off, and the instruments follow it" {
   expect player.wait(110).contains("0.00c")
 }
 
+test "a pilot can deliver by doing what the screen says" {
+  var player = Player.new()
+  expect player.press("1").contains("Lead the target: Bellwether will go 1.4 ly clockwise")
+  expect player.press("fddddw").contains("Thrust up to 0.84c")
+  screen = player.wait(20)
+  expect screen.contains("→ spoiled by") and screen.contains("→ late by")
+
+  _ = player.wait(60)
+  coasting = player.press(" ++++")
+  expect coasting.contains("→ fresh by") and coasting.contains("→ early by")
+  while not player.wait(1).contains("BRAKE NOW") { expect player.screen().contains("Brake in") }
+  _ = player.press("s")
+  while not player.wait(1).contains("Caught!") {
+    expect player.screen().contains("inside its ring")
+  }
+
+  _ = player.press("++++")
+  receipt = player.wait(20)
+  expect receipt.contains("ON TIME") and receipt.contains("FRESH")
+}
+
+test "a pilot who aims at the old image is warned of a miss" {
+  var player = Player.new()
+  _ = player.press("1w")
+  expect player.wait(20).contains("ly. Turn right (→) of your course")
+}
+
 test "+ speeds up time, - slows it and p stops it" {
   var player = Player.new()
   expect player.press("1w+++-").contains("time ×4")
