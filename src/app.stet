@@ -2,16 +2,17 @@
 import extra/tui { Key }
 import ./copilot
 import ./game { Game }
+import ./shop { Part }
 
 // How many notches a key turns the nose with Shift.
 const big_turn = 15
 
 // A box over the map, which takes every key and stops time.
-pub type Dialog = confirm_tow | confirm_quit
+pub type Dialog = help | shop | confirm_tow | confirm_quit
 
 pub type App {
   pub readonly game: Game,
-  pub readonly dialog: Dialog? = none,
+  pub readonly dialog: Dialog? = :help,
   pub readonly shows_estimates: Bool = true,
   pub readonly shows_whole_map: Bool = false,
   pub readonly is_paused: Bool = false,
@@ -33,6 +34,7 @@ pub fn App.press(edit self, key: Key) -> Bool {
   if @dialog is some(open) { return @press_in_dialog(open, key) }
   match key {
     :char('e') => @shows_estimates = not @shows_estimates
+    :char('?') => @dialog = :help
     :char('q') => @dialog = :confirm_quit
     else => return match @game.phase {
       :choosing => @press_in_dock(key)
@@ -46,14 +48,27 @@ pub fn App.press(edit self, key: Key) -> Bool {
 
 fn App.press_in_dialog(edit self, dialog: Dialog, key: Key) -> Bool {
   match (dialog, key) {
-    (:confirm_tow, :char('y')) => @game.pilot((edit current) => current.tow())
+    (:shop, _) if numbered(key) is some(index) and Part.all.get(index) is some(part) =>
+      @game.buy(part)
+    (:confirm_tow, :char('y')) => {
+      @game.pilot((edit current) => current.tow())
+      @dialog = none
+    }
     (:confirm_quit, :char('y')) => @has_quit = true
-    (_, :escape | :char('n')) => {}
+    (_, :char('q')) => @dialog = :confirm_quit
+    (_, :escape) | (:help, :enter | :char('?' | ' ')) | (:shop, :enter | :char('u')) =>
+      @dialog = none
+    (:confirm_tow | :confirm_quit, :char('n')) => @dialog = none
     else => return false
   }
 
-  @dialog = none
   true
+}
+
+// The place in a list that a digit from 1 to 9 picks.
+fn numbered(key: Key) -> Size? {
+  :char(char) = key else return none
+  Size.of(Int(try char.to_digit(10)) - 1)
 }
 
 // A flight can end at any moment, so none of the keys for flying dismisses its receipt.
@@ -64,9 +79,8 @@ fn App.press_on_receipt(edit self, key: Key) -> Bool {
 
 fn App.press_in_dock(edit self, key: Key) -> Bool {
   match key {
-    :char('1') => @game.take_job(0)
-    :char('2') => @game.take_job(1)
-    :char('3') => @game.take_job(2)
+    _ if numbered(key) is some(index) => @game.take_job(index)
+    :char('u') => @dialog = :shop
     else => return false
   }
 

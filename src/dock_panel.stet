@@ -10,7 +10,13 @@ pub fn rows(game: Game) -> List<List<Run>> {
   heading = "   Cargo        For          Away  Due: their clock  Keeps: yours  Cruise  Fee"
   var lines: List<List<Run>> = [[styled(heading, quiet)]]
   for index, offer in game.offers { lines.push(offer_row(game, index + 1, offer)) }
-  lines.push(key_row([("1-3", "take a job"), ("e", "estimate"), ("q", "quit")]))
+  lines.push(key_row([
+    ("1-3", "take a job"),
+    ("u", "upgrades"),
+    ("e", "estimate"),
+    ("?", "help"),
+    ("q", "quit"),
+  ]))
   lines
 }
 

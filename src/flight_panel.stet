@@ -28,7 +28,13 @@ pub fn rows(current: Mission, berth: Berth, shows_estimates: Bool) -> List<List<
 
 fn keys(current: Mission) -> List<Run> {
   if not current.has_launched {
-    return key_row([("←→", "aim"), ("↑", "launch"), ("e", "estimate"), ("esc", "put the job back")])
+    return key_row([
+      ("←→", "aim"),
+      ("↑", "launch"),
+      ("e", "estimate"),
+      ("esc", "put the job back"),
+      ("?", "help"),
+    ])
   }
 
   key_row([
@@ -38,6 +44,7 @@ fn keys(current: Mission) -> List<Run> {
     ("↓", "brake"),
     ("+-", "time"),
     ("e", "estimate"),
+    ("?", "help"),
   ])
 }
 

@@ -15,7 +15,7 @@ test "q and y quit, and the terminal is put back" {
   run_as_written()
   Stdin.after(2s, "qy")
   expect main() == 0 and Terminal.mode is :normal
-  expect Stdout.out.contains("Peaches")
+  expect Stdout.out.contains("fresh peaches")
 }
 
 test "Ctrl-C isn't a success" {

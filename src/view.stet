@@ -4,10 +4,12 @@ import extra/tui { Frame, Run, Style }
 import ./app { App, Dialog }
 import ./calendar { Step, years_text }
 import ./chart
+import ./delivery
 import ./dock_panel
 import ./flight_panel
-import ./delivery
+import ./help_page
 import ./receipt_page
+import ./shop_page
 import ./words { key_row, styled }
 
 const panel_rows = 5
@@ -31,14 +33,16 @@ pub fn show(edit app: App) {
   ui.canvas(height: :fixed(1), (edit frame) => draw_status(edit frame, app))
   ui.canvas(height: :fixed(panel_rows), (edit frame) => words.put_rows(edit frame, panel(app)))
   if app.dialog is some(dialog) {
-    show_dialog(dialog)
+    show_dialog(dialog, app)
   } else if app.game.phase is :paid(receipt) {
     show_box(receipt_page.title(receipt), receipt_page.rows(receipt))
   }
 }
 
-fn show_dialog(dialog: Dialog) {
+fn show_dialog(dialog: Dialog, app: App) {
   match dialog {
+    :help => show_box("Near Light Courier", help_page.rows())
+    :shop => show_box("Upgrades", shop_page.rows(app.game))
     :confirm_tow => show_box("Call for a tow?", [
       [styled("Your customer will reel you in from here, for {delivery.tow_charge} cr.")],
       [styled("It's slow, and both clocks run all the way.")],

@@ -3,8 +3,11 @@ import ./flight { Flight }
 
 type Player { app: App, session: ui.Session }
 
+// A player who has just closed the opening page.
 fn Player.new(seed: Int = 7, size: (Int, Int) = (80, 24)) -> Player {
-  Player { app: App.new(seed), session: ui.Session.new(size) }
+  var player = Player { app: App.new(seed), session: ui.Session.new(size) }
+  _ = player.press("\r")
+  player
 }
 
 fn Player.screen(edit self) -> Text {
@@ -190,10 +193,46 @@ test "a tow and a quit wait for a yes, and time waits too" {
   expect player.session.has_quit()
 }
 
+test "the game opens with the whole of its help, and ? brings that back and stops time" {
+  var player = Player { app: App.new(7), session: ui.Session.new((80, 24)) }
+  screen = player.screen()
+  expect screen.contains("wants fresh peaches") and screen.contains("enter play")
+  _ = player.press("\r1w?")
+  expect player.wait(5).contains("wants fresh peaches") and player.trip().step == 0
+}
+
+test "earnings buy a lead computer, which marks the map" {
+  var player = Player.new()
+  expect player.press("u1").contains("none → marks where to aim with ◆")
+    and player.app.game.credits == 0
+  _ = player.press("u")
+  _ = player.fly_by_plan(2)
+  before = player.app.game.credits
+  expect player.press("\ru1").contains("best") and player.app.game.credits == before - 150
+  expect player.press("u1").contains("◆")
+}
+
+type Input { key: u8, ticks: u8 }
+
+test "no keys leave the player stuck" (seed: u8, inputs: [Input]) {
+  keys = "123uwsadADf +-pzetyn?\r\x1b"
+  var player = Player.new(seed)
+  for input in inputs.first_items(60) {
+    at = input.key % keys.size
+    _ = player.press(keys[at..at + 1])
+    for _ in 0..input.ticks % 32 { player.app.tick() }
+  }
+
+  _ = player.press("\x1b")
+  _ = player.press("ty\r")
+  expect player.fly_by_plan(0).contains("ON TIME")
+}
+
 test "a screen of any size can be drawn" (columns: u8, rows: u8) {
   var player = Player.new(size: (Int(columns), Int(rows)))
   _ = player.screen()
   _ = player.press("1w")
   _ = player.wait(2)
   _ = player.press("ty")
+  _ = player.press("\ru")
 }

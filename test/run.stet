@@ -29,7 +29,11 @@ fn main() {
   :started(child) = exec.start(program, options) else panic("it didn't start")
   terminal = Exec.stream(child, :input) else panic("it has no terminal")
   var screen = tui.Pane.new(80, 24, 0)
-  wait_for(terminal, edit screen, "Peaches")
+  wait_for(terminal, edit screen, "fresh peaches")
+  terminal.add("\r1w".bytes)
+  wait_for(terminal, edit screen, "map 0.2")
+  terminal.add("ty".bytes)
+  wait_for(terminal, edit screen, "Delivered")
   terminal.add("qy".bytes)
 
   // Read to the end, since it can't end while the terminal's buffer is full.
