@@ -83,10 +83,12 @@ fn steer(current: Mission, uses_estimates: Bool) -> Advice {
 // What would be left of each limit on arrival, each by its own clock. It's negative past the limit.
 pub data Outlook { freshness: Reading, time_to_spare: Reading }
 
-// The outlook for a well-aimed ship that goes no faster than it does now, or none if it's stopped.
+// The outlook for a well-aimed ship that goes no faster than it does now, or none if it's stopped,
+// flying away or unable to dock.
 pub fn outlook(current: Mission, berth: Berth) -> Outlook? {
   (job, trip) = (current.job, current.trip)
   if trip.stage is not :flying or trip.momentum.speed() < crawl { return none }
+  if advise(current, false) is :turn_back | :call_a_tow { return none }
   run = navigation.forecast(trip, trip.momentum.rapidity()).run
   age = calendar.reading_of(trip.ship_years + run.ship_years - berth.ship_years)
   arrival = job.customer.clock(trip.step + calendar.steps_in(run.years))

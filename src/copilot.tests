@@ -67,9 +67,9 @@ test "a ship that flies the wrong way is told to turn back, and then to call a t
   var current = mission_from(start, 0, 7)
   current.turn(90)
   thrust_for(edit current, 400)
-  expect advise(current, true) is :turn_back
+  expect advise(current, true) is :turn_back and outlook(current, start) is none
   thrust_for(edit current, 400)
-  expect advise(current, true) is :call_a_tow
+  expect advise(current, true) is :call_a_tow and outlook(current, start) is none
 }
 
 test "the outlook improves with speed, and is close to the receipt" {

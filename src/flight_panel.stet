@@ -106,7 +106,7 @@ fn fuel_gauge(trip: Flight) -> List<Run> {
     styled("▒".repeat(reserved), notice),
     styled("█".repeat(left - reserved), good),
     styled("·".repeat(gauge_width - left), quiet),
-    styled(" {delivery.fuel_bill(trip)} cr"),
+    styled(" {-delivery.fuel_bill(trip)} cr"),
   ]
 }
 
