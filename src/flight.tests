@@ -107,6 +107,19 @@ test "a tow brings home a ship that's out of fuel, no faster than the beam can p
   expect (flight.position - lost.position).length() <= 0.6 * (flight.year() - lost.year())
 }
 
+test "the beam obeys relativity too, up to the step that touches" (gear: Gear, step: u16) {
+  var flight = Flight.new(Berth { station: :orchard, step, ship_years: 0.0 }, gear, :whirligig)
+  flight.start_reeling()
+  while flight.stage is not :docked {
+    before = flight
+    flight.advance()
+    speed = (flight.position - before.position).length() / 0.01
+    aged = flight.ship_years - before.ship_years
+    expect speed <= gear.catch_speed() + 1e-9
+      and aged.is_near(0.01 * (1.0 - speed * speed).sqrt(), 1e-9)
+  }
+}
+
 type Move { turn: i8, throttle: Throttle, steps: u8 }
 
 test "any flying ages the ship by the spacetime interval of each step" (gear: Gear, moves: [Move]) {
