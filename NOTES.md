@@ -14,3 +14,26 @@
 5. I could finish every job that I'm offered, with the ship and the keys that I have.
 6. Speeding up time never changes how a flight goes.
 7. I'm never stuck: an empty tank or an empty purse doesn't end the game.
+
+## Other rules that a player would notice
+- The map, its speeds and "map time" are in the frame where Orchard is at rest. The other stations fly
+  circles at 0.1c to 0.3c. Each has its own calendar, and a clock slowed by its own speed.
+- Stations are drawn with light delay but no aberration. Background stars are tinted by Doppler shift.
+- Clocks read whole hundredths of a year, rounded down. A reading equal to its limit still passes.
+- A receipt's "Loaded" readings are those at the same map time as the launch.
+- The ship carries one parcel. It leaves at rest on the map with a full tank, facing the customer's
+  image. Time stands still in dock, before the first thrust and while a box is open.
+- The board has an easy job (always peaches), a brisk one and a rush one, for three of the four nearest
+  stations. Each allows 1 to 3 years more than a good flight takes, and 1 to 2 more of shelf life.
+  "Away" is the distance to the customer's image.
+- A late parcel earns half the fee, and a spoiled one nothing. One that's on time and fresh also earns
+  a tip: the fee times the share of its shelf life that's left.
+- Fuel is billed on arrival, at 20 cr for each unit of rapidity, on credit if need be.
+- Braking pushes against the ship's course wherever the nose points, and ends at rest on the map.
+- Thrust cuts out once, when the fuel left is what it takes to stop. Thrusting again overrides that.
+- At ×1, a year on the map takes four seconds. Time drops to ×1 by itself 0.75 ly before the place to brake.
+- Only the customer catches the ship, by its true position and the ship's speed on the map. Its beam
+  uses no fuel, and pulls at the hook's catching speed.
+- A tow costs 100 cr. It's the same beam from any distance, and the parcel is judged as usual.
+- The forecast assumes a good aim and no more speed. Hiding the estimates also hides the warning of a
+  miss, but leaves the forecast, the cue to brake and the lead computer's mark.
