@@ -66,10 +66,7 @@ pub fn draw_from_dock(edit frame: Frame, game: Game, shows_estimates: Bool) {
 pub fn draw_from_ship(edit frame: Frame, current: Mission, shows_estimates: Bool, shows_all: Bool) {
   trip = current.trip
   eye = Eye { position: trip.position, year: trip.year(), momentum: trip.momentum }
-  approach = Region.around(trip.target.center(), trip.target.radius + trip.gear.catch_radius())
-  near = approach.joined(Region.around(trip.position, 1.0))
-  var plot =
-    Plot.new(frame.columns, frame.rows, if shows_all { near.joined(all_orbits()) } else { near })
+  var plot = Plot.new(frame.columns, frame.rows, flight_region(trip, shows_all))
   draw_stars(edit frame, plot, eye)
   trace_orbits(edit plot, eye)
   plot.circle(
@@ -108,6 +105,12 @@ pub fn draw_from_ship(edit frame: Frame, current: Mission, shows_estimates: Bool
   }
 
   draw_legend(edit frame, plot, shows_estimates)
+}
+
+fn flight_region(trip: Flight, shows_all: Bool) -> Region {
+  approach = Region.around(trip.target.center(), trip.target.radius + trip.gear.catch_radius())
+  near = approach.joined(Region.around(trip.position, 1.0))
+  if shows_all { near.joined(all_orbits()) } else { near }
 }
 
 fn ship_glyph(trip: Flight) -> Str {

@@ -4,6 +4,8 @@ import extra/term_ui as ui
 import extra/tui { Frame }
 import ./app { App }
 import ./flight { Flight }
+import ./relativity { Vector }
+import ./sky
 import ./view
 
 const tick_period = 40ms
@@ -48,15 +50,50 @@ pub fn Player.trip(self) -> Flight {
 // Takes a job and flies it by the dispatcher's plan, with nothing but keys. Returns the last
 // screen.
 pub fn Player.fly_by_plan(edit self, index: Size) -> Text {
+  @fly_and_look(index, (edit _) => {})
+  @screen()
+}
+
+// Calls `look` before the launch, and then every few years until the ship docks.
+fn Player.fly_and_look(edit self, index: Size, look: fn(edit Player)) {
   plan = @app.game.offers[index].plan
   _ = @press("{index + 1}")
   while @trip().heading != plan.heading { _ = @app.press(:left) }
-  _ = @press("w")
   for step in 0..5000 {
+    if step % 233 == 0 and @app.game.phase is :flying(_) { look(edit self) }
+    if step == 0 { _ = @press("w") }
     if step == plan.coast_at { _ = @press(" ") }
     if step == plan.brake_at { _ = @press("s") }
     @app.tick()
   }
+}
 
-  @screen()
+// Makes a good delivery, one that goes astray and is towed, and another good one. It calls `look`
+// at each board and receipt, and along each flight. In the first flight alone, too many clocks
+// read zero and too many places are Orchard to show a mix-up.
+pub fn Player.tour(edit self, look: fn(edit Player)) {
+  for index in 0..3 {
+    look(edit self)
+    if index == 1 { @stray_and_look(index, look) } else { @fly_and_look(index, look) }
+    expect @app.game.phase is :paid(_)
+    look(edit self)
+    _ = @press("\r")
+  }
+}
+
+fn Player.stray_and_look(edit self, index: Size, look: fn(edit Player)) {
+  _ = @press("{index + 1}AAAw++++")
+  for _ in 0..3 {
+    for _ in 0..30 { @app.tick() }
+    look(edit self)
+  }
+
+  _ = @press("ty")
+}
+
+// Where the ship is, and the step of map time, whether it's flying or in dock.
+pub fn Player.whereabouts(self) -> (Vector, Int) {
+  if @app.game.phase is :flying(current) { return (current.trip.position, current.trip.step) }
+  berth = @app.game.berth
+  (sky.true_place(berth.station, berth.step), berth.step)
 }
