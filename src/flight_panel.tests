@@ -2,6 +2,8 @@ import random
 import extra/tui { Frame }
 import ./dispatch
 import ./gear { Gear }
+import ./player { Player }
+import ./sky { written }
 
 test "the instruments never show light speed, however long the best ship thrusts" {
   gear = Gear { has_computer: true, engine: 3, tank: 3, hook: 3 }
@@ -22,4 +24,41 @@ test "the instruments never show light speed, however long the best ship thrusts
   expect frame.text().contains("0.999999969c") and frame.text().contains("Press t for a tow")
   current.tow()
   expect delivery.judge(current.job, berth, current.trip) is some(receipt) and receipt.is_spoiled
+}
+
+test "the customer's clock is seen by the light that reaches the ship" {
+  var player = Player.new(each(0..12))
+  player.tour((edit looker) => if looker.app.game.phase is :flying(current) {
+    (job, trip) = (current.job, current.trip)
+    seen = written(sky.clock_seen(job.customer, trip.position, trip.step))
+    now = written(sky.true_clock(job.customer, trip.step))
+    row = "{job.customer.title} due {written(job.due)} their clock ● {seen}"
+    expect looker.sees("{row} ○ {now}")
+    expect not looker.press("e").contains("○") and looker.sees(row)
+    _ = looker.press("e")
+  })
+}
+
+test "the parcel ages by the ship's clock, from when it was loaded" {
+  var player = Player.new(each(0..12)), loaded = 0
+  player.tour((edit looker) => if looker.app.game.phase is :flying(current) {
+    (job, trip) = (current.job, current.trip)
+    now = sky.ship_clock(trip.ship_years)
+    if not current.has_launched { loaded = now }
+    expect looker.sees("{job.cargo} aged {written(now - loaded)} of {written(job.shelf_life)} yr")
+    expect looker.sees("ship {written(now)} yr · map {written(trip.step)} yr")
+  })
+}
+
+test "the speed and the clock's rate on the screen are those of the step just flown" {
+  var player = Player.new()
+  _ = player.press("1w")
+  for _ in 0..each(0, 30, 100, 250) { player.app.tick() }
+  before = player.trip()
+  player.app.tick()
+  after = player.trip()
+
+  speed = (after.position - before.position).length() / 0.01
+  gamma = 0.01 / (after.ship_years - before.ship_years)
+  expect player.sees("Ship {words.speed_text(speed)} clock ÷{gamma.to_fixed(2)}")
 }

@@ -26,6 +26,11 @@ pub fn Player.frame(edit self) -> Frame {
 
 pub fn Player.screen(edit self) -> Text { @frame().text() }
 
+// Whether some line of the screen has these words, however they're spaced.
+pub fn Player.sees(edit self, words: Str) -> Bool {
+  @screen().lines().any(line => " {line.words().list().join(" ")} ".contains(" {words} "))
+}
+
 // Returns the screen once these keys have been typed.
 pub fn Player.press(edit self, keys: Str) -> Text {
   @session.send_keys(keys)
@@ -82,7 +87,9 @@ pub fn Player.tour(edit self, look: fn(edit Player)) {
 }
 
 fn Player.stray_and_look(edit self, index: Size, look: fn(edit Player)) {
-  _ = @press("{index + 1}AAAw++++")
+  _ = @press("{index + 1}")
+  look(edit self)
+  _ = @press("AAAw++++")
   for _ in 0..3 {
     for _ in 0..30 { @app.tick() }
     look(edit self)
