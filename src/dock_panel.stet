@@ -7,7 +7,7 @@ import ./game { Game }
 import ./words { key_row, quiet, strong, styled }
 
 pub fn rows(game: Game) -> List<List<Run>> {
-  heading = "   Cargo        For          Away  Due: their clock  Keeps: yours  Cruise  Fee"
+  heading = "   Cargo        For           Away  Due: their clock  Keeps: yours   Cruise Fee"
   var lines: List<List<Run>> = [[styled(heading, quiet)]]
   for index, offer in game.offers { lines.push(offer_row(game, index + 1, offer)) }
   lines.push(key_row([
@@ -29,11 +29,11 @@ fn offer_row(game: Game, number: Int, offer: Offer) -> List<Run> {
   [
     styled("{number}  ", strong),
     styled(job.cargo.pad_end(13)),
-    styled(job.customer.title.pad_end(10), Style { color: chart.color_of(job.customer) }),
+    styled(job.customer.title.pad_end(11), Style { color: chart.color_of(job.customer) }),
     styled("{distance.to_fixed(1)} ly".pad_start(7)),
     styled("in {years_text(time_left)} yr".pad_start(18)),
     styled("{years_text(job.shelf_life)} yr".pad_start(14)),
-    styled(words.speed_text(offer.cruise.tanh()).pad_start(8)),
-    styled("{job.fee}".pad_start(5), strong),
+    styled(words.speed_text(offer.cruise.tanh()).pad_start(9)),
+    styled("{job.fee}".pad_start(4), strong),
   ]
 }

@@ -9,7 +9,7 @@ test "the first screen has every station, and three jobs with their terms" {
 
   expect screen.contains("Bellwether [1]")
   expect screen.contains(
-    "1  Peaches      Bellwether 8.0 ly       in 12.54 yr       7.42 yr   0.84c  115"
+    "1  Peaches      Bellwether  8.0 ly       in 12.54 yr       7.42 yr    0.84c 115"
   )
 }
 

@@ -1,0 +1,73 @@
+import ./delivery { Job }
+import ./flight { Berth, Flight }
+import ./gear { Gear }
+import ./player { Player }
+import ./sky { written }
+
+fn clock_line(name: Str, start: Int, end: Int) -> Text {
+  "{name} {written(start)} {written(end)} {written(end - start)} yr"
+}
+
+fn margin(left: Int) -> Text {
+  if left >= 0 { "{written(left)} yr to spare." } else { "{written(-left)} yr over." }
+}
+
+// The lines that a receipt should have, from nothing but the job and the two ends of its flight.
+fn lines_for(job: Job, loaded: Berth, met: Berth) -> List<Text> {
+  (ship_start, ship_end) = (sky.ship_clock(loaded.ship_years), sky.ship_clock(met.ship_years))
+  (age, arrival) = (ship_end - ship_start, sky.true_clock(job.customer, met.step))
+  timing = if arrival > job.due { "LATE" } else { "ON TIME" }
+  state = if age > job.shelf_life { "SPOILED" } else { "FRESH" }
+  [
+    clock_line("Your ship's clock", ship_start, ship_end),
+    clock_line("{job.customer.title}'s clock", sky.true_clock(job.customer, loaded.step), arrival),
+    clock_line("Map time", loaded.step, met.step),
+    "{timing} Their clock read {written(arrival)}, due by {written(job.due)}: "
+      + margin(job.due - arrival),
+    "{state} Aged {written(age)} yr by your clock, limit {written(job.shelf_life)}: "
+      + margin(job.shelf_life - age),
+  ]
+}
+
+test "every receipt of a career shows the readings that decided it, and what was paid" {
+  var player = Player.new(each(0..12), (80, 40))  // The receipt leaves the status line in sight.
+  var docked = copy player.app.game, taken: Job? = none
+  player.tour((edit looker) => match copy looker.app.game.phase {
+    :choosing => docked = looker.app.game
+    :flying(current) => taken = current.job
+    :paid(_) => {
+      (met, credits) = (looker.app.game.berth, looker.app.game.credits)
+      job = taken else panic("no job was taken")
+      for line in lines_for(job, docked.berth, met) { expect looker.sees(line) }
+      expect looker.sees("Total {credits - docked.credits} cr")
+      expect looker.sees(
+        "ship {written(sky.ship_clock(met.ship_years))} yr · map {written(met.step)} yr · {credits} cr"
+      )
+    }
+  })
+}
+
+test "a receipt explains each verdict and fee, up to the last hundredth of each limit" {
+  loaded = Berth { station: :tern, step: 5000, ship_years: 20.0 }
+  var trip = Flight.new(loaded, Gear {}, :whirligig)
+  trip.tow()
+  met = Berth { station: :whirligig, step: trip.step, ship_years: trip.ship_years }
+  (lateness, overage, fee_line) = each(
+    (0, 0, "Fee 200 cr"),
+    (1, 0, "Fee (half if late) 100 cr"),
+    (0, 1, "Fee (none if spoiled) 0 cr"),
+    (1, 1, "Fee (none if spoiled) 0 cr"),
+  )
+
+  job = Job {
+    cargo: "Peaches",
+    customer: :whirligig,
+    due: sky.true_clock(:whirligig, met.step) - lateness,
+    shelf_life: sky.ship_clock(met.ship_years) - 2000 - overage,
+    fee: 200,
+  }
+
+  receipt = delivery.judge(job, loaded, trip) else panic("the tow didn't dock")
+  shown = rows(receipt).map(row => row.map(run => run.text).join("").words().list().join(" "))
+  for line in lines_for(job, loaded, met) + [fee_line] { expect shown.has(line) }
+}
