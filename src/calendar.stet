@@ -19,6 +19,9 @@ pub type Reading = Int
 
 // What a clock shows once it has counted this many years.
 pub fn reading_of(years: F64) -> Reading {
+  // It's less than a hundredth of a year behind and never ahead, apart from a float's rounding.
+  claim if years.abs() <= 1e7 { -1e-5 <= years * 100.0 - F64(result) <= 1.0 + 1e-5 }
+
   (years * 100.0).floor().to_int() else panic("a clock has run for longer than any game lasts")
 }
 

@@ -55,12 +55,18 @@ pub type Receipt {
   claim @is_late == (@clocks.customer.end > @job.due)
   claim @is_spoiled == (@clocks.ship.end - @clocks.ship.start > @job.shelf_life)
 
+  // The verdicts are the reason for its fee and tip.
+  claim @fee == if @is_spoiled { 0 } else if @is_late { @job.fee / 2 } else { @job.fee }
+  claim if @is_spoiled or @is_late { @tip == 0 }
+
 // Judges the delivery of a parcel that was loaded at `berth`, or returns none if the ship isn't
 // docked with the customer.
 pub fn judge(job: Job, berth: Berth, trip: Flight) -> Receipt? {
   claim (result is not none) == (trip.stage is :docked and trip.target == job.customer)
   claim if result is some(receipt) {
     receipt.job == job
+      and receipt.clocks.map == Span { start: berth.step, end: trip.step }
+      and receipt.clocks.customer.start == job.customer.clock(berth.step)
       and receipt.clocks.customer.end == job.customer.clock(trip.step)
       and receipt.clocks.ship.start == calendar.reading_of(berth.ship_years)
       and receipt.clocks.ship.end == calendar.reading_of(trip.ship_years)

@@ -27,6 +27,9 @@ pub fn Momentum.gamma(self) -> F64 { (1.0 + @x * @x + @y * @y).sqrt() }
 pub fn Momentum.speed(self) -> F64 {
   claim 0.0 <= result < 1.0
 
+  // The speed that the pilot is shown is the one at which the ship moves.
+  claim (result * result - squared_speed(@pace())).abs() <= 1e-14
+
   (@x * @x + @y * @y).sqrt() / @gamma()
 }
 
@@ -59,8 +62,12 @@ pub fn Momentum.pace(self) -> Pace {
 
 // The traveler is slower than light, and its clock runs forward at √(1 − v²) of the map's rate.
 pub spec fn is_lawful(pace: Pace) -> Bool {
-  speed_squared = pace.velocity.x * pace.velocity.x + pace.velocity.y * pace.velocity.y
+  speed_squared = squared_speed(pace)
   speed_squared < 1.0
     and 0.0 < pace.aging <= 1.0
     and (pace.aging * pace.aging + speed_squared - 1.0).abs() <= 1e-14
+}
+
+spec fn squared_speed(pace: Pace) -> F64 {
+  pace.velocity.x * pace.velocity.x + pace.velocity.y * pace.velocity.y
 }

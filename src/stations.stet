@@ -27,7 +27,16 @@ pub fn Station.position(self, year: F64) -> Vector {
 }
 
 // What the station's own clock reads at this step. A station moves, so its clock runs slow too.
-pub fn Station.clock(self, step: Step) -> Reading { @clock_after(F64(step)) }
+pub fn Station.clock(self, step: Step) -> Reading {
+  // It has gained √(1 − v²) of the map's time, rounded down to a hundredth of a year.
+  claim if 0 <= step <= 1_000_000_000 {
+    gained = F64(result - @first_year * 100)
+    exact = F64(step) * (1.0 - @speed * @speed).sqrt()
+    -1e-5 <= exact - gained <= 1.0 + 1e-5
+  }
+
+  @clock_after(F64(step))
+}
 
 // What that clock appears to read, by the light that reaches `observer` in the year `now`.
 pub fn Station.clock_seen(self, observer: Vector, now: F64) -> Reading {
