@@ -23,6 +23,7 @@ pub type Mission {
   pub readonly has_launched: Bool = false,
   pub readonly warp: Warp = 1,
 }
+  claim @trip.target == @job.customer
 
 pub fn Mission.new(offer: Offer, berth: Berth, gear: Gear) -> Mission {
   Mission {
