@@ -49,6 +49,13 @@ pub type Flight {
     identical(@position, @target.position(calendar.years_at(@step)))
   }
 
+  // The ship moves and ages only in the steps of `advance`, and a tow is made of those.
+  claim every method except [advance, tow] {
+    @step == old @step
+      and identical(@ship_years, old @ship_years)
+      and identical(@position, old @position)
+  }
+
 // The ship starts at rest on the map with a full tank, facing where the target appears to be.
 pub fn Flight.new(berth: Berth, gear: Gear, target: Station) -> Flight {
   year = calendar.years_at(berth.step)
@@ -120,16 +127,39 @@ spec fn is_next_step(before: Flight, after: Flight) -> Bool {
       or identical(after.position, before.position + pace.velocity * 0.01))
 }
 
+// The flight one step later, for claims. To a proof, it's none if that step panics.
+pub fn Flight.advanced(self) -> Flight? {
+  var next = copy self
+  next.advance()
+  next
+}
+
+// The flight after so many steps in which the pilot does nothing.
+pub spec fn after_steps(trip: Flight, steps: Int) -> Flight? {
+  if steps <= 0 { trip } else { (try after_steps(trip, steps - 1)).advanced() }
+}
+
 // Has the target reel the ship in from wherever it is. The clocks run all the way.
 pub fn Flight.tow(edit self) {
   claim @stage is :docked
+  claim identical(after_steps(under_tow(old self), @step - old @step), some(self))
 
   if @stage is :flying {
     @was_towed = true
     @start_reeling()
   }
 
-  while @stage is not :docked { @advance() }
+  while @stage is not :docked {
+    invariant @step >= old @step
+    invariant identical(after_steps(under_tow(old self), @step - old @step), some(self))
+
+    @advance()
+  }
+}
+
+spec fn under_tow(trip: Flight) -> Flight {
+  if trip.stage is not :flying { return trip }
+  Flight { ..trip, stage: :reeling, throttle: :coast, was_towed: true }
 }
 
 fn Flight.can_be_caught(self) -> Bool {

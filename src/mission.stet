@@ -46,14 +46,36 @@ pub fn Mission.set_throttle(edit self, throttle: Throttle) {
 
 pub fn Mission.tow(edit self) { @trip.tow() }
 
-pub fn Mission.speed_up_time(edit self) { @warp = min(@warp * 2, max_warp) }
+pub fn Mission.speed_up_time(edit self) {
+  claim identical(self, Mission { ..old self, warp: @warp })
 
-pub fn Mission.slow_down_time(edit self) { @warp = max(@warp / 2, 1) }
+  @warp = min(@warp * 2, max_warp)
+}
+
+pub fn Mission.slow_down_time(edit self) {
+  claim identical(self, Mission { ..old self, warp: @warp })
+
+  @warp = max(@warp / 2, 1)
+}
 
 pub fn Mission.tick(edit self) {
+  // At any speed of time, a tick is a whole number of the same plain steps.
+  claim if @has_launched {
+    steps = @trip.step - old @trip.step
+    steps <= old @warp
+      and (steps >= 1 or old @trip.stage is :docked)
+      and identical(flight.after_steps(old @trip, steps), some(@trip))
+  } else {
+    identical(self, old self)
+  }
+
   if not @has_launched { return }
   var was_near = @is_near_braking()
-  for _ in 0..@warp {
+  for done in 0..@warp {
+    invariant 0 <= @trip.step - old @trip.step <= done
+    invariant done == 0 or @trip.step > old @trip.step or old @trip.stage is :docked
+    invariant identical(flight.after_steps(old @trip, @trip.step - old @trip.step), some(@trip))
+
     @trip.advance()
     is_near = @is_near_braking()
     if is_near and not was_near {
