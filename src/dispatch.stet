@@ -61,6 +61,10 @@ pub fn replan(offers: [Offer], berth: Berth, gear: Gear) -> List<Offer> {
 
 // Flies the offer's plan, and says whether the parcel arrives on time and fresh, at a profit.
 pub fn can_finish(offer: Offer, berth: Berth, gear: Gear) -> Bool {
+  claim flown(Flight.new(berth, gear, offer.job.customer), offer.plan, offer.plan.duration())
+      is some(trip)
+    and result == is_good_delivery(offer.job, berth, trip)
+
   trip = fly(Flight.new(berth, gear, offer.job.customer), offer.plan)
   delivery.judge(offer.job, berth, trip) is some(receipt)
     and not receipt.is_late
@@ -68,12 +72,43 @@ pub fn can_finish(offer: Offer, berth: Berth, gear: Gear) -> Bool {
     and receipt.profit() > 0
 }
 
+// The ship is docked with the customer by the deadline on their clock, within the shelf life on its
+// own, and the receipt pays more than it charges.
+pub spec fn is_good_delivery(job: Job, berth: Berth, trip: Flight) -> Bool {
+  age = calendar.reading_of(trip.ship_years) - calendar.reading_of(berth.ship_years)
+  trip.stage is :docked
+    and trip.target == job.customer
+    and job.customer.clock(trip.step) <= job.due
+    and age <= job.shelf_life
+    and delivery.judge(job, berth, trip) is some(receipt)
+    and receipt.fee + receipt.tip > receipt.fuel_bill + receipt.tow_bill
+}
+
+// A flight after so many steps of a plan. The pilot touches only the heading and the throttle.
+pub spec fn flown(start: Flight, plan: Plan, steps: Int) -> Flight? {
+  if steps <= 0 { return start.turned_to(plan.heading).with_throttle(:thrust) }
+  (trip, step) = (try flown(start, plan, steps - 1), steps - 1)
+  if step == plan.brake_at {
+    trip.with_throttle(:brake).advanced()
+  } else if step == plan.coast_at and step < plan.brake_at {
+    trip.with_throttle(:coast).advanced()
+  } else {
+    trip.advanced()
+  }
+}
+
+// How many steps a plan is given to dock. It takes as long to stop as it did to speed up.
+pub fn Plan.duration(self) -> Step { @brake_at + @coast_at + patience }
+
 fn fly(take start: Flight, plan: Plan) -> Flight {
+  claim identical(flown(old start, plan, plan.duration()), some(result))
+
   var trip = start
   trip.turn(plan.heading - trip.heading)
   trip.set_throttle(:thrust)
-  braking_steps = plan.coast_at  // It takes as long to stop as it did to speed up.
-  for step in 0..(plan.brake_at + braking_steps + patience) {
+  for step in 0..plan.duration() {
+    invariant identical(flown(old start, plan, step), some(trip))
+
     // A short run goes straight from thrusting to braking.
     if step == plan.coast_at and step < plan.brake_at { trip.set_throttle(:coast) }
     if step == plan.brake_at { trip.set_throttle(:brake) }

@@ -87,6 +87,13 @@ pub fn Flight.set_throttle(edit self, throttle: Throttle) {
   if @stage is :flying { @throttle = throttle }
 }
 
+// All that those two controls may change, for claims about what a pilot can do.
+pub spec fn Flight.turned_to(self, heading: Heading) -> Flight { Flight { ..self, heading } }
+
+pub spec fn Flight.with_throttle(self, throttle: Throttle) -> Flight {
+  if @stage is :flying { Flight { ..self, throttle } } else { self }
+}
+
 pub fn Flight.has_fuel_to_stop(self) -> Bool { @fuel >= @momentum.rapidity() }
 
 // Lets one step of map time pass, unless the flight is over.
