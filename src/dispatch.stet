@@ -35,7 +35,7 @@ const patience = 5 * steps_per_year
 
 // Returns a job of each urgency, each for a different customer.
 pub fn post_offers(berth: Berth, gear: Gear, edit rng: Rng) -> List<Offer> {
-  claim every offer in result { can_finish(offer, berth, gear) }
+  claim every offer in result { is_finishable(offer, berth, gear) }
 
   var customers = nearest_stations(berth.station)
   rng.shuffle(edit customers)
@@ -49,7 +49,7 @@ pub fn post_offers(berth: Berth, gear: Gear, edit rng: Rng) -> List<Offer> {
 
 // Plans the same jobs for a ship with this gear, and drops any that it couldn't finish.
 pub fn replan(offers: [Offer], berth: Berth, gear: Gear) -> List<Offer> {
-  claim every offer in result { can_finish(offer, berth, gear) }
+  claim every offer in result { is_finishable(offer, berth, gear) }
 
   offers
     .map(offer => Offer {
@@ -61,9 +61,7 @@ pub fn replan(offers: [Offer], berth: Berth, gear: Gear) -> List<Offer> {
 
 // Flies the offer's plan, and says whether the parcel arrives on time and fresh, at a profit.
 pub fn can_finish(offer: Offer, berth: Berth, gear: Gear) -> Bool {
-  claim flown(Flight.new(berth, gear, offer.job.customer), offer.plan, offer.plan.duration())
-      is some(trip)
-    and result == is_good_delivery(offer.job, berth, trip)
+  claim result == is_finishable(offer, berth, gear)
 
   trip = fly(Flight.new(berth, gear, offer.job.customer), offer.plan)
   delivery.judge(offer.job, berth, trip) is some(receipt)
@@ -72,9 +70,16 @@ pub fn can_finish(offer: Offer, berth: Berth, gear: Gear) -> Bool {
     and receipt.profit() > 0
 }
 
+// Following the offer's plan, from this berth and with this gear, ends in a good delivery.
+pub spec fn is_finishable(offer: Offer, berth: Berth, gear: Gear) -> Bool {
+  start = Flight.new(berth, gear, offer.job.customer)
+  flown(start, offer.plan, offer.plan.duration()) is some(trip)
+    and is_good_delivery(offer.job, berth, trip)
+}
+
 // The ship is docked with the customer by the deadline on their clock, within the shelf life on its
 // own, and the receipt pays more than it charges.
-pub spec fn is_good_delivery(job: Job, berth: Berth, trip: Flight) -> Bool {
+spec fn is_good_delivery(job: Job, berth: Berth, trip: Flight) -> Bool {
   age = calendar.reading_of(trip.ship_years) - calendar.reading_of(berth.ship_years)
   trip.stage is :docked
     and trip.target == job.customer

@@ -21,7 +21,8 @@ pub type Game {
   pub readonly deliveries: Int = 0,
   rng: Rng,
 }
-  claim every offer in @offers { dispatch.can_finish(offer, @berth, @gear) }
+  claim every offer in @offers { dispatch.is_finishable(offer, @berth, @gear) }
+  claim @offers.size <= 3
 
   // Every change to a game keeps these rules, including any that's added later.
   claim every method { starts_fairly(old self, self) }

@@ -69,6 +69,8 @@ pub fn Mission.tick(edit self) {
     identical(self, old self)
   }
 
+  claim @warp == old @warp or @warp == 1
+
   if not @has_launched { return }
   var was_near = @is_near_braking()
   for done in 0..@warp {

@@ -1,0 +1,146 @@
+// The proof that a player can finish any job on the board. The game never calls this. It's a player
+// who has nothing but the keys and the passing of time, and who types the dispatcher's plan.
+import extra/tui { Key }
+import ./app { App }
+import ./delivery { Job }
+import ./dispatch { Offer }
+import ./flight { Flight, Heading, Throttle, notches }
+import ./game { Game }
+
+const job_keys: [Key; 3] = [:char('1'), :char('2'), :char('3')]
+
+pub fn deliver(edit app: App, index: Size) {
+  require app.game.phase is :choosing and app.dialog is none and index < app.game.offers.size
+
+  // In any game, each job on the board ends on time, fresh and at a profit.
+  claim app.game.phase is :paid(receipt)
+    and receipt.job == (old app).game.offers[index].job
+    and not receipt.is_late
+    and not receipt.is_spoiled
+    and app.game.credits > (old app).game.credits
+
+  Offer { job, plan, .. } = copy app.game.offers[index]
+  spec docked = app.game
+  spec start = Flight.new(docked.berth, docked.gear, job.customer)
+  prove dispatch.is_finishable(docked.offers[index], docked.berth, docked.gear)
+  take_job(edit app, index)
+  launch(edit app, plan.heading)
+  for step in 0..plan.duration() {
+    // The player's flight is the trial pilot's, step for step.
+    invariant dispatch.flown(start, plan, step) is some(trip)
+      and keeps_pace(app.game, docked, job, trip)
+    invariant is_playing(app)
+
+    if step == plan.brake_at {
+      work_throttle(edit app, :brake)
+    } else if step == plan.coast_at and step < plan.brake_at {
+      work_throttle(edit app, :coast)
+    }
+
+    wait_a_tick(edit app)
+  }
+}
+
+fn take_job(edit app: App, index: Size) {
+  proved require app.game.phase is :choosing and app.dialog is none and index < app.game.offers.size
+  spec docked = old app.game
+  spec job = docked.offers[index].job
+  claim is_playing(app)
+  claim has_in_hand(app.game, docked, job, Flight.new(docked.berth, docked.gear, job.customer))
+
+  prove index < job_keys.size  // Every job has a key.
+  _ = app.press(job_keys[index])
+}
+
+// Turns left until the nose is on this heading, and thrusts.
+fn launch(edit app: App, heading: Heading) {
+  proved require is_playing(app)
+  proved require app.game.phase is :flying(taken)
+    and taken.warp == 1
+    and taken.trip.stage is :flying
+  claim is_playing(app)
+  claim old app.game.phase is :flying(taken)
+    and keeps_pace(
+      app.game,
+      old app.game,
+      taken.job,
+      taken.trip.turned_to(heading).with_throttle(:thrust),
+    )
+
+  :flying(taken) = copy app.game.phase else return
+  first = taken.trip.heading
+  for turns in 0..(heading - first).floor_mod(notches) {
+    invariant is_playing(app)
+    invariant has_in_hand(
+      app.game,
+      old app.game,
+      taken.job,
+      taken.trip.turned_to((first + turns).floor_mod(notches)),
+    )
+
+    _ = app.press(:left)
+  }
+
+  _ = app.press(key_for(:thrust))
+}
+
+table key_for(throttle: Throttle) -> Key {
+  :thrust => :up
+  :coast  => :char(' ')
+  :brake  => :down
+}
+
+fn work_throttle(edit app: App, throttle: Throttle) {
+  proved require is_playing(app) and (is_under_way(app.game) or app.game.phase is :paid(_))
+  claim is_playing(app)
+  claim if old app.game.phase is :flying(was) {
+    keeps_pace(app.game, old app.game, was.job, was.trip.with_throttle(throttle))
+  } else {
+    identical(app.game, old app.game)
+  }
+
+  _ = app.press(key_for(throttle))
+}
+
+fn wait_a_tick(edit app: App) {
+  proved require is_playing(app) and (is_under_way(app.game) or app.game.phase is :paid(_))
+  claim is_playing(app)
+  claim if old app.game.phase is :flying(was) {
+    was.trip.advanced() is some(next) and keeps_pace(app.game, old app.game, was.job, next)
+  } else {
+    identical(app.game, old app.game)
+  }
+
+  app.tick()
+}
+
+spec fn is_playing(app: App) -> Bool { app.dialog is none and not app.is_paused }
+
+spec fn is_under_way(game: Game) -> Bool {
+  game.phase is :flying(current)
+    and current.has_launched
+    and current.warp == 1
+    and current.trip.stage is not :docked
+}
+
+// The game is flying this job, its ship is just as `trip` is, and it hasn't docked since `earlier`.
+spec fn has_in_hand(game: Game, earlier: Game, job: Job, trip: Flight) -> Bool {
+  game.phase is :flying(current)
+    and current.job == job
+    and current.warp == 1
+    and identical(current.trip, trip)
+    and identical(game.berth, earlier.berth)
+    and game.credits == earlier.credits
+}
+
+// The game is flying this trip, or has paid for it if it's over.
+spec fn keeps_pace(game: Game, earlier: Game, job: Job, trip: Flight) -> Bool {
+  if trip.stage is :docked {
+    game.phase is :paid(receipt)
+      and delivery.judge(job, earlier.berth, trip) == receipt
+      and game.credits
+        == earlier.credits + receipt.fee + receipt.tip - receipt.fuel_bill - receipt.tow_bill
+  } else {
+    has_in_hand(game, earlier, job, trip) and is_under_way(game)
+  }
+}
