@@ -1,3 +1,5 @@
+import ./shop { Part }
+
 const start = Berth { station: :orchard, step: 0, ship_years: 0.0 }
 
 fn offers_at(berth: Berth, gear: Gear, seed: Int) -> List<Offer> {
@@ -13,6 +15,20 @@ test "there are always three jobs" (station: Station, step: u32, gear: Gear, see
   offers = offers_at(berth_at(station, step), gear, seed)
   customers = Set.of(offers.map(offer => offer.job.customer))
   expect offers.size == 3 and customers.size == 3 and not customers.has(station)
+}
+
+// An empty board would end the game, since time stands still in dock.
+test "every ship has three jobs at every station, and keeps them through its next upgrade" {
+  station = each(Station.all)
+  for code in 0..64 {
+    gear = Gear { engine: code % 4, tank: code / 4 % 4, hook: code / 16 }
+    berth = berth_at(station, 997 * code)
+    offers = offers_at(berth, gear, 64 * Int(station) + code)
+    expect offers.size == 3
+    for upgrade in Part.all.filter_map(part => part.upgrade(gear)) {
+      expect replan(offers, berth, upgrade.gear).size == 3
+    }
+  }
 }
 
 // The step at which a pilot who follows the plan's aim and thrust is told to brake. There's no

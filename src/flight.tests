@@ -107,6 +107,30 @@ test "a tow brings home a ship that's out of fuel, no faster than the beam can p
   expect (flight.position - lost.position).length() <= 0.6 * (flight.year() - lost.year())
 }
 
+// The beam gains on the station by the difference of their speeds, or more.
+fn expect_tow_to_end(edit flight: Flight) {
+  distance = (flight.target_position() - flight.position).length()
+  closing_speed = flight.gear.catch_speed() - flight.target.speed.abs()
+  expect closing_speed > 0.29
+  flight.start_reeling()
+  flight.hold(:coast, calendar.steps_in(distance / closing_speed) + 2)
+  expect flight.stage is :docked
+}
+
+test "a tow ends, from anywhere" (gear: Gear, target: Station, step: u32, x: i8, y: i8) {
+  var flight = Flight.new(Berth { station: :orchard, step, ship_years: 0.0 }, gear, target)
+  flight.position = vec2(F64(x), F64(y)) / 4.0
+  expect_tow_to_end(edit flight)
+}
+
+test "a tow ends after five minutes of flying away at the fastest speed of time" {
+  var flight = leaving_orchard()
+  flight.target = :whirligig
+  flight.hold(:thrust, 5 * 60 * 25 * 16)
+  expect flight.position.length() > 1000.0
+  expect_tow_to_end(edit flight)
+}
+
 test "the beam obeys relativity too, up to the step that touches" (gear: Gear, step: u16) {
   var flight = Flight.new(Berth { station: :orchard, step, ship_years: 0.0 }, gear, :whirligig)
   flight.start_reeling()

@@ -1,5 +1,5 @@
-// The proof that a player can finish any job on the board. The game never calls this. It's a player
-// who has nothing but the keys and the passing of time, and who types the dispatcher's plan.
+// The proofs that a player can always get back to the board, and finish any job on it. The game
+// never calls this. It's a player who has nothing but the keys and the passing of time.
 import extra/tui { Key }
 import ./app { App }
 import ./delivery { Job }
@@ -9,6 +9,18 @@ import ./game { Game }
 
 const job_keys: [Key; 3] = [:char('1'), :char('2'), :char('3')]
 
+// Closes any box, calls a tow if the ship is in flight, and dismisses the receipt.
+pub fn return_to_board(edit app: App) {
+  // It needs no fuel and no money. That the tow comes to an end is only tested.
+  claim app.game.phase is :choosing and app.dialog is none
+
+  _ = app.press(:escape)
+  _ = app.press(:char('t'))
+  _ = app.press(:char('y'))
+  _ = app.press(:enter)
+}
+
+// Takes a job, and types the dispatcher's plan for it.
 pub fn deliver(edit app: App, index: Size) {
   require app.game.phase is :choosing and app.dialog is none and index < app.game.offers.size
 

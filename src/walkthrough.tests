@@ -13,3 +13,22 @@ test "the walkthrough finishes each job as the ship is upgraded" {
 
   expect app.game.deliveries == 24 and app.game.gear.engine >= 2 and app.game.gear.tank >= 2
 }
+
+test "a courier who is in debt and adrift with an empty tank can get back, and earn" {
+  var app = App.new(each(0..4))
+  _ = app.press(:enter)
+  for _ in 0..2 {
+    for key in "1AAAw++++".chars { _ = app.press(:char(key)) }
+    while app.game.phase is :flying(current) and current.trip.fuel > 0.0 {
+      _ = app.press(:up)
+      app.tick()
+    }
+
+    expect app.game.phase is :flying(_)
+    return_to_board(edit app)
+  }
+
+  expect app.game.credits == -400 and app.game.offers.size == 3
+  deliver(edit app, 0)
+  expect app.game.credits > -400
+}
