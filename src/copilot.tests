@@ -73,19 +73,20 @@ test "a ship that flies the wrong way is told to turn back, and then to call a t
 }
 
 test "the outlook improves with speed, and is close to the receipt" {
-  var current = mission_from(start, 0, 7)
-  expect outlook(current, start) is none
+  berth = each(start, Berth { station: :orchard, step: 5000, ship_years: 20.0 })
+  var current = mission_from(berth, 0, 7)
+  expect outlook(current, berth) is none
   current.face(expected(current).meeting)
   thrust_for(edit current, 20)
-  expect outlook(current, start) is some(slow) and slow.freshness < 0 and slow.time_to_spare < 0
+  expect outlook(current, berth) is some(slow) and slow.freshness < 0 and slow.time_to_spare < 0
 
   thrust_for(edit current, 60)
-  forecast = outlook(current, start) else panic("the ship is moving")
+  forecast = outlook(current, berth) else panic("the ship is moving")
   current.set_throttle(:coast)
   while advise(current, true) is :brake_in(_) { current.tick() }
   current.set_throttle(:brake)
   for _ in 0..400 { current.tick() }
-  receipt = delivery.judge(current.job, start, current.trip) else panic("it didn't dock")
+  receipt = delivery.judge(current.job, berth, current.trip) else panic("it didn't dock")
   expect (current.job.due - receipt.clocks.customer.end - forecast.time_to_spare).abs() < 40
   expect (current.job.shelf_life - receipt.clocks.ship.elapsed() - forecast.freshness).abs() < 40
 }

@@ -62,3 +62,24 @@ test "the speed and the clock's rate on the screen are those of the step just fl
   gamma = 0.01 / (after.ship_years - before.ship_years)
   expect player.sees("Ship {words.speed_text(speed)} clock ÷{gamma.to_fixed(2)}")
 }
+
+test "each reading of the customer's clock turns red when it passes the deadline, and no sooner" {
+  var player = Player.new()
+  _ = player.press("1ws")  // The clocks run, and the ship stays where it is.
+  var verdicts = Set<(Bool, Bool)>()
+  for _ in 0..30 {
+    for _ in 0..100 { player.app.tick() }
+    :flying(current) = player.app.game.phase else panic("the ship is in dock")
+    (job, trip) = (current.job, current.trip)
+    seen = sky.clock_seen(job.customer, trip.position, trip.step)
+    now = sky.true_clock(job.customer, trip.step)
+    row = rows(current, player.app.game.berth, true)[3]
+    for reading in [seen, now] {
+      expect row.has(styled(written(reading), if reading > job.due { bad } else { plain }))
+    }
+
+    verdicts.add((seen > job.due, now > job.due))
+  }
+
+  expect verdicts.size == 3  // Neither is late, then only the estimate, and then both.
+}

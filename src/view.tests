@@ -1,4 +1,6 @@
+import ./flight
 import ./player { Player }
+import ./sky
 
 test "the first screen has every station, and three jobs with their terms" {
   var player = Player.new()
@@ -26,6 +28,17 @@ test "a job starts with the nose on the old image, and f faces the estimate if t
   expect player.trip().heading != at_image
   _ = player.press("ef")
   expect player.trip().heading == at_image
+}
+
+test "every job of a career starts with the nose on the customer's image" {
+  var player = Player.new(each(0..4))
+  for index in 0..3 {
+    _ = player.press("{index + 1}")
+    trip = player.trip()
+    to_image = sky.image(trip.target, trip.position, trip.step) - trip.position
+    expect trip.heading == flight.heading_along(to_image)
+    _ = player.press("ty\r")
+  }
 }
 
 test "the arrows and their letters turn the nose, and further with Shift" {
@@ -76,6 +89,7 @@ test "a pilot who aims at the old image is warned of a miss" {
   var player = Player.new()
   _ = player.press("1w")
   expect player.wait(20).contains("ly. Turn right (→) of your course")
+  expect not player.press("e").contains("You'll miss")
 }
 
 test "+ speeds up time, - slows it and p stops it" {
