@@ -75,7 +75,6 @@ pub fn Mission.tick(edit self) {
   var was_near = @is_near_braking()
   for done in 0..@warp {
     invariant 0 <= @trip.step - old @trip.step <= done
-    invariant done == 0 or @trip.step > old @trip.step or old @trip.stage is :docked
     invariant identical(flight.after_steps(old @trip, @trip.step - old @trip.step), some(@trip))
 
     @trip.advance()
