@@ -25,6 +25,13 @@ pub type Mission {
 }
   claim @trip.target == @job.customer
 
+  // Only passing time or a tow moves the ship or its clock.
+  claim every method except [tick, tow] {
+    @trip.step == old @trip.step
+      and identical(@trip.ship_years, old @trip.ship_years)
+      and identical(@trip.position, old @trip.position)
+  }
+
 pub fn Mission.new(offer: Offer, berth: Berth, gear: Gear) -> Mission {
   Mission {
     job: offer.job,
