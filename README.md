@@ -36,29 +36,50 @@ To try it with `--seed 7`: press Enter, 1, f, → four times and ↑. Press Spac
 "BRAKE NOW".
 
 ## What's proved
-- The ship's speed is below light's. In every step of a flight its clock gains √(1 − v²) of the map's
-  time, to within rounding, and it moves at that same v. For the step that ends in dock, how far it
-  moves is only tested.
-- A docked ship is at its station's true position, and there's a receipt only for a ship that's docked
-  with the job's customer.
-- A receipt is late exactly when the customer's clock at that meeting is past the deadline, and
-  spoiled exactly when the ship's clock has gained more than the shelf life since loading. It holds
-  the readings that decided both.
-- A parcel that's on time and fresh earns the whole fee, and no fee or tip is negative.
-- Buying an upgrade never puts you in debt, or takes money and leaves the ship as it was.
+Each proof is about calls that return, so none rules out a panic or a loop that never ends.
+
+- **Speed and the ship's clock.** The ship's speed is below light's. In every step of a flight its
+  clock gains √(1 − v²) of the map's time, to within rounding, and it moves at that same v. For the
+  step that ends in dock, how far it moves is only tested. No control moves the ship or its clock
+  except by such steps, and the clock carries over from one flight to the next.
+- **Faster time.** At any speed of time, a tick is a whole number of those same steps, and changing
+  the speed changes nothing else. A tow is made of them too.
+- **Readings.** A clock reads its time rounded down to a hundredth of a year, and a station's clock
+  gains √(1 − v²) of the map's time, for the speed in its table. Both hold to within a float's
+  rounding, for the first ten million years. That a station flies at that speed is only tested.
+- **The meeting.** A docked ship is at its station's true position. There's a receipt only for a ship
+  that's docked with the job's customer, and it's for the very step at which it docked.
+- **The verdict.** A receipt is late exactly when the customer's clock at that meeting is past the
+  deadline, and spoiled exactly when the ship's clock has gained more than the shelf life since
+  loading. It holds the readings that decided both. How it's printed is only tested.
+- **The job.** A flight starts from your berth with a job from the board. Once it's launched, you keep
+  that job on the same terms until its receipt, which reads the clocks from that berth.
+- **Money.** A parcel earns the whole fee, half if it's late, and nothing if it's spoiled. A tip is
+  never negative, and a late or spoiled parcel gets none. Your purse changes by just what the receipt
+  says, and otherwise only by buying an upgrade, which costs its price and never puts you in debt.
+  The amounts of the tip and the bills are only tested.
+- **Getting back.** From any state of the game, Esc, t, y and Enter bring you to the board, whatever
+  your fuel or money. That the tow ends, and that the board has jobs, are only tested.
 
 ## What's checked as it runs
-- Every job on the board has just been flown by a trial pilot, from your berth with your gear and your
-  controls, and arrived on time, fresh and at a profit. It's proved that no offer skips this check.
+- Every job on the board has just been flown by a trial pilot, from your berth with your gear, and a
+  job that fails is dropped. It's proved that no offer skips this check, and that passing it is
+  enough: if you press the job's number, ←, ↑, Space and ↓ at the trial pilot's steps, you get a
+  receipt that's on time, fresh and at a profit. That proof is in src/walkthrough.stet. It's for a
+  pilot with perfect timing, and starts from keys that the terminal has already decoded.
 - The proof about speed holds for a gamma up to 100,000, which is checked at each step. The largest
   tank, burned dry in a test, reaches about 4,000.
 
 ## What's only tested
-- Where stations are and are seen, how fast their clocks run, and rounding a clock to its reading.
-- That the game judges each flight from the berth where it began, and that the trial pilot turns
-  down jobs that can't be done.
+- Where stations are and are seen. Through careers of three deliveries, the screen is compared with a
+  separate model of light delay: each station's marks, name, tail and ring, the customer's clock, and
+  the board's distances.
+- In those same careers, the board's terms, the parcel's age, the status line and each receipt's
+  readings and reasons.
+- That the screen never rounds a speed up to light's.
 - Thrust, braking and fuel, against the equations of a relativistic rocket.
-- That there are always three jobs, that they can be flown from the keyboard by a pilot who is a little
-  late on the keys, and that an upgrade loses none of them.
-- That speeding up time changes nothing, and that a tow always gets you back to a job.
-- The forecasts, the advice, and all that's drawn, including the receipt's wording.
+- That there are always three jobs, that a pilot who is a little late on the keys can fly them, and
+  that an upgrade loses none of them. An empty board would end the game, so this is tried for every
+  engine, tank and hook at every station.
+- That a tow ends, and that steering has the same effect at any speed of time.
+- The forecasts, the advice, and all else that's drawn.
