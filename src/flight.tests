@@ -56,6 +56,13 @@ test "thrust cuts out with half of the tank left to brake with" {
   expect flight.throttle is :coast and flight.fuel.is_near(2.5, 0.01)
 }
 
+test "the fuel that's left when thrust cuts out is enough to stop" {
+  var flight = leaving_orchard(Gear { engine: 3 })
+  flight.hold(:thrust, 1000)
+  flight.hold(:brake, 1000)
+  expect flight.momentum == at_rest
+}
+
 test "the nose turns all the way around" {
   var flight = leaving_orchard()
   flight.turn(-1)
