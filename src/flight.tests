@@ -169,3 +169,17 @@ test "any flying ages the ship by the spacetime interval of each step" (gear: Ge
     }
   }
 }
+
+test "a pilot who never overrides the cut-out can always stop" (gear: Gear, moves: [Move]) {
+  var flight = leaving_orchard(gear)
+  flight.position = vec2(0.0, 1000.0)  // No station is near enough to catch the ship.
+  for move in moves.first_items(20) {
+    flight.turn(move.turn)
+    flight.hold(move.throttle, move.steps)
+    has_cut_out = move.throttle is :thrust and flight.throttle is :coast
+    if has_cut_out { break }
+  }
+
+  flight.hold(:brake, 5000)
+  expect flight.momentum == at_rest
+}
