@@ -43,6 +43,7 @@ pub type Flight {
   pub readonly fuel: F64,
   pub readonly stage: Stage = :flying,
   pub readonly was_towed: Bool = false,
+  has_cut_out: Bool = false,
 }
   // A docked ship is where its station really is, and not where that's seen or nearly so.
   claim if @stage is :docked {
@@ -93,8 +94,6 @@ pub spec fn Flight.turned_to(self, heading: Heading) -> Flight { Flight { ..self
 pub spec fn Flight.with_throttle(self, throttle: Throttle) -> Flight {
   if @stage is :flying { Flight { ..self, throttle } } else { self }
 }
-
-pub fn Flight.has_fuel_to_stop(self) -> Bool { @fuel >= @momentum.rapidity() }
 
 // Lets one step of map time pass, unless the flight is over.
 pub fn Flight.advance(edit self) {
@@ -191,12 +190,16 @@ fn Flight.run_engine(edit self) {
   if @fuel <= 0.0 { @throttle = :coast }
 }
 
-// The engine cuts out once, as it starts on the fuel that's needed to stop. The pilot may go on.
+// The engine cuts out once, just short of the fuel that's needed to stop. The pilot may go on.
 fn Flight.thrust(edit self, burn: F64) {
-  could_stop = @has_fuel_to_stop()
-  @momentum = @momentum.boosted(direction_of(@heading), burn)
-  @fuel -= burn
-  if could_stop and not @has_fuel_to_stop() { @throttle = :coast }
+  boosted = @momentum.boosted(direction_of(@heading), burn)
+  if not @has_cut_out and @fuel - burn < boosted.rapidity() {
+    @has_cut_out = true
+    @throttle = :coast
+  } else {
+    @momentum = boosted
+    @fuel -= burn
+  }
 }
 
 // Braking pushes against the ship's course, wherever the nose points, and ends at rest.
