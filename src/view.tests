@@ -92,6 +92,20 @@ test "a pilot who aims at the old image is warned of a miss" {
   expect not player.press("e").contains("You'll miss")
 }
 
+test "a pilot who runs dry in the customer's path isn't sent for a tow" {
+  var player = Player.new()
+  for (keys, ticks) in [("1fddddddw", 533), ("s", 320), ("fw", 5)] {
+    _ = player.press(keys)
+    for _ in 0..ticks { player.app.tick() }
+  }
+
+  expect player.trip().fuel == 0.0 and player.trip().stage is :flying
+  stranded = player.screen()
+  for _ in 0..250 { player.app.tick() }
+  expect player.sees("ON TIME") and player.sees("FRESH")
+  expect not stranded.contains("enough fuel left to dock")
+}
+
 test "+ speeds up time, - slows it and p stops it" {
   var player = Player.new()
   expect player.press("1w+++-").contains("time ×4")
