@@ -101,3 +101,30 @@ test "only a lead computer shows the meeting place, which is the plan's aim" (se
     expect current.trip.heading == offer.plan.heading
   }
 }
+
+// Flies a job flat out, a little off the estimate, and brakes somewhat early. Then it burns what's
+// left, so the ship drifts somewhere near the customer's orbit, unless it has been caught.
+fn run_dry(edit current: Mission, aim: i8, early: u8) {
+  current.face(aim_point(current, true))
+  current.turn(aim % 8)
+  thrust_for(edit current, 50)
+  while navigation.distance_to_brake(current.trip) is some(left) and left > F64(early) / 100.0 {
+    current.tick()
+  }
+
+  current.set_throttle(:brake)
+  while current.trip.throttle is :brake { current.tick() }
+  while current.trip.fuel > 0.0 and current.trip.stage is :flying { thrust_for(edit current, 1) }
+}
+
+test "a dry ship is sent for a tow just if it wouldn't dock" (seed: u8, aim: i8, early: u8) {
+  berth = Berth { station: Station.all[seed % 7], step: Int(seed) * 777, ship_years: 0.0 }
+  var current = mission_from(berth, seed % 3, seed)
+  run_dry(edit current, aim, early)
+
+  var left_alone = copy current.trip
+  for _ in 0..100 * 100 { left_alone.advance() }
+  for uses_estimates in [true, false] {
+    expect (advise(current, uses_estimates) is :call_a_tow) == (left_alone.stage is not :docked)
+  }
+}
