@@ -37,3 +37,5 @@
 - A tow costs 100 cr. It's the same beam from any distance, and the parcel is judged as usual.
 - The forecast assumes a good aim and no more speed. Hiding the estimates also hides the warning of a
   miss, but leaves the forecast, the cue to brake and the lead computer's mark.
+- With an empty tank, the advice and the forecast say how the ship's drift will really end, even with
+  the estimates hidden. A tow is called for only if it wouldn't dock within 100 years.

@@ -1,5 +1,6 @@
 // What the pilot should do next, and how the delivery is likely to turn out.
 import ./calendar { Reading }
+import ./delivery { Job }
 import ./flight { Berth, Flight }
 import ./mission { Mission }
 import ./navigation { Forecast }
@@ -7,6 +8,9 @@ import ./relativity { Vector }
 
 // Below this speed, the ship counts as stopped.
 const crawl = 0.05
+
+// How far ahead a ship with no fuel is followed. Every station goes around its orbit in less.
+const longest_drift = 100 * calendar.steps_per_year
 
 // The distances are in light-years. A miss is positive if the meeting place is to the left.
 pub type Advice =
@@ -19,6 +23,7 @@ pub type Advice =
   | hold_course
   | turn_back
   | set_off_again
+  | wait_to_dock(years: F64)
   | call_a_tow
   | sit_back
 
@@ -57,8 +62,19 @@ pub fn advise(current: Mission, uses_estimates: Bool) -> Advice {
 
   if trip.stage is not :flying { return :sit_back }
   if trip.fuel < trip.momentum.rapidity() - trip.gear.catch_speed().atanh() { return :call_a_tow }
-  advice = steer(current, uses_estimates)
-  if trip.fuel <= 0.0 and advice is not :hold_course { :call_a_tow } else { advice }
+  if trip.fuel > 0.0 { return steer(current, uses_estimates) }
+  docked = drift_to_dock(trip) else return :call_a_tow
+  :wait_to_dock(docked.year() - trip.year())
+}
+
+// The end of this flight if the pilot does nothing more, or none if it doesn't come to a dock.
+fn drift_to_dock(take trip: Flight) -> Flight? {
+  for _ in 0..longest_drift {
+    trip.advance()
+    if trip.stage is :docked { return trip }
+  }
+
+  none
 }
 
 fn steer(current: Mission, uses_estimates: Bool) -> Advice {
@@ -84,13 +100,22 @@ fn steer(current: Mission, uses_estimates: Bool) -> Advice {
 pub data Outlook { freshness: Reading, time_to_spare: Reading }
 
 // The outlook for a well-aimed ship that goes no faster than it does now, or none if it's stopped,
-// flying away or unable to dock.
+// flying away or unable to dock. A ship with no fuel can't aim, so it's judged by where it drifts.
 pub fn outlook(current: Mission, berth: Berth) -> Outlook? {
   (job, trip) = (current.job, current.trip)
-  if trip.stage is not :flying or trip.momentum.speed() < crawl { return none }
+  if trip.stage is not :flying { return none }
+  if trip.fuel <= 0.0 {
+    clocks = delivery.read_clocks(berth, try drift_to_dock(trip))
+    return Outlook.of(job, clocks.ship.elapsed(), clocks.customer.end)
+  }
+
+  if trip.momentum.speed() < crawl { return none }
   if advise(current, false) is :turn_back | :call_a_tow { return none }
   run = navigation.forecast(trip, trip.momentum.rapidity()).run
   age = calendar.reading_of(trip.ship_years + run.ship_years - berth.ship_years)
-  arrival = job.customer.clock(trip.step + calendar.steps_in(run.years))
+  Outlook.of(job, age, job.customer.clock(trip.step + calendar.steps_in(run.years)))
+}
+
+fn Outlook.of(job: Job, age: Reading, arrival: Reading) -> Outlook {
   Outlook { freshness: job.shelf_life - age, time_to_spare: job.due - arrival }
 }

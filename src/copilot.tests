@@ -1,6 +1,5 @@
 import random
 import vectors
-import ./delivery
 import ./dispatch
 import ./gear { Gear }
 import ./stations { Station }
@@ -39,7 +38,7 @@ fn obey(edit current: Mission) {
         current.set_throttle(:thrust)
       }
       :call_a_tow => current.tow()
-      :take_aim(_) | :keep_braking | :sit_back => {}
+      :take_aim(_) | :keep_braking | :wait_to_dock(_) | :sit_back => {}
     }
   }
 }
@@ -126,5 +125,14 @@ test "a dry ship is sent for a tow just if it wouldn't dock" (seed: u8, aim: i8,
   for _ in 0..100 * 100 { left_alone.advance() }
   for uses_estimates in [true, false] {
     expect (advise(current, uses_estimates) is :call_a_tow) == (left_alone.stage is not :docked)
+  }
+
+  // The pilot chooses whether to wait by the forecast, so that's just what the receipt would say.
+  if current.trip.stage is :flying {
+    expect outlook(current, berth)
+      == delivery.judge(current.job, berth, left_alone).map(receipt => Outlook {
+        freshness: receipt.job.shelf_life - receipt.clocks.ship.elapsed(),
+        time_to_spare: receipt.job.due - receipt.clocks.customer.end,
+      })
   }
 }

@@ -75,6 +75,10 @@ fn advice_text(advice: Advice, current: Mission) -> Run {
     :hold_course => styled("You're slow enough to be caught. Coast into {name}'s ring.", good)
     :turn_back => styled("{name} is behind you. Brake (↓), face it (f) and thrust.", notice)
     :set_off_again => styled("You've stopped. Face {name} (f) and thrust.", notice)
+    :wait_to_dock(years) => styled(
+      "No fuel left, but you'll dock in {years.to_fixed(1)} yr if you wait. Or press t for a tow.",
+      notice,
+    )
     :call_a_tow => styled("There isn't enough fuel left to dock. Press t for a tow.", bad)
     :sit_back => styled("Caught! {name} is reeling you in. The clocks run until you touch.", good)
   }

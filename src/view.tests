@@ -100,10 +100,12 @@ test "a pilot who runs dry in the customer's path isn't sent for a tow" {
   }
 
   expect player.trip().fuel == 0.0 and player.trip().stage is :flying
-  stranded = player.screen()
+  (stranded, dry_at) = (player.screen(), player.trip().step)
   for _ in 0..250 { player.app.tick() }
   expect player.sees("ON TIME") and player.sees("FRESH")
   expect not stranded.contains("enough fuel left to dock")
+  wait = F64(player.app.game.berth.step - dry_at) / 100.0
+  expect stranded.contains("you'll dock in {wait.to_fixed(1)} yr if you wait")
 }
 
 test "+ speeds up time, - slows it and p stops it" {
