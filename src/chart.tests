@@ -1,4 +1,8 @@
 // These tests read the map off the whole screen, and compare it with the model in sky.tests.
+import ./delivery { Job }
+import ./dispatch { Offer, Plan }
+import ./flight { Berth }
+import ./gear { Gear }
 import ./player { Player }
 import ./sky
 
@@ -111,4 +115,38 @@ test "the ship is drawn where it is" {
     (column, row) = blank_map(looker).cell_at(current.trip.position) else panic("it's out of sight")
     expect looker.screen().lines()[row].char_list()[column] is '←'..='↙'
   })
+}
+
+// A ship that has coasted toward its customer slowly enough to be caught, and is still a twentieth
+// of a light-year out of reach.
+fn just_out_of_reach(customer: Station, step: Int, gear: Gear) -> Mission {
+  home: Station = if customer is :orchard { :kiln } else { :orchard }
+  job = Job { cargo: "Peaches", customer, due: 0, shelf_life: 1, fee: 1 }
+  offer = Offer { job, cruise: 0.6, plan: Plan { heading: 0, coast_at: 0, brake_at: 0 } }
+  var current = Mission.new(offer, Berth { station: home, step, ship_years: 0.0 }, gear)
+  current.face(navigation.forecast(current.trip, offer.cruise).meeting)
+  current.set_throttle(:thrust)
+  while (current.trip.target_position() - current.trip.position).length()
+      > gear.catch_radius() + 0.05 {
+    if current.trip.momentum.rapidity() >= offer.cruise { current.set_throttle(:coast) }
+    current.tick()
+  }
+
+  current
+}
+
+// Whether the customer's lines are on all four sides of the ship. Its tail alone is on two at most.
+fn looks_inside_ring(current: Mission, shows_estimates: Bool) -> Bool {
+  var frame = Frame.new((columns, map_rows))
+  draw_from_ship(edit frame, current, shows_estimates, false)
+  plot = Plot.new(columns, map_rows, flight_region(current.trip, false))
+  (x, y) = plot.cell_at(current.trip.position) else panic("the ship is out of sight")
+  lines = drawn_for(current.trip.target, frame).filter(((_, char)) => char is '\u{2800}'..='⣿')
+  sides = Set.of(lines.map((((column, row), _)) => ((column - x).sign(), (row - y).sign())))
+  [(-1, 0), (1, 0), (0, -1), (0, 1)].all(side => sides.has(side))
+}
+
+test "without estimates, a ship that's chasing Whirligig isn't in its ring until it's caught" {
+  current = just_out_of_reach(:whirligig, 2500, Gear {})
+  expect current.trip.stage is :flying and not looks_inside_ring(current, false)
 }
