@@ -150,3 +150,10 @@ test "without estimates, a ship that's chasing Whirligig isn't in its ring until
   current = just_out_of_reach(:whirligig, 2500, Gear {})
   expect current.trip.stage is :flying and not looks_inside_ring(current, false)
 }
+
+test "no ship that's out of reach is drawn inside the ring, from any side of any customer" {
+  gear = Gear { hook: each(0, 3) }
+  var current = just_out_of_reach(each(Station.all), 500 * each(0..16), gear)
+  expect current.trip.stage is :flying
+  for shows_estimates in [true, false] { expect not looks_inside_ring(current, shows_estimates) }
+}
