@@ -33,7 +33,8 @@
 - Thrust cuts out once, when the fuel left is what it takes to stop. Thrusting again overrides that.
 - At ×1, a year on the map takes four seconds. Time drops to ×1 by itself 0.75 ly before the place to brake.
 - Only the customer catches the ship, by its true position and the ship's speed on the map. Its beam
-  uses no fuel, and pulls at the hook's catching speed.
+  uses no fuel, and pulls at the hook's catching speed. With the estimates hidden, the ring is around
+  the image and a little smaller, so that all of it is within reach.
 - A tow costs 100 cr. It's the same beam from any distance, and the parcel is judged as usual.
 - The forecast assumes a good aim and no more speed. Hiding the estimates also hides the warning of a
   miss, but leaves the forecast, the cue to brake and the lead computer's mark.

@@ -71,7 +71,7 @@ pub fn draw_from_ship(edit frame: Frame, current: Mission, shows_estimates: Bool
   trace_orbits(edit plot, eye)
   plot.circle(
     trip.target_as_shown(shows_estimates),
-    trip.gear.catch_radius(),
+    ring_radius(trip, shows_estimates),
     1,
     color_of(trip.target),
   )
@@ -105,6 +105,13 @@ pub fn draw_from_ship(edit frame: Frame, current: Mission, shows_estimates: Bool
   }
 
   draw_legend(edit frame, plot, shows_estimates)
+}
+
+// A slow ship inside the ring is caught. Around an old image, the ring leaves room for how far the
+// station can have gone while its light crossed to the ship.
+fn ring_radius(trip: Flight, is_estimated: Bool) -> F64 {
+  reach = trip.gear.catch_radius()
+  if is_estimated { reach } else { reach / (1.0 + trip.target.speed.abs()) }
 }
 
 fn flight_region(trip: Flight, shows_all: Bool) -> Region {

@@ -88,7 +88,11 @@ fn expect_stations_in_place(edit player: Player) {
     // So do the tail and, without estimates, the ring. Neither gives away the true place.
     var lines = tail_of(station, ship, step)
     if is_flying and station == player.trip().target {
-      lines += ring_around(if shows_estimates { place } else { image }, 0.6)
+      lines += if shows_estimates {
+        ring_around(place, 0.6)
+      } else {
+        ring_around(image, 0.6 / (1.0 + station.speed.abs()))
+      }
     }
 
     on_lines = lines.filter_map(point => plot.cell_at(point))
