@@ -171,6 +171,20 @@ test "a tow and a quit wait for a yes, and time waits too" {
   expect player.session.has_quit()
 }
 
+test "a ship that's already caught isn't quoted a price for a tow" {
+  var player = Player.new()
+  _ = player.press("1fddddw")
+  for _ in 0..80 { player.app.tick() }
+  _ = player.press(" ")
+  for _ in 0..790 { player.app.tick() }
+  _ = player.press("s")
+  while player.trip().stage is :flying { player.app.tick() }
+
+  box = player.press("t")
+  expect not player.press("y").contains("Tow") and player.sees("Delivered")
+  expect not box.contains("100 cr")
+}
+
 test "the game opens with the whole of its help, and ? brings that back and stops time" {
   var player = Player { app: App.new(7), session: ui.Session.new((80, 24)) }
   screen = player.screen()
