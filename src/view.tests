@@ -185,6 +185,29 @@ test "a ship that's already caught isn't quoted a price for a tow" {
   expect not box.contains("100 cr")
 }
 
+test "at any point of a flight, a tow is billed just if its box names the price" {
+  var player = Player.new()
+  index = each(0..3)
+  plan = player.app.game.offers[index].plan
+  _ = player.press("{index + 1}")
+  while player.trip().heading != plan.heading { _ = player.app.press(:left) }
+  var step = 0
+  while player.app.game.phase is :flying(_) {
+    if step % 10 == 0 {
+      var caller = Player { app: player.app, session: ui.Session.new((80, 24)) }
+      is_quoted = caller.press("t").contains("for 100 cr")
+      _ = caller.press("y")
+      expect caller.sees("Delivered") and caller.sees("Tow -100 cr") == is_quoted
+    }
+
+    if step == 0 { _ = player.press("w") }
+    if step == plan.coast_at { _ = player.press(" ") }
+    if step == plan.brake_at { _ = player.press("s") }
+    player.app.tick()
+    step += 1
+  }
+}
+
 test "the game opens with the whole of its help, and ? brings that back and stops time" {
   var player = Player { app: App.new(7), session: ui.Session.new((80, 24)) }
   screen = player.screen()
