@@ -36,6 +36,7 @@
   uses no fuel, and pulls at the hook's catching speed. With the estimates hidden, the ring is around
   the image and a little smaller, so that all of it is within reach.
 - A tow costs 100 cr. It's the same beam from any distance, and the parcel is judged as usual.
+  Once the ship is caught, t only skips to the meeting, for nothing.
 - The forecast assumes a good aim and no more speed. Hiding the estimates also hides the warning of a
   miss, but leaves the forecast, the cue to brake and the lead computer's mark.
 - With an empty tank, the advice and the forecast say how the ship's drift will really end, even with

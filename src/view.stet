@@ -43,6 +43,11 @@ fn show_dialog(dialog: Dialog, app: App) {
   match dialog {
     :help => show_box("Near Light Courier", help_page.rows())
     :shop => show_box("Upgrades", shop_page.rows(app.game))
+    :confirm_tow if app.game.phase is :flying(current) and current.trip.stage is :reeling =>
+      show_box("Skip to the meeting?", [
+        [styled("Your customer is already reeling you in, so there's no charge.")],
+        key_row([("y", "skip"), ("n", "fly on")]),
+      ])
     :confirm_tow => show_box("Call for a tow?", [
       [styled("Your customer will reel you in from here, for {delivery.tow_charge} cr.")],
       [styled("It's slow, and both clocks run all the way.")],
