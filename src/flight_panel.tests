@@ -83,3 +83,14 @@ test "each reading of the customer's clock turns red when it passes the deadline
 
   expect verdicts.size == 3  // Neither is late, then only the estimate, and then both.
 }
+
+test "the speed holds steady at 0.60c while the first hook reels the ship in" {
+  var player = Player.new()
+  for (keys, ticks) in [("1fddddw", 80), (" ", 790), ("s", 0)] {
+    _ = player.press(keys)
+    for _ in 0..ticks { player.app.tick() }
+  }
+
+  while player.trip().stage is :flying { player.app.tick() }
+  for _ in 0..10 { expect player.wait(1).contains("Ship         0.60c") }
+}
