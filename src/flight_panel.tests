@@ -94,3 +94,24 @@ test "the speed holds steady at 0.60c while the first hook reels the ship in" {
   while player.trip().stage is :flying { player.app.tick() }
   for _ in 0..10 { expect player.wait(1).contains("Ship         0.60c") }
 }
+
+test "every hook's beam reads as its own speed, all the way in" (seed: u16) {
+  gear = Gear { hook: seed % 4 }
+  berth = Berth { station: :orchard, step: 0, ship_years: 0.0 }
+  var rng = random.new(seed)
+  offer = dispatch.post_offers(berth, gear, edit rng)[seed % 3]
+  var trip = Flight.new(berth, gear, offer.job.customer)
+  trip.turn(offer.plan.heading - trip.heading)
+  trip.set_throttle(:thrust)
+  while trip.stage is :flying {
+    if trip.step == offer.plan.coast_at { trip.set_throttle(:coast) }
+    if trip.step == offer.plan.brake_at { trip.set_throttle(:brake) }
+    trip.advance()
+  }
+
+  trip.advance()
+  while trip.stage is :reeling {
+    expect ship_row(trip)[1].text.trim() == ["0.60c", "0.70c", "0.80c", "0.900c"][gear.hook]
+    trip.advance()
+  }
+}
