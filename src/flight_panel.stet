@@ -91,9 +91,11 @@ fn add_outlook(edit row: List<Run>, margin: Reading, if_kept: Str, if_broken: St
 }
 
 fn ship_row(trip: Flight) -> List<Run> {
+  // A beam pulls at a round speed, which a float's error mustn't round down to the one below.
+  speed = trip.momentum.speed() + if trip.stage is :reeling { 1e-9 } else { 0.0 }
   [
     styled("Ship".pad_end(13), strong),
-    styled(words.speed_text(trip.momentum.speed()).pad_end(7), strong),
+    styled(words.speed_text(speed).pad_end(7), strong),
     styled(" clock ÷", quiet),
     styled(trip.momentum.gamma().to_fixed(2)),
     styled("  fuel ", quiet),
