@@ -15,15 +15,16 @@ aren't saved.
 1. Press 1, 2 or 3 to take a job.
 2. Aim. ● is where the customer is seen and ○ is where it should be by now, so point the dotted line
    further along its orbit than ○. No time passes until you thrust.
-3. Thrust until the forecast on the right says "fresh" and "early", and then coast.
+3. Thrust up to the speed that the screen asks for, and then coast. The forecast on the right should
+   say "fresh" and "early" with a year or so in hand, since a slightly wide aim can cost most of that.
 4. Brake when you're told to. Once you're inside the customer's ring at 0.6c or less, it reels you in.
 5. Read the receipt, and spend what you've earned on a lead computer, an engine, a tank or a hook.
 
 | Key | What it does |
 |-|-|
-| ↑ or w, Space, ↓ or s | Thrust, coast, brake. Each stays on until you choose another |
+| ↑ or w, Space, ↓ or s | Thrust, coast, brake. Each stays on until you choose another, so don't hold the key |
 | ← → or a d | Turn by 2°, or by 30° with Shift |
-| f | Face the customer, as the map shows it |
+| f | Face the customer as the map shows it, or the lead computer's ◆ |
 | + and -, p | Speed time up to ×16 and slow it again, pause |
 | e | Show or hide the estimates of where stations are now |
 | z | Switch between the close-up and the whole map |
@@ -77,7 +78,10 @@ Each proof is about calls that return, so none rules out a panic or a loop that 
 - In those same careers, the board's terms, the parcel's age, the status line and each receipt's
   readings and reasons.
 - That the screen never rounds a speed up to light's.
-- Thrust, braking and fuel, against the equations of a relativistic rocket.
+- Thrust, braking and fuel, against the equations of a relativistic rocket, and that the engine cuts
+  out with enough fuel left to stop.
+- That no ship is drawn inside a ring that can't reach it, that a ship with no fuel is sent for a tow
+  only if it wouldn't drift into dock, and that a tow costs what its box says.
 - That there are always three jobs, that a pilot who is a little late on the keys can fly them, and
   that an upgrade loses none of them. An empty board would end the game, so this is tried for every
   engine, tank and hook at every station.
