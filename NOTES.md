@@ -4,6 +4,16 @@
 - The spec asks for a forgiving way to dock, and also for a verdict "at the actual meeting". Here a
   station catches the ship from a distance and reels it in, and both clocks run until the two touch.
   So a parcel can still turn late or spoil after it's caught. Should the catch count instead?
+  Reeling in often takes most of a year, and the forecast is hidden meanwhile.
+- The forecast assumes a perfect aim. With one that's too good for a warning, it can still be 0.8 years
+  too hopeful, so "fresh" can end as spoiled. Should it follow the ship's real course instead?
+- A key that's held down repeats, so holding ↑ overrides the engine's cut-out at once, and burns the
+  fuel to stop with. Should overriding take a key of its own?
+- A tow pulls at the hook's speed and burns no fuel. With the best hook and the first engine and tank,
+  calling one before launch makes a profit on 19 jobs in 20, with no flying. Should it be slower, or
+  cost more?
+- Time stands still in dock, so an empty board would end the game. No search has found one, but nothing
+  rules it out. Should there be a way to wait for new jobs?
 
 ## Rules that must always hold
 1. My ship never reaches light speed, however long I thrust, and the screen never says that it has.
@@ -19,6 +29,7 @@
 - The map, its speeds and "map time" are in the frame where Orchard is at rest. The other stations fly
   circles at 0.1c to 0.3c. Each has its own calendar, and a clock slowed by its own speed.
 - Stations are drawn with light delay but no aberration. Background stars are tinted by Doppler shift.
+- Speeds are shown rounded down, so a ship at "0.60c" may be just too fast to catch, and is told to brake.
 - Clocks read whole hundredths of a year, rounded down. A reading equal to its limit still passes.
 - A receipt's "Loaded" readings are those at the same map time as the launch.
 - The ship carries one parcel. It leaves at rest on the map with a full tank, facing the customer's
