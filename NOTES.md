@@ -4,7 +4,7 @@
 - The spec asks for a forgiving way to dock, and also for a verdict "at the actual meeting". Here a
   station catches the ship from a distance and reels it in, and both clocks run until the two touch.
   So a parcel can still turn late or spoil after it's caught. Should the catch count instead?
-  Reeling in often takes most of a year, and the forecast is hidden meanwhile.
+  Reeling in can take a year, and the forecast is hidden meanwhile.
 - The forecast assumes a perfect aim. With one that's too good for a warning, it can still be 0.8 years
   too hopeful, so "fresh" can end as spoiled. Should it follow the ship's real course instead?
 - A key that's held down repeats, so holding ↑ overrides the engine's cut-out at once, and burns the
