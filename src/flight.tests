@@ -183,3 +183,34 @@ test "a pilot who never overrides the cut-out can always stop" (gear: Gear, move
   flight.hold(:brake, 5000)
   expect flight.momentum == at_rest
 }
+
+test "a tow pulls any ship at 0.6c, from anywhere" (gear: Gear, target: Station, moves: [Move]) {
+  var flight = Flight.new(Berth { station: :tern, step: 700, ship_years: 3.0 }, gear, target)
+  for move in moves.first_items(4) {
+    flight.turn(move.turn)
+    flight.hold(move.throttle, move.steps)
+  }
+
+  if flight.stage is not :flying { return }
+  lost = flight
+  flight.tow()
+
+  // At 0.6c the ship ages 0.8 years in each, and only the step that touches is slower.
+  years = flight.year() - lost.year()
+  expect -1e-9 <= flight.ship_years - lost.ship_years - 0.8 * years <= 0.002 + 1e-9
+  expect (flight.position - lost.position).length() <= 0.6 * years + 1e-9
+  expect flight.was_towed and flight.fuel == lost.fuel
+}
+
+test "a ship that's already caught keeps its hook's speed when the pilot skips ahead" (gear: Gear) {
+  var flight = Flight.new(Berth { station: :kiln, step: 0, ship_years: 0.0 }, gear, :orchard)
+  flight.hold(:thrust, 8)
+  while flight.stage is :flying { flight.hold(:coast, 1) }
+  var waiting = copy flight
+  years = flight.position.length() / [0.6, 0.7, 0.8, 0.9][gear.hook]
+  expected = flight.year() + years
+
+  flight.tow()
+  waiting.hold(:coast, 200)
+  expect flight == waiting and not flight.was_towed and flight.year().is_near(expected, 0.01)
+}
