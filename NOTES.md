@@ -9,9 +9,6 @@
   too hopeful, so "fresh" can end as spoiled. Should it follow the ship's real course instead?
 - A key that's held down repeats, so holding ↑ overrides the engine's cut-out at once, and burns the
   fuel to stop with. Should overriding take a key of its own?
-- A tow pulls at the hook's speed and burns no fuel. With the best hook and the first engine and tank,
-  calling one before launch makes a profit on 19 jobs in 20, with no flying. Should it be slower, or
-  cost more?
 - Time stands still in dock, so an empty board would end the game. No search has found one, but nothing
   rules it out. Should there be a way to wait for new jobs?
 
@@ -46,8 +43,8 @@
 - Only the customer catches the ship, by its true position and the ship's speed on the map. Its beam
   uses no fuel, and pulls at the hook's catching speed. With the estimates hidden, the ring is around
   the image and a little smaller, so that all of it is within reach.
-- A tow costs 100 cr. It's the same beam from any distance, and the parcel is judged as usual.
-  Once the ship is caught, t only skips to the meeting, for nothing.
+- A tow costs 100 cr. It pulls at 0.6c all the way to the dock, whatever the hook, and the parcel is
+  judged as usual. Once the ship is caught, t only skips to the meeting, for nothing.
 - The forecast assumes a good aim and no more speed. Hiding the estimates also hides the warning of a
   miss, but leaves the forecast, the cue to brake and the lead computer's mark.
 - With an empty tank, the advice and the forecast say how the ship's drift will really end, even with

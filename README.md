@@ -85,5 +85,6 @@ Each proof is about calls that return, so none rules out a panic or a loop that 
 - That there are always three jobs, that a pilot who is a little late on the keys can fly them, and
   that an upgrade loses none of them. An empty board would end the game, so this is tried for every
   engine, tank and hook at every station.
-- That a tow ends, and that steering has the same effect at any speed of time.
+- That a tow pulls at 0.6c with any hook, that it ends, and that steering has the same effect at any
+  speed of time.
 - The forecasts, the advice, and all else that's drawn.

@@ -11,6 +11,9 @@ pub type Heading = Int where 0 <= it < notches
 pub const notches = 180
 pub const notch_degrees = 2
 
+// A tow pulls at this speed whatever the hook. It outruns every station.
+const tow_speed = 0.6
+
 pub fn direction_of(heading: Heading) -> Vector {
   angle = F64(heading * notch_degrees).to_radians()
   vec2(angle.cos(), angle.sin())
@@ -102,11 +105,12 @@ pub fn Flight.advance(edit self) {
   if @stage is :docked { return }
   destination = @target.position(calendar.years_at(@step + 1))
   gap = destination - @position
-  is_touching = @stage is :reeling and gap.length() <= @gear.catch_speed() * step_years
+  beam_speed = if @was_towed { tow_speed } else { @gear.catch_speed() }
+  is_touching = @stage is :reeling and gap.length() <= beam_speed * step_years
   if @stage is :flying {
     @run_engine()
   } else {
-    speed = min(@gear.catch_speed(), gap.length() / step_years)
+    speed = min(beam_speed, gap.length() / step_years)
     @momentum = Momentum.of_velocity(gap.normalize_or_zero() * speed)
   }
 

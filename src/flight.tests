@@ -117,7 +117,9 @@ test "a tow brings home a ship that's out of fuel, no faster than the beam can p
 // The beam gains on the station by the difference of their speeds, or more.
 fn expect_tow_to_end(edit flight: Flight) {
   distance = (flight.target_position() - flight.position).length()
-  closing_speed = flight.gear.catch_speed() - flight.target.speed.abs()
+  flight.was_towed = each(true, false)
+  beam_speed = if flight.was_towed { 0.6 } else { flight.gear.catch_speed() }
+  closing_speed = beam_speed - flight.target.speed.abs()
   expect closing_speed > 0.29
   flight.start_reeling()
   flight.hold(:coast, calendar.steps_in(distance / closing_speed) + 2)
@@ -140,6 +142,7 @@ test "a tow ends after five minutes of flying away at the fastest speed of time"
 
 test "the beam obeys relativity too, up to the step that touches" (gear: Gear, step: u16) {
   var flight = Flight.new(Berth { station: :orchard, step, ship_years: 0.0 }, gear, :whirligig)
+  flight.was_towed = each(false, true)
   flight.start_reeling()
   while flight.stage is not :docked {
     before = flight
