@@ -251,3 +251,20 @@ test "a screen of any size can be drawn" (columns: u8, rows: u8) {
   _ = player.press("ty")
   _ = player.press("\ru")
 }
+
+test "holding ↑ until the cue to brake delivers as one press does" {
+  var player = Player.new()
+  _ = player.press("1fdddd")
+  is_held = each(true, false)
+  for step in 0..577 {
+    if is_held or step == 0 { _ = player.app.press(:up) }
+    player.app.tick()
+    expect player.trip().momentum.speed() < 0.987
+  }
+
+  expect player.sees("BRAKE NOW") and player.sees("map 5.77 yr")
+  _ = player.press("s")
+  for _ in 0..500 { player.app.tick() }
+  expect player.sees("Aged 2.78 yr") and player.sees("Their clock read 64.56,")
+  expect player.sees("Fee 115 cr") and player.sees("freshness 71 cr") and player.sees("Fuel -87 cr")
+}
