@@ -102,6 +102,9 @@ pub spec fn Flight.with_throttle(self, throttle: Throttle) -> Flight {
 pub fn Flight.advance(edit self) {
   claim if old @stage is :docked { identical(self, old self) } else { is_next_step(old self, self) }
 
+  // Plain thrust never burns the fuel to stop with.
+  claim if old @throttle is :thrust { identical(@fuel, old @fuel) or @fuel >= @momentum.rapidity() }
+
   if @stage is :docked { return }
   destination = @target.position(calendar.years_at(@step + 1))
   gap = destination - @position

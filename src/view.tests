@@ -268,3 +268,24 @@ test "holding ↑ until the cue to brake delivers as one press does" {
   expect player.sees("Aged 2.78 yr") and player.sees("Their clock read 64.56,")
   expect player.sees("Fee 115 cr") and player.sees("freshness 71 cr") and player.sees("Fuel -87 cr")
 }
+
+test "however long keys are held, the ship has the fuel to stop" (seed: u8, inputs: [Input]) {
+  keys = "wwwws adADf"
+  var app = App.new(seed)
+  for key in "?{seed % 3 + 1}w".chars { _ = app.press(:char(key)) }
+  for input in inputs.first_items(12) {
+    for _ in 0..=input.ticks {
+      _ = app.press(:char(Char(keys[input.key % keys.size])))
+      app.tick()
+      :flying(current) = app.game.phase else return
+      if current.trip.stage is not :flying { return }
+      expect current.trip.fuel >= current.trip.momentum.rapidity()
+    }
+  }
+
+  _ = app.press(:down)
+  for _ in 0..400 { app.tick() }
+  if app.game.phase is :flying(current) and current.trip.stage is :flying {
+    expect current.trip.momentum.speed() == 0.0
+  }
+}
