@@ -7,8 +7,6 @@
   Reeling in can take a year, and the forecast is hidden meanwhile.
 - The forecast assumes a perfect aim. With one that's too good for a warning, it can still be 0.8 years
   too hopeful, so "fresh" can end as spoiled. Should it follow the ship's real course instead?
-- A key that's held down repeats, so holding ↑ overrides the engine's cut-out at once, and burns the
-  fuel to stop with. Should overriding take a key of its own?
 - Time stands still in dock, so an empty board would end the game. No search has found one, but nothing
   rules it out. Should there be a way to wait for new jobs?
 
@@ -21,6 +19,7 @@
 5. I could finish every job that I'm offered, with the ship and the keys that I have.
 6. Speeding up time never changes how a flight goes.
 7. I'm never stuck: an empty tank or an empty purse doesn't end the game.
+8. Until I'm caught or towed, I have the fuel to stop, unless I've pressed o on this flight.
 
 ## Other rules that a player would notice
 - The map, its speeds and "map time" are in the frame where Orchard is at rest. The other stations fly
@@ -38,7 +37,7 @@
   a tip: the fee times the share of its shelf life that's left.
 - Fuel is billed on arrival, at 20 cr for each unit of rapidity, on credit if need be.
 - Braking pushes against the ship's course wherever the nose points, and ends at rest on the map.
-- Thrust cuts out once, when the fuel left is what it takes to stop. Thrusting again overrides that.
+- Whenever the fuel limit would stop ↑, the row of keys says so and names o, unless the tank is dry.
 - At ×1, a year on the map takes four seconds. Time drops to ×1 by itself 0.75 ly before the place to brake.
 - Only the customer catches the ship, by its true position and the ship's speed on the map. Its beam
   uses no fuel, and pulls at the hook's catching speed. With the estimates hidden, the ring is around

@@ -22,7 +22,8 @@ aren't saved.
 
 | Key | What it does |
 |-|-|
-| ↑ or w, Space, ↓ or s | Thrust, coast, brake. Each stays on until you choose another, so don't hold the key |
+| ↑ or w, Space, ↓ or s | Thrust, coast, brake. Each stays on until you choose another, but thrust cuts out before it burns the fuel to stop with |
+| o | Thrust past that limit, until you press another engine key or the tank is dry. It launches the ship too |
 | ← → or a d | Turn by 2°, or by 30° with Shift |
 | f | Face the customer as the map shows it, or the lead computer's ◆ |
 | + and -, p | Speed time up to ×16 and slow it again, pause |
@@ -43,6 +44,8 @@ Each proof is about calls that return, so none rules out a panic or a loop that 
   clock gains √(1 − v²) of the map's time, to within rounding, and it moves at that same v. For the
   step that ends in dock, how far it moves is only tested. No control moves the ship or its clock
   except by such steps, and the clock carries over from one flight to the next.
+- **The fuel limit.** A step of plain thrust, as ↑ sets it, burns nothing unless it leaves the fuel to
+  stop. That braking then takes no more than that, and that only o lifts the limit, are only tested.
 - **Faster time.** At any speed of time, a tick is a whole number of those same steps, and changing
   the speed changes nothing else. A tow is made of them too.
 - **Readings.** A clock reads its time rounded down to a hundredth of a year, and a station's clock
@@ -78,8 +81,8 @@ Each proof is about calls that return, so none rules out a panic or a loop that 
 - In those same careers, the board's terms, the parcel's age, the status line and each receipt's
   readings and reasons.
 - That the screen never rounds a speed up to light's.
-- Thrust, braking and fuel, against the equations of a relativistic rocket, and that the engine cuts
-  out with enough fuel left to stop.
+- Thrust, braking and fuel, against the equations of a relativistic rocket, that no keys but o leave too
+  little fuel to stop, and that the screen names o just when the limit would stop ↑.
 - That no ship is drawn inside a ring that can't reach it, that a ship with no fuel is sent for a tow
   only if it wouldn't drift into dock, and that a tow costs what its box says.
 - That there are always three jobs, that a pilot who is a little late on the keys can fly them, and

@@ -98,6 +98,7 @@ fn App.press_in_flight(edit self, key: Key) -> Bool {
     :char('f') =>
       @game.pilot((edit current) => current.face(copilot.aim_point(current, is_estimated)))
     :up | :char('w') => @game.pilot((edit current) => current.set_throttle(:thrust))
+    :char('o') => @game.pilot((edit current) => current.set_throttle(:override))
     :down | :char('s') => @game.pilot((edit current) => current.set_throttle(:brake))
     :char(' ') => @game.pilot((edit current) => current.set_throttle(:coast))
     :char('+' | '=') => @game.pilot((edit current) => current.speed_up_time())

@@ -48,7 +48,7 @@ pub fn aim_point(current: Mission, uses_estimates: Bool) -> Vector {
 }
 
 fn is_speeding_up(trip: Flight) -> Bool {
-  trip.throttle is :thrust
+  trip.throttle.is_forward()
     and trip.momentum.course() is some(course)
     and course.dot(flight.direction_of(trip.heading)) > 0.7
 }

@@ -67,7 +67,8 @@ test "a ship that flies the wrong way is told to turn back, and then to call a t
   current.turn(90)
   thrust_for(edit current, 400)
   expect advise(current, true) is :turn_back and outlook(current, start) is none
-  thrust_for(edit current, 400)
+  current.set_throttle(:override)
+  for _ in 0..400 { current.tick() }
   expect advise(current, true) is :call_a_tow and outlook(current, start) is none
 }
 
@@ -113,7 +114,8 @@ fn run_dry(edit current: Mission, aim: i8, early: u8) {
 
   current.set_throttle(:brake)
   while current.trip.throttle is :brake { current.tick() }
-  while current.trip.fuel > 0.0 and current.trip.stage is :flying { thrust_for(edit current, 1) }
+  current.set_throttle(:override)
+  while current.trip.fuel > 0.0 and current.trip.stage is :flying { current.tick() }
 }
 
 test "a dry ship is sent for a tow just if it wouldn't dock" (seed: u8, aim: i8, early: u8) {

@@ -50,7 +50,7 @@ test "the fuel bill is for what was burned" {
   var trip = Flight.new(berth, Gear {}, :whirligig)
   expect fuel_bill(trip) == 0
   while trip.fuel > 0.0 {
-    trip.set_throttle(:thrust)
+    trip.set_throttle(:override)
     trip.advance()
   }
 

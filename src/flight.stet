@@ -25,7 +25,10 @@ pub fn heading_along(direction: Vector) -> Heading {
 }
 
 // What the engine is set to. It stays that way, since a terminal can't tell that a key is held.
-pub type Throttle = coast | thrust | brake
+// Thrust cuts out short of the fuel that's needed to stop, and an override thrusts past that limit.
+pub type Throttle = coast | thrust | override | brake
+
+pub fn Throttle.is_forward(self) -> Bool { self is :thrust | :override }
 
 // A station catches a ship that comes near enough and slowly enough, and reels it in. The two have
 // met only when the ship is docked.
@@ -46,7 +49,6 @@ pub type Flight {
   pub readonly fuel: F64,
   pub readonly stage: Stage = :flying,
   pub readonly was_towed: Bool = false,
-  has_cut_out: Bool = false,
 }
   // A docked ship is where its station really is, and not where that's seen or nearly so.
   claim if @stage is :docked {
@@ -186,27 +188,31 @@ fn Flight.start_reeling(edit self) {
 }
 
 // The engine runs by the ship's clock, so a faster ship burns less in each step.
+fn Flight.next_burn(self) -> F64 {
+  min(@gear.acceleration() * step_years / @momentum.gamma(), @fuel)
+}
+
+// Whether another step of thrust would leave the fuel to stop.
+pub fn Flight.has_fuel_to_spare(self) -> Bool {
+  burn = @next_burn()
+  @fuel - burn >= @momentum.boosted(direction_of(@heading), burn).rapidity()
+}
+
 fn Flight.run_engine(edit self) {
-  burn = min(@gear.acceleration() * step_years / @momentum.gamma(), @fuel)
+  burn = @next_burn()
   match @throttle {
     :coast => {}
-    :thrust => @thrust(burn)
+    :thrust if not @has_fuel_to_spare() => @throttle = :coast
+    :thrust | :override => @thrust(burn)
     :brake => @brake(burn)
   }
 
   if @fuel <= 0.0 { @throttle = :coast }
 }
 
-// The engine cuts out once, just short of the fuel that's needed to stop. The pilot may go on.
 fn Flight.thrust(edit self, burn: F64) {
-  boosted = @momentum.boosted(direction_of(@heading), burn)
-  if not @has_cut_out and @fuel - burn < boosted.rapidity() {
-    @has_cut_out = true
-    @throttle = :coast
-  } else {
-    @momentum = boosted
-    @fuel -= burn
-  }
+  @momentum = @momentum.boosted(direction_of(@heading), burn)
+  @fuel -= burn
 }
 
 // Braking pushes against the ship's course, wherever the nose points, and ends at rest.

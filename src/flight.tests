@@ -34,8 +34,8 @@ test "flying faster ages the ship less and burns more fuel" {
 
 test "the largest tank, burned to the last drop, leaves the ship slower than light" {
   var flight = leaving_orchard(best_gear)
-  while flight.fuel > 0.0 { flight.hold(:thrust, 1) }
-  flight.hold(:thrust, 1000)
+  while flight.fuel > 0.0 { flight.hold(:override, 1) }
+  flight.hold(:override, 1000)
   expect 0.9999999 < flight.momentum.speed() < 1.0
   expect flight.position.length() < flight.year() and flight.fuel == 0.0
 }
@@ -106,7 +106,7 @@ test "a ship parked where a station appears to be isn't caught" {
 
 test "a tow brings home a ship that's out of fuel, no faster than the beam can pull" {
   var flight = leaving_orchard()
-  while flight.fuel > 0.0 { flight.hold(:thrust, 1) }
+  while flight.fuel > 0.0 { flight.hold(:override, 1) }
   flight.target = each(Station.all)
   lost = flight
   flight.tow()
@@ -178,9 +178,7 @@ test "a pilot who never overrides the cut-out can always stop" (gear: Gear, move
   flight.position = vec2(0.0, 1000.0)  // No station is near enough to catch the ship.
   for move in moves.first_items(20) {
     flight.turn(move.turn)
-    flight.hold(move.throttle, move.steps)
-    has_cut_out = move.throttle is :thrust and flight.throttle is :coast
-    if has_cut_out { break }
+    flight.hold(if move.throttle is :override { :thrust } else { move.throttle }, move.steps)
   }
 
   flight.hold(:brake, 5000)

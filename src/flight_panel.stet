@@ -37,6 +37,14 @@ fn keys(current: Mission) -> List<Run> {
     ])
   }
 
+  // This takes the keys' row, so that it never hides the advice.
+  trip = current.trip
+  if trip.stage is :flying and trip.fuel > 0.0 and not trip.has_fuel_to_spare() {
+    return key_row([("←→", "turn")])
+      + [styled("↑ at fuel limit  o override  ", notice)]
+      + key_row([("space", "coast"), ("↓", "brake"), ("+-", "time"), ("?", "help")])
+  }
+
   key_row([
     ("←→", "turn"),
     ("↑", "thrust"),
@@ -124,6 +132,7 @@ fn engine_light(trip: Flight) -> Run {
   match trip.throttle {
     :coast => styled("")
     :thrust => styled(" THRUST ", Style { ..good, reverse: true })
+    :override => styled(" THRUST ", Style { ..bad, reverse: true })
     :brake => styled(" BRAKE ", Style { ..notice, reverse: true })
   }
 }

@@ -12,7 +12,7 @@ test "the instruments never show light speed, however long the best ship thrusts
   var current = Mission.new(dispatch.post_offers(berth, gear, edit rng)[0], berth, gear)
   var frame = Frame.new((80, 24))
   while current.trip.fuel > 0.0 {
-    current.set_throttle(:thrust)
+    current.set_throttle(:override)
     for _ in 0..500 { current.tick() }
     frame = Frame.new((80, 24))
     chart.draw_from_ship(edit frame, current, true, false)

@@ -24,6 +24,10 @@ pub fn rows() -> List<List<Run>> {
     two_keys("↓ s", "brake to a stop", "e", "show or hide the estimates"),
     two_keys("←→ a d", "turn (further with Shift)", "z", "whole map or close-up"),
     two_keys("f", "face the customer", "t", "call a tow"),
+    [
+      styled("o".pad_end(8), strong),
+      styled("thrust past the limit, and burn the fuel to stop with", quiet),
+    ],
     [],
     key_row([("enter", "play"), ("?", "this page"), ("q", "quit")]),
   ]

@@ -16,7 +16,7 @@ test "no time passes until the first thrust" {
   mission.set_throttle(each(Throttle.coast, Throttle.brake))
   mission.tick()
   expect mission.trip.step == 0
-  mission.set_throttle(:thrust)
+  mission.set_throttle(each(Throttle.thrust, Throttle.override))
   mission.tick()
   expect mission.trip.step == 1
 }

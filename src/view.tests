@@ -94,7 +94,7 @@ test "a pilot who aims at the old image is warned of a miss" {
 
 test "a pilot who runs dry in the customer's path isn't sent for a tow" {
   var player = Player.new()
-  for (keys, ticks) in [("1fddddddw", 533), ("s", 320), ("fw", 5)] {
+  for (keys, ticks) in [("1fddddddw", 533), ("s", 320), ("fo", 5)] {
     _ = player.press(keys)
     for _ in 0..ticks { player.app.tick() }
   }
@@ -212,6 +212,7 @@ test "the game opens with the whole of its help, and ? brings that back and stop
   var player = Player { app: App.new(7), session: ui.Session.new((80, 24)) }
   screen = player.screen()
   expect screen.contains("wants fresh peaches") and screen.contains("enter play")
+  expect player.sees("o thrust past the limit, and burn the fuel to stop with")
   _ = player.press("\r1w?")
   expect player.wait(5).contains("wants fresh peaches") and player.trip().step == 0
 }
@@ -230,7 +231,7 @@ test "earnings buy a lead computer, which marks the map" {
 type Input { key: u8, ticks: u8 }
 
 test "no keys leave the player stuck" (seed: u8, inputs: [Input]) {
-  keys = "123uwsadADf +-pzetyn?\r\x1b"
+  keys = "123uwosadADf +-pzetyn?\r\x1b"
   var player = Player.new(seed)
   for input in inputs.first_items(60) {
     at = input.key % keys.size
@@ -252,6 +253,8 @@ test "a screen of any size can be drawn" (columns: u8, rows: u8) {
   _ = player.press("\ru")
 }
 
+const limit_notice = "↑ at fuel limit o override space coast ↓ brake +- time ? help"
+
 test "holding ↑ until the cue to brake delivers as one press does" {
   var player = Player.new()
   _ = player.press("1fdddd")
@@ -260,9 +263,10 @@ test "holding ↑ until the cue to brake delivers as one press does" {
     if is_held or step == 0 { _ = player.app.press(:up) }
     player.app.tick()
     expect player.trip().momentum.speed() < 0.987
+    if player.trip().step == 400 { expect player.sees(limit_notice) }
   }
 
-  expect player.sees("BRAKE NOW") and player.sees("map 5.77 yr")
+  expect player.sees("BRAKE NOW") and player.sees("map 5.77 yr") and player.sees(limit_notice)
   _ = player.press("s")
   for _ in 0..500 { player.app.tick() }
   expect player.sees("Aged 2.78 yr") and player.sees("Their clock read 64.56,")
@@ -287,5 +291,46 @@ test "however long keys are held, the ship has the fuel to stop" (seed: u8, inpu
   for _ in 0..400 { app.tick() }
   if app.game.phase is :flying(current) and current.trip.stage is :flying {
     expect current.trip.momentum.speed() == 0.0
+  }
+}
+
+test "o launches the ship, and thrusts without a break until the tank is dry" {
+  var player = Player.new()
+  _ = player.press("1fddddo")
+  while player.trip().fuel > 0.0 {
+    before = player.trip().fuel
+    player.app.tick()
+    expect player.trip().fuel < before
+  }
+
+  expect player.sees("map 37.09 yr") and player.sees("-100 cr") and player.sees("Ship 0.999909c")
+  expect not player.sees("THRUST") and not player.sees(limit_notice)
+}
+
+test "any other engine key ends the override" {
+  var player = Player.new()
+  _ = player.press("1fddddo")
+  for _ in 0..320 { player.app.tick() }
+  expect player.sees("THRUST") and player.sees(limit_notice)
+  speed = player.trip().momentum.speed()
+  _ = player.press(each("w", " ", "s", " w"))
+  expect not player.wait(5).contains("THRUST") and player.trip().momentum.speed() <= speed
+}
+
+test "the screen names o just when ↑ would do nothing with fuel left" (seed: u8, inputs: [Input]) {
+  keys = "wwos AD"
+  var player = Player.new(seed)
+  _ = player.press("{seed % 3 + 1}w")
+  for input in inputs.first_items(10) {
+    _ = player.app.press(:char(Char(keys[input.key % keys.size])))
+    for _ in 0..input.ticks { player.app.tick() }
+    if player.app.game.phase is not :flying(_) { return }
+
+    trip = player.trip()
+    var tried = copy trip
+    tried.set_throttle(:thrust)
+    tried.advance()
+    is_stopped = trip.stage is :flying and trip.fuel > 0.0 and tried.fuel == trip.fuel
+    expect player.sees(limit_notice) == is_stopped
   }
 }

@@ -97,9 +97,10 @@ fn launch(edit app: App, heading: Heading) {
 }
 
 table key_for(throttle: Throttle) -> Key {
-  :thrust => :up
-  :coast  => :char(' ')
-  :brake  => :down
+  :thrust   => :up
+  :override => :char('o')
+  :coast    => :char(' ')
+  :brake    => :down
 }
 
 fn work_throttle(edit app: App, throttle: Throttle) {

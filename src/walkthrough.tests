@@ -20,7 +20,7 @@ test "a courier who is in debt and adrift with an empty tank can get back, and e
   for _ in 0..2 {
     for key in "1AAAw++++".chars { _ = app.press(:char(key)) }
     while app.game.phase is :flying(current) and current.trip.fuel > 0.0 {
-      _ = app.press(:up)
+      _ = app.press(:char('o'))
       app.tick()
     }
 
