@@ -48,7 +48,7 @@ pub fn aim_point(current: Mission, uses_estimates: Bool) -> Vector {
 }
 
 fn is_speeding_up(trip: Flight) -> Bool {
-  trip.throttle.is_forward()
+  trip.is_thrusting()
     and trip.momentum.course() is some(course)
     and course.dot(flight.direction_of(trip.heading)) > 0.7
 }
@@ -79,8 +79,8 @@ fn drift_to_dock(take trip: Flight) -> Flight? {
 
 fn steer(current: Mission, uses_estimates: Bool) -> Advice {
   trip = current.trip
-  if trip.momentum.speed() < crawl and trip.throttle is :coast { return :set_off_again }
   if trip.throttle is :brake { return :keep_braking }
+  if trip.momentum.speed() < crawl and not trip.is_thrusting() { return :set_off_again }
   course = trip.momentum.course() else return :speed_up
   to_meeting = expected(current).meeting - trip.position
   if to_meeting.dot(course) < 0.0 { return :turn_back }

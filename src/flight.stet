@@ -28,8 +28,6 @@ pub fn heading_along(direction: Vector) -> Heading {
 // Thrust cuts out short of the fuel that's needed to stop, and an override thrusts past that limit.
 pub type Throttle = coast | thrust | override | brake
 
-pub fn Throttle.is_forward(self) -> Bool { self is :thrust | :override }
-
 // A station catches a ship that comes near enough and slowly enough, and reels it in. The two have
 // met only when the ship is docked.
 pub type Stage = flying | reeling | docked
@@ -198,12 +196,16 @@ pub fn Flight.has_fuel_to_spare(self) -> Bool {
   @fuel - burn >= @momentum.boosted(direction_of(@heading), burn).rapidity()
 }
 
+// Whether the engine will push toward the nose in the next step, and isn't held back by the limit.
+pub fn Flight.is_thrusting(self) -> Bool {
+  @throttle is :override or (@throttle is :thrust and @has_fuel_to_spare())
+}
+
 fn Flight.run_engine(edit self) {
   burn = @next_burn()
   match @throttle {
     :coast => {}
-    :thrust if not @has_fuel_to_spare() => @throttle = :coast
-    :thrust | :override => @thrust(burn)
+    :thrust | :override => if @is_thrusting() { @thrust(burn) } else { @throttle = :coast }
     :brake => @brake(burn)
   }
 

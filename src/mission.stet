@@ -47,7 +47,7 @@ pub fn Mission.face(edit self, point: Vector) {
 }
 
 pub fn Mission.set_throttle(edit self, throttle: Throttle) {
-  if throttle.is_forward() { @has_launched = true }
+  if throttle is :thrust | :override { @has_launched = true }
   if @has_launched { @trip.set_throttle(throttle) }
 }
 

@@ -334,3 +334,16 @@ test "the screen names o just when ↑ would do nothing with fuel left" (seed: u
     expect player.sees(limit_notice) == is_stopped
   }
 }
+
+test "a held ↑ doesn't make the screen flicker at the limit" {
+  var player = Player.new()
+
+  // These waste fuel, so the limit comes below the job's speed, and then at rest.
+  moves = [("3fw", 40), ("s", 50), ("w", 200), ("s", 200)]
+  for (keys, ticks) in moves.first_items(each(3, 4)) {
+    _ = player.press(keys)
+    for _ in 0..ticks { player.app.tick() }
+  }
+
+  expect player.screen() == player.press("w") and player.sees(limit_notice)
+}
