@@ -104,3 +104,8 @@ pub fn Player.whereabouts(self) -> (Vector, Int) {
   berth = @app.game.berth
   (sky.true_place(berth.station, berth.step), berth.step)
 }
+
+// Lets time run until the status line shows this many hundredths of a year on the map.
+pub fn Player.fly_until(edit self, step: Int) {
+  while @trip().step < step { @app.tick() }
+}

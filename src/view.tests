@@ -347,3 +347,24 @@ test "a held ↑ doesn't make the screen flicker at the limit" {
 
   expect player.screen() == player.press("w") and player.sees(limit_notice)
 }
+
+test "a wide aim that will spoil the parcel is forecast to, all the way to the receipt" {
+  var player = Player.new()
+  _ = player.press("2faaaaw")
+  player.fly_until(77)
+  _ = player.press(" ")
+  while player.app.game.phase is :flying(current) {
+    step = current.trip.step
+    if step == 888 {
+      expect player.sees("BRAKE NOW") and player.press("s").contains("catch you")
+    }
+
+    screen = player.screen()
+    expect screen.contains("→ spoiled by 0.1 yr") and screen.contains("→ early by 1.0 yr")
+    expect screen.contains("Caught!") == (step >= 928)
+    player.app.tick()
+  }
+
+  expect player.sees("Aged 5.84 yr by your clock, limit 5.72:")
+  expect player.sees("Their clock read 213.86,")
+}
