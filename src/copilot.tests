@@ -1,6 +1,7 @@
 import random
 import vectors
 import ./dispatch
+import ./flight { Throttle }
 import ./gear { Gear }
 import ./stations { Station }
 
@@ -131,10 +132,64 @@ test "a dry ship is sent for a tow just if it wouldn't dock" (seed: u8, aim: i8,
 
   // The pilot chooses whether to wait by the forecast, so that's just what the receipt would say.
   if current.trip.stage is :flying {
-    expect outlook(current, berth)
-      == delivery.judge(current.job, berth, left_alone).map(receipt => Outlook {
-        freshness: receipt.job.shelf_life - receipt.clocks.ship.elapsed(),
-        time_to_spare: receipt.job.due - receipt.clocks.customer.end,
-      })
+    expect outlook(current, berth) == margins_on_receipt(current.job, berth, left_alone)
+  }
+}
+
+// A flight at any stage: aimed a little wide or a lot, slow or fast, and perhaps just as the pilot
+// has turned, braked or overridden the limit.
+fn some_flight(berth: Berth, gear: Gear, seed: Int) -> Mission {
+  var rng = random.new(seed)
+  var current = Mission.new(dispatch.post_offers(berth, gear, edit rng)[rng.below(3)], berth, gear)
+  steps = 1 + rng.below([12, 60, 250][rng.below(3)])
+  rapidity = (gear.acceleration() * F64(steps) / 100.0).asinh()
+  current.face(navigation.forecast(current.trip, rapidity).meeting)
+  spread = [2, 6, 6, 90][rng.below(4)]
+  current.turn(rng.below(2 * spread + 1) - spread)
+  thrust_for(edit current, steps)
+
+  for _ in 0..rng.below(3) {
+    current.set_throttle(:coast)
+    for _ in 0..rng.below(700) { current.tick() }
+    current.turn(rng.below(61) - 30)
+    current.set_throttle(Throttle.all[rng.below(4)])
+    for _ in 0..rng.below(60) { current.tick() }
+  }
+
+  current
+}
+
+fn berth_for(seed: Int) -> Berth {
+  Berth { station: Station.all[seed % 7], step: seed * 777, ship_years: F64(seed) / 3.0 }
+}
+
+// Plays the game on for a century, with no turning or thrust, and brakes when the advice has "↓".
+// It gives up if the ship stops uncaught.
+fn coast_and_brake(edit current: Mission) {
+  if current.trip.throttle is not :brake { current.set_throttle(:coast) }
+  for _ in 0..100 * 100 {
+    trip = current.trip
+    if trip.stage is :docked or (trip.stage is :flying and trip.momentum.speed() == 0.0) { return }
+    if trip.fuel > 0.0 and advise(current, false) is :brake_now | :turn_back {
+      current.set_throttle(:brake)
+    }
+
+    current.tick()
+  }
+}
+
+test "the outlook is the receipt of a pilot who coasts and brakes on cue" (gear: Gear, seed: u16) {
+  berth = berth_for(seed)
+  var current = some_flight(berth, gear, seed)
+  forecast = outlook(current, berth)
+  coast_and_brake(edit current)
+  expect forecast == margins_on_receipt(current.job, berth, current.trip)
+}
+
+fn margins_on_receipt(job: Job, berth: Berth, trip: Flight) -> Outlook? {
+  clocks = (try delivery.judge(job, berth, trip)).clocks
+  Outlook {
+    freshness: job.shelf_life - clocks.ship.elapsed(),
+    time_to_spare: job.due - clocks.customer.end,
   }
 }
