@@ -4,9 +4,6 @@
 - The spec asks for a forgiving way to dock, and also for a verdict "at the actual meeting". Here a
   station catches the ship from a distance and reels it in, and both clocks run until the two touch.
   So a parcel can still turn late or spoil after it's caught. Should the catch count instead?
-  Reeling in can take a year, and the forecast is hidden meanwhile.
-- The forecast assumes a perfect aim. With one that's too good for a warning, it can still be 0.8 years
-  too hopeful, so "fresh" can end as spoiled. Should it follow the ship's real course instead?
 - Time stands still in dock, so an empty board would end the game. No search has found one, but nothing
   rules it out. Should there be a way to wait for new jobs?
 
@@ -20,6 +17,9 @@
 6. Speeding up time never changes how a flight goes.
 7. I'm never stuck: an empty tank or an empty purse doesn't end the game.
 8. Until I'm caught or towed, I have the fuel to stop, unless I've pressed o on this flight.
+9. If I coast from now on without turning, and brake when I'm told to, my receipt has the margins that
+   the forecast shows.
+10. Looking ahead never changes a flight.
 
 ## Other rules that a player would notice
 - The map, its speeds and "map time" are in the frame where Orchard is at rest. The other stations fly
@@ -44,7 +44,10 @@
   the image and a little smaller, so that all of it is within reach.
 - A tow costs 100 cr. It pulls at 0.6c all the way to the dock, whatever the hook, and the parcel is
   judged as usual. Once the ship is caught, t only skips to the meeting, for nothing.
-- The forecast assumes a good aim and no more speed. Hiding the estimates also hides the warning of a
-  miss, but leaves the forecast, the cue to brake and the lead computer's mark.
+- The forecast is the receipt of a ship that turns and thrusts no more, and brakes at the first step
+  that it's told to, or keeps braking. "BRAKE NOW" and "… is behind you. Brake" both tell it to.
+  There's no forecast if it would come to rest uncaught, or not dock within 100 years.
+- Hiding the estimates hides the warning of a miss, and the forecast unless the tank is empty or the
+  ship is caught. It leaves the cue to brake and the lead computer's mark.
 - With an empty tank, the advice and the forecast say how the ship's drift will really end, even with
   the estimates hidden. A tow is called for only if it wouldn't dock within 100 years.

@@ -15,8 +15,8 @@ aren't saved.
 1. Press 1, 2 or 3 to take a job.
 2. Aim. ● is where the customer is seen and ○ is where it should be by now, so point the dotted line
    further along its orbit than ○. No time passes until you thrust.
-3. Thrust up to the speed that the screen asks for, and then coast. The forecast on the right should
-   say "fresh" and "early" with a year or so in hand, since a slightly wide aim can cost most of that.
+3. Thrust up to the speed that the screen asks for, and then coast. The forecast on the right is what
+   your receipt will say if you coast from here and brake on cue, so look for "fresh" and "early".
 4. Brake when you're told to. Once you're inside the customer's ring at 0.6c or less, it reels you in.
 5. Read the receipt, and spend what you've earned on a lead computer, an engine, a tank or a hook.
 
@@ -27,7 +27,7 @@ aren't saved.
 | ← → or a d | Turn by 2°, or by 30° with Shift |
 | f | Face the customer as the map shows it, or the lead computer's ◆ |
 | + and -, p | Speed time up to ×16 and slow it again, pause |
-| e | Show or hide the estimates of where stations are now |
+| e | Show or hide the estimates of where stations are now, and the forecast that rests on them |
 | z | Switch between the close-up and the whole map |
 | t | Call a tow |
 | u | Buy upgrades, in dock |
@@ -90,4 +90,6 @@ Each proof is about calls that return, so none rules out a panic or a loop that 
   engine, tank and hook at every station.
 - That a tow pulls at 0.6c with any hook, that it ends, and that steering has the same effect at any
   speed of time.
-- The forecasts, the advice, and all else that's drawn.
+- That the forecast has exactly the margins of the receipt that a pilot gets by coasting and braking on
+  cue, and that looking ahead never changes a flight.
+- The rest of the advice, and all else that's drawn.

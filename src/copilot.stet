@@ -1,16 +1,16 @@
 // What the pilot should do next, and how the delivery is likely to turn out.
 import ./calendar { Reading }
-import ./delivery { Job }
+import ./delivery
 import ./flight { Berth, Flight }
 import ./mission { Mission }
 import ./navigation { Forecast }
-import ./relativity { Vector }
+import ./relativity { Vector, at_rest }
 
 // Below this speed, the ship counts as stopped.
 const crawl = 0.05
 
-// How far ahead a ship with no fuel is followed. Every station goes around its orbit in less.
-const longest_drift = 100 * calendar.steps_per_year
+// How far ahead a flight is followed. Every station goes around its orbit in less.
+const longest_look = 100 * calendar.steps_per_year
 
 // The distances are in light-years. A miss is positive if the meeting place is to the left.
 pub type Advice =
@@ -27,19 +27,22 @@ pub type Advice =
   | call_a_tow
   | sit_back
 
-// The rest of the flight: at the job's cruising speed if the ship is getting up to that, and
-// otherwise at the speed it has.
-fn expected(current: Mission) -> Forecast {
-  trip = current.trip
+// The rapidity for the rest of the flight: the job's `cruise` if the ship is getting up to that,
+// and otherwise the one it has.
+fn expected_rapidity(trip: Flight, cruise: F64) -> F64 {
   rapidity = trip.momentum.rapidity()
   is_starting = trip.momentum.speed() < crawl or is_speeding_up(trip)
-  navigation.forecast(trip, if is_starting { max(rapidity, current.cruise) } else { rapidity })
+  if is_starting { max(rapidity, cruise) } else { rapidity }
+}
+
+fn expected(trip: Flight, cruise: F64) -> Forecast {
+  navigation.forecast(trip, expected_rapidity(trip, cruise))
 }
 
 // The meeting place, if the ship has a lead computer to work it out.
 pub fn lead_point(current: Mission) -> Vector? {
   if not current.trip.gear.has_computer or current.trip.stage is not :flying { return none }
-  expected(current).meeting
+  expected(current.trip, current.cruise).meeting
 }
 
 // The best place to aim at that the map shows.
@@ -55,67 +58,70 @@ fn is_speeding_up(trip: Flight) -> Bool {
 
 // Course corrections rest on the target's estimated path, so they need `uses_estimates`.
 pub fn advise(current: Mission, uses_estimates: Bool) -> Advice {
-  trip = current.trip
+  (trip, cruise) = (current.trip, current.cruise)
   if not current.has_launched {
-    return :take_aim(trip.target.speed.abs() * expected(current).run.years)
+    return :take_aim(trip.target.speed.abs() * expected(trip, cruise).run.years)
   }
 
+  if pressing_advice(trip, cruise) is some(advice) { return advice }
+  if trip.fuel > 0.0 { return steer(trip, cruise, uses_estimates) }
+  end = look_ahead(trip, cruise)
+  if end.stage is :docked { :wait_to_dock(end.year() - trip.year()) } else { :call_a_tow }
+}
+
+// The advice that comes before any other, and takes no looking ahead.
+fn pressing_advice(trip: Flight, cruise: F64) -> Advice? {
   if trip.stage is not :flying { return :sit_back }
   if trip.fuel < trip.momentum.rapidity() - trip.gear.catch_speed().atanh() { return :call_a_tow }
-  if trip.fuel > 0.0 { return steer(current, uses_estimates) }
-  docked = drift_to_dock(trip) else return :call_a_tow
-  :wait_to_dock(docked.year() - trip.year())
-}
-
-// The end of this flight if the pilot does nothing more, or none if it doesn't come to a dock.
-fn drift_to_dock(take trip: Flight) -> Flight? {
-  for _ in 0..longest_drift {
-    trip.advance()
-    if trip.stage is :docked { return trip }
-  }
-
-  none
-}
-
-fn steer(current: Mission, uses_estimates: Bool) -> Advice {
-  trip = current.trip
+  if trip.fuel <= 0.0 { return none }
   if trip.throttle is :brake { return :keep_braking }
   if trip.momentum.speed() < crawl and not trip.is_thrusting() { return :set_off_again }
-  course = trip.momentum.course() else return :speed_up
-  to_meeting = expected(current).meeting - trip.position
-  if to_meeting.dot(course) < 0.0 { return :turn_back }
+  if trip.momentum.course() is none { return none }
+  if not navigation.is_meeting_beyond(trip, expected_rapidity(trip, cruise), 0.0) {
+    return :turn_back
+  }
 
-  to_brake = navigation.distance_to_brake(trip)
-  if to_brake is some(distance) and distance <= 0.0 { return :brake_now }
-  miss = course.cross(to_meeting)
+  if navigation.is_time_to_brake(trip) { :brake_now } else { none }
+}
+
+fn is_told_to_brake(trip: Flight, cruise: F64) -> Bool {
+  pressing_advice(trip, cruise) is :brake_now | :turn_back
+}
+
+// How this flight ends if the pilot turns and thrusts no more, and brakes at the first step that
+// the advice says to: docked, stopped uncaught, or still under way after the longest look.
+fn look_ahead(take trip: Flight, cruise: F64) -> Flight {
+  if trip.throttle is not :brake { trip.set_throttle(:coast) }
+  for _ in 0..longest_look {
+    if trip.stage is :docked or (trip.stage is :flying and trip.momentum == at_rest) { break }
+    if is_told_to_brake(trip, cruise) { trip.set_throttle(:brake) }
+    trip.advance()
+  }
+
+  trip
+}
+
+fn steer(trip: Flight, cruise: F64, uses_estimates: Bool) -> Advice {
+  course = trip.momentum.course() else return :speed_up
+  miss = course.cross(expected(trip, cruise).meeting - trip.position)
   if uses_estimates and miss.abs() > 0.75 * trip.gear.catch_radius() {
     return :correct_course(miss)
   }
 
-  if is_speeding_up(trip) and trip.momentum.rapidity() < current.cruise { return :speed_up }
-  if to_brake is some(distance) { :brake_in(distance) } else { :hold_course }
+  if is_speeding_up(trip) and trip.momentum.rapidity() < cruise { return :speed_up }
+  distance = navigation.distance_to_brake(trip) else return :hold_course
+  :brake_in(distance)
 }
 
 // What would be left of each limit on arrival, each by its own clock. It's negative past the limit.
 pub data Outlook { freshness: Reading, time_to_spare: Reading }
 
-// The outlook for a well-aimed ship that goes no faster than it does now, or none if it's stopped,
-// flying away or unable to dock. A ship with no fuel can't aim, so it's judged by where it drifts.
+// The margins on the receipt that looking ahead comes to, or none if it doesn't come to one.
 pub fn outlook(current: Mission, berth: Berth) -> Outlook? {
-  (job, trip) = (current.job, current.trip)
-  if trip.stage is not :flying { return none }
-  if trip.fuel <= 0.0 {
-    clocks = delivery.read_clocks(berth, try drift_to_dock(trip))
-    return Outlook.of(job, clocks.ship.elapsed(), clocks.customer.end)
+  job = current.job
+  clocks = (try delivery.judge(job, berth, look_ahead(current.trip, current.cruise))).clocks
+  Outlook {
+    freshness: job.shelf_life - clocks.ship.elapsed(),
+    time_to_spare: job.due - clocks.customer.end,
   }
-
-  if trip.momentum.speed() < crawl { return none }
-  if advise(current, false) is :turn_back | :call_a_tow { return none }
-  run = navigation.forecast(trip, trip.momentum.rapidity()).run
-  age = calendar.reading_of(trip.ship_years + run.ship_years - berth.ship_years)
-  Outlook.of(job, age, job.customer.clock(trip.step + calendar.steps_in(run.years)))
-}
-
-fn Outlook.of(job: Job, age: Reading, arrival: Reading) -> Outlook {
-  Outlook { freshness: job.shelf_life - age, time_to_spare: job.due - arrival }
 }

@@ -1,7 +1,9 @@
 import random
 import vectors
+import ./delivery { Job }
 import ./dispatch
 import ./flight { Throttle }
+import ./game { Game }
 import ./gear { Gear }
 import ./stations { Station }
 
@@ -73,23 +75,34 @@ test "a ship that flies the wrong way is told to turn back, and then to call a t
   expect advise(current, true) is :call_a_tow and outlook(current, start) is none
 }
 
-test "the outlook improves with speed, and is close to the receipt" {
+test "the outlook improves with speed, and is just what the receipt says" {
   berth = each(start, Berth { station: :orchard, step: 5000, ship_years: 20.0 })
   var current = mission_from(berth, 0, 7)
   expect outlook(current, berth) is none
-  current.face(expected(current).meeting)
-  thrust_for(edit current, 20)
-  expect outlook(current, berth) is some(slow) and slow.freshness < 0 and slow.time_to_spare < 0
+  (steps, is_fast) = each((20, false), (80, true))
+  current.face(navigation.forecast(current.trip, (0.02 * F64(steps)).asinh()).meeting)
+  thrust_for(edit current, steps)
+  forecast = outlook(current, berth) else panic("the ship is well aimed")
+  expect (forecast.freshness >= 0) == is_fast and (forecast.time_to_spare >= 0) == is_fast
 
-  thrust_for(edit current, 60)
-  forecast = outlook(current, berth) else panic("the ship is moving")
+  coast_and_brake(edit current)
+  expect margins_on_receipt(current.job, berth, current.trip) == forecast
+}
+
+test "a ship that wouldn't dock within 100 years has no outlook until it would" {
+  berth = Berth { station: :kiln, step: 0, ship_years: 0.0 }
+  var offer = copy Game.new(7).offers[0]
+  offer.job.customer = :orchard
+  var current = Mission.new(offer, berth, Gear {})
+  thrust_for(edit current, 1)
   current.set_throttle(:coast)
-  while advise(current, true) is :brake_in(_) { current.tick() }
-  current.set_throttle(:brake)
-  for _ in 0..400 { current.tick() }
-  receipt = delivery.judge(current.job, berth, current.trip) else panic("it didn't dock")
-  expect (current.job.due - receipt.clocks.customer.end - forecast.time_to_spare).abs() < 40
-  expect (current.job.shelf_life - receipt.clocks.ship.elapsed() - forecast.freshness).abs() < 40
+  var drifting = copy current.trip
+  while drifting.stage is not :docked { drifting.advance() }
+
+  while current.trip.step < drifting.step - 10_001 { current.tick() }
+  expect outlook(current, berth) is none
+  current.tick()
+  expect outlook(current, berth) == margins_on_receipt(current.job, berth, drifting)
 }
 
 test "only a lead computer shows the meeting place, which is the plan's aim" (seed: u16) {

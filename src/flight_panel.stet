@@ -17,7 +17,8 @@ pub fn rows(current: Mission, berth: Berth, shows_estimates: Bool) -> List<List<
   clocks = delivery.read_clocks(berth, current.trip)
   var parcel = parcel_row(current.job, clocks)
   var customer = customer_row(current, clocks, shows_estimates)
-  if copilot.outlook(current, berth) is some(outlook) {
+  shows_outlook = shows_estimates or current.trip.fuel <= 0.0 or current.trip.stage is not :flying
+  if shows_outlook and copilot.outlook(current, berth) is some(outlook) {
     add_outlook(edit parcel, outlook.freshness, "fresh", "spoiled")
     add_outlook(edit customer, outlook.time_to_spare, "early", "late")
   }

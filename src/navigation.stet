@@ -32,6 +32,22 @@ pub data Forecast { meeting: Vector, run: Run }
 
 // Where and when a well-aimed ship would meet its target, cruising at this rapidity.
 pub fn forecast(trip: Flight, cruise: F64) -> Forecast {
+  rough_forecast(trip, cruise, (_, _) => false)
+}
+
+// Whether the forecast's meeting place is more than `distance` ahead of a moving ship. Looking
+// ahead asks this at every step, so it narrows that place down no further than it has to.
+pub fn is_meeting_beyond(trip: Flight, cruise: F64, distance: F64) -> Bool {
+  course = trip.momentum.course() else panic("a ship at rest has nothing ahead")
+  line = trip.position + course * distance
+  to_orbit = (trip.target.center() - line).dot(course)
+  if to_orbit.abs() > trip.target.radius { return to_orbit > 0.0 }
+  rough = rough_forecast(trip, cruise, (guess, error) => (guess - line).dot(course).abs() > error)
+  (rough.meeting - line).dot(course) > 0.0
+}
+
+// Stops at the first guess at the meeting place that will do, given how far off it can be.
+fn rough_forecast(trip: Flight, cruise: F64, will_do: fn(Vector, F64) -> Bool) -> Forecast {
   require cruise > 0.0
 
   // Bisect for the moment at which the run to the station's place takes just that long.
@@ -39,11 +55,9 @@ pub fn forecast(trip: Flight, cruise: F64) -> Forecast {
   var too_soon = 0.0, late_enough = run_for(trip, farthest, cruise).years
   for _ in 0..24 {
     years = (too_soon + late_enough) / 2.0
-    if aiming_ahead(trip, years, cruise).run.years > years {
-      too_soon = years
-    } else {
-      late_enough = years
-    }
+    guess = aiming_ahead(trip, years, cruise)
+    if will_do(guess.meeting, trip.target.speed.abs() * (late_enough - years)) { return guess }
+    if guess.run.years > years { too_soon = years } else { late_enough = years }
   }
 
   aiming_ahead(trip, late_enough, cruise)
@@ -70,4 +84,10 @@ pub fn distance_to_brake(trip: Flight) -> F64? {
   course = try trip.momentum.course()
   meeting = forecast(trip, trip.momentum.rapidity()).meeting
   (meeting - trip.position).dot(course) - stopping_distance(trip)
+}
+
+// Whether that distance has run out.
+pub fn is_time_to_brake(trip: Flight) -> Bool {
+  trip.momentum.speed() > trip.gear.catch_speed()
+    and not is_meeting_beyond(trip, trip.momentum.rapidity(), stopping_distance(trip))
 }

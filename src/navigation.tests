@@ -1,3 +1,4 @@
+import random
 import ./flight { Berth }
 import ./gear { Gear }
 import ./stations { Station }
@@ -34,4 +35,25 @@ test "a pilot who aims at the meeting place and brakes on cue arrives as forecas
 
   expect trip.stage is :docked and trip.year().is_near(run.years, 0.4)
   expect trip.ship_years.is_near(run.ship_years, 0.4)
+}
+
+test "a rough answer about the meeting place is the full forecast's" (target: Station, seed: u16) {
+  var rng = random.new(seed)
+  var trip = from_orchard(target)
+  trip.turn(rng.below(21) - 10)
+  trip.set_throttle(:thrust)
+  for _ in 0..=rng.below(100) { trip.advance() }
+  trip.set_throttle(:coast)
+  for _ in 0..40 {
+    course = trip.momentum.course() else panic("the ship is moving")
+    cruise = 0.05 + rng.float()
+    ahead = (forecast(trip, cruise).meeting - trip.position).dot(course)
+    error = 10.0.powi(-rng.below(9))
+    expect is_meeting_beyond(trip, cruise, ahead - error)
+    expect not is_meeting_beyond(trip, cruise, ahead + error)
+    expect is_time_to_brake(trip) == (distance_to_brake(trip) is some(left) and left <= 0.0)
+
+    for _ in 0..50 { trip.advance() }
+    if trip.stage is not :flying { return }
+  }
 }

@@ -64,6 +64,10 @@ test "thrust runs until it's switched off, and the instruments follow it" {
   expect player.wait(110).contains("0.00c")
 }
 
+fn has_forecast(screen: Str) -> Bool {
+  ["fresh", "spoiled", "early", "late"].any(verdict => screen.contains("→ {verdict} by"))
+}
+
 test "a pilot can deliver by doing what the screen says" {
   var player = Player.new()
   expect player.press("1").contains("Lead the target: Bellwether will go 1.4 ly clockwise")
@@ -101,6 +105,7 @@ test "a pilot who runs dry in the customer's path isn't sent for a tow" {
 
   expect player.trip().fuel == 0.0 and player.trip().stage is :flying
   (stranded, dry_at) = (player.screen(), player.trip().step)
+  expect has_forecast(stranded) and has_forecast(player.press("e"))
   for _ in 0..250 { player.app.tick() }
   expect player.sees("ON TIME") and player.sees("FRESH")
   expect not stranded.contains("enough fuel left to dock")
@@ -367,4 +372,40 @@ test "a wide aim that will spoil the parcel is forecast to, all the way to the r
 
   expect player.sees("Aged 5.84 yr by your clock, limit 5.72:")
   expect player.sees("Their clock read 213.86,")
+}
+
+test "hiding the estimates hides the forecast until the ship is caught" {
+  var player = Player.new()
+  _ = player.press("1fddddw")
+  player.fly_until(80)
+  shown = player.press(" ")
+  expect shown.contains("→ fresh by 2.0 yr") and shown.contains("→ early by 3.1 yr")
+  expect not has_forecast(player.press("e"))
+  player.fly_until(887)
+  _ = player.press("s")
+  player.fly_until(930)
+  expect not has_forecast(player.screen())
+  caught = player.wait(1)
+  expect caught.contains("→ fresh by 2.0 yr") and caught.contains("→ early by 3.1 yr")
+  for _ in 0..100 { player.app.tick() }
+  expect player.sees("7.42: 2.03 yr to spare.") and player.sees("68.54: 3.06 yr to spare.")
+}
+
+test "looking ahead never changes a flight" (seed: u8, inputs: [Input]) {
+  keys = "wwos adf+"
+  var player = Player.new(seed)
+  _ = player.press("{seed % 3 + 1}f")
+  var unseen = copy player.app
+  for input in inputs.first_items(10) {
+    at = input.key % keys.size
+    _ = player.press(keys[at..at + 1])
+    _ = unseen.press(:char(Char(keys[at])))
+    for _ in 0..input.ticks {
+      player.app.tick()
+      unseen.tick()
+    }
+
+    _ = player.screen()
+    expect player.app.game.phase == unseen.game.phase
+  }
 }
