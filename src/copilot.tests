@@ -206,3 +206,27 @@ fn margins_on_receipt(job: Job, berth: Berth, trip: Flight) -> Outlook? {
     time_to_spare: job.due - clocks.customer.end,
   }
 }
+
+// Plays on with the thrust left on while the advice asks for the job's speed. Without the
+// estimates, no warning hides that advice.
+fn thrust_as_asked(edit current: Mission) {
+  while advise(current, false) is :speed_up { current.tick() }
+  if advise(current, false) is :brake_now | :turn_back { current.set_throttle(:brake) }
+}
+
+test "a miss is warned of just if the ship wouldn't be caught" (gear: Gear, seed: u16) {
+  var current = some_flight(berth_for(seed), gear, seed)
+  (advice, unwarned) = (advise(current, true), advise(current, false))
+  if unwarned is not :speed_up | :brake_in(_) | :hold_course {
+    expect advice == unwarned  // It's more pressing than a warning.
+    return
+  }
+
+  thrust_as_asked(edit current)
+  coast_and_brake(edit current)
+  if current.trip.stage is :flying {
+    expect advice is :correct_course(_)
+  } else {
+    expect advice == unwarned
+  }
+}
