@@ -47,6 +47,10 @@
 - The forecast is the receipt of a ship that turns and thrusts no more, and brakes at the first step
   that it's told to, or keeps braking. "BRAKE NOW" and "… is behind you. Brake" both tell it to.
   There's no forecast if it would come to rest uncaught, or not dock within 100 years.
+- "You'll miss" shows exactly when the forecast's ship wouldn't be caught, unless there's more pressing
+  advice. For this alone, a ship that's thrusting along its course below the job's speed is taken to
+  thrust on until it has that speed, and the warning names that speed too. The distance and the side
+  are those of the present course.
 - Hiding the estimates hides the warning of a miss, and the forecast unless the tank is empty or the
   ship is caught. It leaves the cue to brake and the lead computer's mark.
 - With an empty tank, the advice and the forecast say how the ship's drift will really end, even with

@@ -92,4 +92,5 @@ Each proof is about calls that return, so none rules out a panic or a loop that 
   speed of time.
 - That the forecast has exactly the margins of the receipt that a pilot gets by coasting and braking on
   cue, and that looking ahead never changes a flight.
+- That a miss is warned of just when that pilot wouldn't be caught.
 - The rest of the advice, and all else that's drawn.

@@ -16,7 +16,7 @@ const longest_look = 100 * calendar.steps_per_year
 pub type Advice =
   | take_aim(target_travel: F64)
   | speed_up
-  | correct_course(miss: F64)
+  | correct_course(miss: F64, needs_speed: Bool)
   | brake_in(distance: F64)
   | brake_now
   | keep_braking
@@ -50,10 +50,17 @@ pub fn aim_point(current: Mission, uses_estimates: Bool) -> Vector {
   lead_point(current) else current.trip.target_as_shown(uses_estimates)
 }
 
+// The way that the ship is going, or from rest, the way that it would.
+fn course_or_nose(trip: Flight) -> Vector {
+  trip.momentum.course() else flight.direction_of(trip.heading)
+}
+
 fn is_speeding_up(trip: Flight) -> Bool {
-  trip.is_thrusting()
-    and trip.momentum.course() is some(course)
-    and course.dot(flight.direction_of(trip.heading)) > 0.7
+  trip.is_thrusting() and course_or_nose(trip).dot(flight.direction_of(trip.heading)) > 0.7
+}
+
+fn is_getting_up_to_speed(trip: Flight, cruise: F64) -> Bool {
+  is_speeding_up(trip) and trip.momentum.rapidity() < cruise
 }
 
 // Course corrections rest on the target's estimated path, so they need `uses_estimates`.
@@ -102,15 +109,24 @@ fn look_ahead(take trip: Flight, cruise: F64) -> Flight {
 }
 
 fn steer(trip: Flight, cruise: F64, uses_estimates: Bool) -> Advice {
-  course = trip.momentum.course() else return :speed_up
-  miss = course.cross(expected(trip, cruise).meeting - trip.position)
-  if uses_estimates and miss.abs() > 0.75 * trip.gear.catch_radius() {
-    return :correct_course(miss)
+  needs_speed = is_getting_up_to_speed(trip, cruise)
+  if uses_estimates and would_miss(trip, cruise) {
+    to_meeting = expected(trip, cruise).meeting - trip.position
+    return :correct_course(course_or_nose(trip).cross(to_meeting), needs_speed)
   }
 
-  if is_speeding_up(trip) and trip.momentum.rapidity() < cruise { return :speed_up }
+  if needs_speed { return :speed_up }
   distance = navigation.distance_to_brake(trip) else return :hold_course
   :brake_in(distance)
+}
+
+// Here, a ship that's getting up to the job's speed is taken to thrust on until it has that speed.
+fn would_miss(take trip: Flight, cruise: F64) -> Bool {
+  while is_getting_up_to_speed(trip, cruise) {
+    if is_told_to_brake(trip, cruise) { trip.set_throttle(:brake) } else { trip.advance() }
+  }
+
+  look_ahead(trip, cruise).stage is :flying
 }
 
 // What would be left of each limit on arrival, each by its own clock. It's negative past the limit.

@@ -29,7 +29,7 @@ fn obey(edit current: Mission) {
     is_slow = current.trip.momentum.rapidity() < current.cruise
     match advise(current, true) {
       :speed_up => current.turn(course - current.trip.heading)
-      :correct_course(miss) => {
+      :correct_course(miss, _) => {
         notches = if is_slow and current.trip.throttle is :thrust { 15 } else { 45 }
         current.turn(course - current.trip.heading + if miss > 0.0 { notches } else { -notches })
         current.set_throttle(:thrust)
@@ -61,7 +61,7 @@ test "a miss is reported toward the side where the target will be, but only with
   current.face(aim_point(current, true))
   current.turn(-20 * side)
   thrust_for(edit current, 20)
-  expect advise(current, true) is :correct_course(miss) and miss * F64(side) > 3.0
+  expect advise(current, true) is :correct_course(miss, _) and miss * F64(side) > 3.0
   expect advise(current, false) is :speed_up
 }
 
@@ -225,7 +225,7 @@ test "a miss is warned of just if the ship wouldn't be caught" (gear: Gear, seed
   thrust_as_asked(edit current)
   coast_and_brake(edit current)
   if current.trip.stage is :flying {
-    expect advice is :correct_course(_)
+    expect advice is :correct_course(_, needs_speed) and needs_speed == (unwarned is :speed_up)
   } else {
     expect advice == unwarned
   }

@@ -59,6 +59,7 @@ fn keys(current: Mission) -> List<Run> {
 
 fn advice_text(advice: Advice, current: Mission) -> Run {
   name = current.job.customer.title
+  job_speed = words.speed_text(current.cruise.tanh())
   match advice {
     :take_aim(_) if current.job.customer.speed == 0.0 =>
       styled("{name} never moves, so fly straight at it.", good)
@@ -66,12 +67,12 @@ fn advice_text(advice: Advice, current: Mission) -> Run {
       way = if current.job.customer.speed < 0.0 { "clockwise" } else { "counterclockwise" }
       styled("Lead the target: {name} will go {travel.to_fixed(1)} ly {way} while you fly.", good)
     }
-    :speed_up =>
-      styled("Thrust up to {words.speed_text(current.cruise.tanh())} or more, then coast.", good)
-    :correct_course(miss) => {
+    :speed_up => styled("Thrust up to {job_speed} or more, then coast.", good)
+    :correct_course(miss, needs_speed) => {
       side = if miss > 0.0 { "left (←)" } else { "right (→)" }
+      thrust = if needs_speed { "thrust to {job_speed}" } else { "thrust" }
       styled(
-        "You'll miss by {miss.abs().to_fixed(1)} ly. Turn {side} of your course, and thrust.",
+        "You'll miss by {miss.abs().to_fixed(1)} ly. Turn {side} of your course, and {thrust}.",
         notice,
       )
     }

@@ -115,3 +115,13 @@ test "every hook's beam reads as its own speed, all the way in" (seed: u16) {
     trip.advance()
   }
 }
+
+test "the longest warning of a miss fits the screen, with the speed to reach" {
+  gear = Gear { engine: 3, tank: 3 }
+  berth = Berth { station: :orchard, step: 0, ship_years: 0.0 }
+  var rng = random.new(1)
+  offer = dispatch.post_offers(berth, gear, edit rng)[2]
+  current = Mission.new(dispatch.Offer { ..offer, cruise: 0.43 * gear.capacity() }, berth, gear)
+  warning = advice_text(:correct_course(-24.0, true), current).text
+  expect warning.ends_with("thrust to 0.99913c.") and tui.display_width(warning) < 80
+}
