@@ -1,11 +1,8 @@
 # Notes
 
 ## Open questions
-- The spec asks for a forgiving way to dock, and also for a verdict "at the actual meeting". Here a
-  station catches the ship from a distance and reels it in, and both clocks run until the two touch.
-  So a parcel can still turn late or spoil after it's caught. Should the catch count instead?
-- Time stands still in dock, so an empty board would end the game. No search has found one, but nothing
-  rules it out. Should there be a way to wait for new jobs?
+- Is "… is behind you. Brake (↓)" a cue to brake, as "BRAKE NOW" is? The forecast takes it as one. So
+  now and then a slow ship is warned of a miss, though it would be caught if it ignored that advice.
 
 ## Rules that must always hold
 1. My ship never reaches light speed, however long I thrust, and the screen never says that it has.
@@ -29,7 +26,8 @@
 - Clocks read whole hundredths of a year, rounded down. A reading equal to its limit still passes.
 - A receipt's "Loaded" readings are those at the same map time as the launch.
 - The ship carries one parcel. It leaves at rest on the map with a full tank, facing the customer's
-  image. Time stands still in dock, before the first thrust and while a box is open.
+  image. Time stands still in dock, before the first thrust and while a box is open. There's no
+  way to wait in dock for new jobs.
 - The board has an easy job (always peaches), a brisk one and a rush one, for three of the four nearest
   stations. Each allows 1 to 3 years more than a good flight takes, and 1 to 2 more of shelf life.
   "Away" is the distance to the customer's image.
@@ -42,11 +40,12 @@
 - Only the customer catches the ship, by its true position and the ship's speed on the map. Its beam
   uses no fuel, and pulls at the hook's catching speed. With the estimates hidden, the ring is around
   the image and a little smaller, so that all of it is within reach.
+- The meeting is the touch, and not the catch, so a parcel can turn late or spoil while it's reeled in.
 - A tow costs 100 cr. It pulls at 0.6c all the way to the dock, whatever the hook, and the parcel is
   judged as usual. Once the ship is caught, t only skips to the meeting, for nothing.
 - The forecast is the receipt of a ship that turns and thrusts no more, and brakes at the first step
-  that it's told to, or keeps braking. "BRAKE NOW" and "… is behind you. Brake" both tell it to.
-  There's no forecast if it would come to rest uncaught, or not dock within 100 years.
+  that it's told to, or keeps braking. It includes the reeling in. There's no forecast if that ship
+  would come to rest uncaught, or not dock within 100 years.
 - "You'll miss" shows exactly when the forecast's ship wouldn't be caught, unless there's more pressing
   advice. For this alone, a ship that's thrusting along its course below the job's speed is taken to
   thrust on until it has that speed, and the warning names that speed too. The distance and the side
