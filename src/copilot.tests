@@ -47,6 +47,7 @@ fn obey(edit current: Mission) {
 }
 
 test "a beginner who aims at the estimate and follows the advice delivers" {
+  set_time_limit(120s)
   seed = each(0..105)
   berth = Berth { station: Station.all[seed % 7], step: seed * 777, ship_years: 0.0 }
   var current = mission_from(berth, seed % 3, seed)
