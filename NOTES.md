@@ -1,8 +1,10 @@
 # Notes
 
 ## Open questions
-- Is "… is behind you. Brake (↓)" a cue to brake, as "BRAKE NOW" is? The forecast takes it as one. So
-  now and then a slow ship is warned of a miss, though it would be caught if it ignored that advice.
+- Is a round's speed one of the terms that an upgrade leaves alone? It's taken to be, as a single job's
+  is. So every leg asks for the speed that suits the tank and engine I had when the round was posted.
+- Should a leg ask for less when the tank is too low to reach the round's speed? It doesn't, so the
+  advice before launch and the lead computer lead the customer too little, until thrust cuts out.
 
 ## Rules that must always hold
 1. My ship never reaches light speed, however long I thrust, and the screen never says that it has.
@@ -17,6 +19,10 @@
 9. If I coast from now on without turning, and brake when I'm told to, my receipt has the margins that
    the forecast shows.
 10. Looking ahead never changes a flight.
+11. I could earn the bonus on every round that I'm offered, with the ship and the keys that I have.
+12. Each parcel that I launch with gets exactly one receipt, judged at its own meeting, and aged from
+    its loading.
+13. A round never burns more than two tankfuls.
 
 ## Other rules that a player would notice
 - The map, its speeds and "map time" are in the frame where Orchard is at rest. The other stations fly
@@ -24,16 +30,28 @@
 - Stations are drawn with light delay but no aberration. Background stars are tinted by Doppler shift.
 - Speeds are shown rounded down, so a ship at "0.60c" may be just too fast to catch, and is told to brake.
 - Clocks read whole hundredths of a year, rounded down. A reading equal to its limit still passes.
-- A receipt's "Loaded" readings are those at the same map time as the launch.
-- The ship carries one parcel. It leaves at rest on the map with a full tank, facing the customer's
-  image. Time stands still in dock, before the first thrust and while a box is open. There's no
+- A receipt's "Loaded" readings are those at the same map time as the launch, or a round's first.
+- The ship leaves at rest on the map, facing the customer's image, and a single job leaves with a full
+  tank. Time stands still in dock, before the first thrust and while a box is open. There's no
   way to wait in dock for new jobs.
 - The board has an easy job (always peaches), a brisk one and a rush one, for three of the four nearest
   stations. Each allows 1 to 3 years more than a good flight takes, and 1 to 2 more of shelf life.
   "Away" is the distance to the customer's image.
+- A round has Peaches, Wine and Wedding cake for the board's customers 1, 2 and 3, each at the board's
+  highest fee. A trial pilot flies one of the six orders, which is drawn from the seed and never shown.
+  Each limit is its reading at that meeting, plus 2 years for a deadline and 1.5 for a shelf life, but
+  20 for the peaches' deadline and the wine's shelf life. Drawing the order changes no single job.
+- In any order, a leg asks for a rapidity of 0.3 of a full tank, or what its length has room for.
+- If the trial fails, or the board lacks a job, r says that there's no round. An upgrade neither loses
+  the round nor changes its terms, and can be bought from its list until the parcels are loaded.
+- Esc before a round's first launch puts it back, and shows its list. A tow counts as a launch.
+- At a round's first two stops, the spare tops up the tank as far as it goes. What's left of it after
+  the last is neither kept nor billed. The tank and the spare are shown as percentages, rounded down.
+- The "Total" on a round's last receipt includes any bonus.
 - A late parcel earns half the fee, and a spoiled one nothing. One that's on time and fresh also earns
   a tip: the fee times the share of its shelf life that's left.
-- Fuel is billed on arrival, at 20 cr for each unit of rapidity, on credit if need be.
+- The fuel that a flight burned is billed on arrival, at 20 cr for each unit of rapidity, on credit if
+  need be.
 - Braking pushes against the ship's course wherever the nose points, and ends at rest on the map.
 - Whenever the fuel limit would stop ↑, the row of keys says so and names o, unless the tank is dry.
 - At ×1, a year on the map takes four seconds. Time drops to ×1 by itself 0.75 ly before the place to brake.
@@ -42,10 +60,12 @@
   the image and a little smaller, so that all of it is within reach.
 - The meeting is the touch, and not the catch, so a parcel can turn late or spoil while it's reeled in.
 - A tow costs 100 cr. It pulls at 0.6c all the way to the dock, whatever the hook, and the parcel is
-  judged as usual. Once the ship is caught, t only skips to the meeting, for nothing.
+  judged as usual, except that a round's earns no fee or tip. Once the ship is caught, t only skips to
+  the meeting, which costs nothing and isn't a tow.
 - The forecast is the receipt of a ship that turns and thrusts no more, and brakes at the first step
   that it's told to, or keeps braking. It includes the reeling in. There's no forecast if that ship
   would come to rest uncaught, or not dock within 100 years.
+- "… is behind you" is a cue to brake, as "BRAKE NOW" is.
 - "You'll miss" shows exactly when the forecast's ship wouldn't be caught, unless there's more pressing
   advice. For this alone, a ship that's thrusting along its course below the job's speed is taken to
   thrust on until it has that speed, and the warning names that speed too. The distance and the side
@@ -53,4 +73,5 @@
 - Hiding the estimates hides the warning of a miss, and the forecast unless the tank is empty or the
   ship is caught. It leaves the cue to brake and the lead computer's mark.
 - With an empty tank, the advice and the forecast say how the ship's drift will really end, even with
-  the estimates hidden. A tow is called for only if it wouldn't dock within 100 years.
+  the estimates hidden. A tow is called for only if it wouldn't dock within 100 years, which is
+  always so if the tank is empty before launch.
