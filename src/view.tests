@@ -440,3 +440,23 @@ test "a pilot who'll miss is warned, and is still told the speed to reach" {
   expect coasting.contains("You'll miss by") and not coasting.contains("to 0.84c")
   expect not has_forecast(coasting)
 }
+
+test "the forecast takes \"is behind you\" as a cue to brake, even if coasting on would dock" {
+  var player = Player.new()
+  _ = player.press("1fdddw")
+  player.fly_until(18)
+  screen = player.press(" ")
+  expect screen.contains("You'll miss") and not has_forecast(screen)
+
+  var obedient = Player { app: player.app, session: ui.Session.new((80, 24)) }
+  while player.app.game.phase is :flying(_) { player.app.tick() }
+  expect player.sees("Map time 0.00 19.82") and player.sees("Aged 18.52 yr")
+
+  _ = obedient.press("e")  // This only saves looking ahead on each of the screens below.
+  while not obedient.sees("Bellwether is behind you.") {
+    obedient.fly_until(obedient.trip().step + 1)
+  }
+
+  _ = obedient.press("s")
+  expect obedient.wait(19).contains("You've stopped.")
+}
