@@ -67,6 +67,7 @@ fn is_getting_up_to_speed(trip: Flight, cruise: F64) -> Bool {
 pub fn advise(current: Mission, uses_estimates: Bool) -> Advice {
   (trip, cruise) = (current.trip, current.cruise)
   if not current.has_launched {
+    if trip.fuel <= 0.0 { return :call_a_tow }
     return :take_aim(trip.target.speed.abs() * expected(trip, cruise).run.years)
   }
 

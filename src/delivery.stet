@@ -100,6 +100,6 @@ pub fn Receipt.profit(self) -> Credits { @fee + @tip - @fuel_bill - @tow_bill }
 
 // What it costs to refill the fuel that has been burned so far.
 pub fn fuel_bill(trip: Flight) -> Credits {
-  cost = ((trip.gear.capacity() - trip.fuel) * fuel_price).ceil()
+  cost = (trip.fuel_burned() * fuel_price).ceil()
   cost.to_int() else panic("the fuel level isn't a number")
 }

@@ -56,3 +56,12 @@ test "the fuel bill is for what was burned" {
 
   expect fuel_bill(trip) == 100
 }
+
+test "a flight that starts with less than a full tank is billed only for what it burns" {
+  (fuel, bill) = each((0.0, 0), (1.5, 30))
+  var trip = Flight.with_fuel(berth, Gear {}, :whirligig, fuel)
+  expect fuel_bill(trip) == 0
+  trip.set_throttle(:override)
+  for _ in 0..200 { trip.advance() }
+  expect trip.fuel == 0.0 and fuel_bill(trip) == bill
+}

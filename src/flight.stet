@@ -45,6 +45,7 @@ pub type Flight {
   pub readonly heading: Heading,
   pub readonly throttle: Throttle = :coast,
   pub readonly fuel: F64,
+  pub readonly starting_fuel: F64,
   pub readonly stage: Stage = :flying,
   pub readonly was_towed: Bool = false,
 }
@@ -60,8 +61,13 @@ pub type Flight {
       and identical(@position, old @position)
   }
 
-// The ship starts at rest on the map with a full tank, facing where the target appears to be.
+// A flight that starts with a full tank.
 pub fn Flight.new(berth: Berth, gear: Gear, target: Station) -> Flight {
+  Flight.with_fuel(berth, gear, target, gear.capacity())
+}
+
+// The ship starts at rest on the map, facing where the target appears to be.
+pub fn Flight.with_fuel(berth: Berth, gear: Gear, target: Station, fuel: F64) -> Flight {
   year = calendar.years_at(berth.step)
   position = berth.station.position(year)
   Flight {
@@ -71,11 +77,19 @@ pub fn Flight.new(berth: Berth, gear: Gear, target: Station) -> Flight {
     ship_years: berth.ship_years,
     position,
     heading: heading_along(target.position_seen(position, year) - position),
-    fuel: gear.capacity(),
+    fuel,
+    starting_fuel: fuel,
   }
 }
 
 pub fn Flight.year(self) -> F64 { calendar.years_at(@step) }
+
+pub fn Flight.fuel_burned(self) -> F64 { @starting_fuel - @fuel }
+
+// Where the next flight begins, once this one has docked.
+pub fn Flight.arrival(self) -> Berth {
+  Berth { station: @target, step: @step, ship_years: @ship_years }
+}
 
 // Where the target really is, which the pilot can only estimate.
 pub fn Flight.target_position(self) -> Vector { @target.position(@year()) }
@@ -198,7 +212,7 @@ pub fn Flight.has_fuel_to_spare(self) -> Bool {
 
 // Whether the engine will push toward the nose in the next step, and isn't held back by the limit.
 pub fn Flight.is_thrusting(self) -> Bool {
-  @throttle is :override or (@throttle is :thrust and @has_fuel_to_spare())
+  @fuel > 0.0 and (@throttle is :override or (@throttle is :thrust and @has_fuel_to_spare()))
 }
 
 fn Flight.run_engine(edit self) {

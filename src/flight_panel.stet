@@ -133,7 +133,7 @@ fn gauge_cells(share: F64) -> Int {
 fn engine_light(trip: Flight) -> Run {
   match trip.throttle {
     :coast => styled("")
-    :thrust if not trip.is_thrusting() => styled("")
+    :thrust | :override if not trip.is_thrusting() => styled("")
     :thrust => styled(" THRUST ", Style { ..good, reverse: true })
     :override => styled(" THRUST ", Style { ..bad, reverse: true })
     :brake => styled(" BRAKE ", Style { ..notice, reverse: true })

@@ -125,3 +125,12 @@ test "the longest warning of a miss fits the screen, with the speed to reach" {
   warning = advice_text(:correct_course(-24.0, true), current).text
   expect warning.ends_with("thrust to 0.99913c.") and tui.display_width(warning) < 80
 }
+
+test "a ship that starts with an empty tank is sent for a tow, and never seems to thrust" {
+  berth = Berth { station: :orchard, step: 0, ship_years: 0.0 }
+  job = Job { cargo: "Wine", customer: :kiln, due: 9999, shelf_life: 999, fee: 100 }
+  var current = Mission.with_fuel(job, 1.5, berth, Gear {}, 0.0)
+  current.set_throttle(each(flight.Throttle.all))
+  expect rows(current, berth, each(true, false))[0][0].text.contains("Press t for a tow")
+  expect engine_light(current.trip).text == ""
+}

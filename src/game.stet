@@ -142,8 +142,7 @@ fn Game.settle_up(edit self) {
 
   :flying(current) = @phase else return
   receipt = delivery.judge(current.job, @berth, current.trip) else return
-  trip = current.trip
-  berth = Berth { station: trip.target, step: trip.step, ship_years: trip.ship_years }
+  berth = current.trip.arrival()
   @offers = dispatch.post_offers(berth, @gear, edit @rng)
   @berth = berth
   @credits += receipt.profit()

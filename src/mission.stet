@@ -33,11 +33,11 @@ pub type Mission {
   }
 
 pub fn Mission.new(offer: Offer, berth: Berth, gear: Gear) -> Mission {
-  Mission {
-    job: offer.job,
-    cruise: offer.cruise,
-    trip: Flight.new(berth, gear, offer.job.customer),
-  }
+  Mission.with_fuel(offer.job, offer.cruise, berth, gear, gear.capacity())
+}
+
+pub fn Mission.with_fuel(job: Job, cruise: F64, berth: Berth, gear: Gear, fuel: F64) -> Mission {
+  Mission { job, cruise, trip: Flight.with_fuel(berth, gear, job.customer, fuel) }
 }
 
 pub fn Mission.turn(edit self, by: Int) { @trip.turn(by) }
