@@ -21,6 +21,8 @@ pub data Job {
   // The most that the ship's clock may advance before the parcel spoils.
   shelf_life: ShelfLife,
   fee: Fee,
+  // A round's parcel earns no fee or tip if it's towed to its customer.
+  pays_if_towed: Bool = true,
 }
 
 // One clock's readings at the start of a flight and at the end, or so far.
@@ -46,6 +48,7 @@ pub type Receipt {
   pub readonly clocks: Clocks,
   pub readonly is_late: Bool,
   pub readonly is_spoiled: Bool,
+  pub readonly was_towed: Bool,
   pub readonly fee: Credits,
   pub readonly tip: Credits,
   pub readonly fuel_bill: Credits,
@@ -56,7 +59,12 @@ pub type Receipt {
   claim @is_spoiled == (@clocks.ship.end - @clocks.ship.start > @job.shelf_life)
 
   // The verdicts are the reason for its fee and tip.
-  claim @fee == if @is_spoiled { 0 } else if @is_late { @job.fee / 2 } else { @job.fee }
+  claim if @was_towed and not @job.pays_if_towed {
+    @fee == 0 and @tip == 0
+  } else {
+    @fee == if @is_spoiled { 0 } else if @is_late { @job.fee / 2 } else { @job.fee }
+  }
+
   claim if @is_spoiled or @is_late { @tip == 0 }
 
 // Judges the delivery of a parcel that was loaded at `berth`, or returns none if the ship isn't
@@ -65,6 +73,7 @@ pub fn judge(job: Job, berth: Berth, trip: Flight) -> Receipt? {
   claim (result is not none) == (trip.stage is :docked and trip.target == job.customer)
   claim if result is some(receipt) {
     receipt.job == job
+      and receipt.was_towed == trip.was_towed
       and receipt.clocks.map == Span { start: berth.step, end: trip.step }
       and receipt.clocks.customer.start == job.customer.clock(berth.step)
       and receipt.clocks.customer.end == job.customer.clock(trip.step)
@@ -76,7 +85,10 @@ pub fn judge(job: Job, berth: Berth, trip: Flight) -> Receipt? {
   claim if result is some(receipt) {
     receipt.fee >= 0
       and receipt.tip >= 0
-      and (receipt.is_late or receipt.is_spoiled or receipt.fee == job.fee)
+      and (receipt.is_late
+        or receipt.is_spoiled
+        or (trip.was_towed and not job.pays_if_towed)
+        or receipt.fee == job.fee)
   }
 
   if trip.stage is not :docked or trip.target != job.customer { return none }
@@ -84,17 +96,21 @@ pub fn judge(job: Job, berth: Berth, trip: Flight) -> Receipt? {
   freshness = job.shelf_life - clocks.ship.elapsed()
   is_late = clocks.customer.end > job.due
   is_spoiled = freshness < 0
+  earns_nothing = is_spoiled or (trip.was_towed and not job.pays_if_towed)
   Receipt {
     job,
     clocks,
     is_late,
     is_spoiled,
-    fee: if is_spoiled { 0 } else if is_late { job.fee / 2 } else { job.fee },
-    tip: if is_spoiled or is_late { 0 } else { job.fee * freshness / job.shelf_life },
+    was_towed: trip.was_towed,
+    fee: if earns_nothing { 0 } else if is_late { job.fee / 2 } else { job.fee },
+    tip: if earns_nothing or is_late { 0 } else { job.fee * freshness / job.shelf_life },
     fuel_bill: fuel_bill(trip),
     tow_bill: if trip.was_towed { tow_charge } else { 0 },
   }
 }
+
+pub fn Receipt.is_perfect(self) -> Bool { not @is_late and not @is_spoiled and not @was_towed }
 
 pub fn Receipt.profit(self) -> Credits { @fee + @tip - @fuel_bill - @tow_bill }
 

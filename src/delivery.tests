@@ -65,3 +65,9 @@ test "a flight that starts with less than a full tank is billed only for what it
   for _ in 0..200 { trip.advance() }
   expect trip.fuel == 0.0 and fuel_bill(trip) == bill
 }
+
+test "a round's parcel earns no fee or tip after a tow, though it's on time and fresh" {
+  receipt = receipt_for(Job { ..peaches(9999, 9999), pays_if_towed: false })
+  expect not receipt.is_late and not receipt.is_spoiled
+  expect receipt.fee == 0 and receipt.tip == 0 and receipt.profit() == -100
+}
