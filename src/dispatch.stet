@@ -105,7 +105,7 @@ pub spec fn flown(start: Flight, plan: Plan, steps: Int) -> Flight? {
 // How many steps a plan is given to dock. It takes as long to stop as it did to speed up.
 pub fn Plan.duration(self) -> Step { @brake_at + @coast_at + patience }
 
-fn fly(take start: Flight, plan: Plan) -> Flight {
+pub fn fly(take start: Flight, plan: Plan) -> Flight {
   claim identical(flown(old start, plan, plan.duration()), some(result))
 
   var trip = start
@@ -123,7 +123,12 @@ fn fly(take start: Flight, plan: Plan) -> Flight {
   trip
 }
 
-fn plan_for(start: Flight, cruise: F64) -> Plan {
+// A short run has no room to reach the rapidity that was wanted.
+pub fn cruise_with_room(start: Flight, wanted: F64) -> F64 {
+  (navigation.forecast(start, wanted).run.thrust_years * start.gear.acceleration()).asinh()
+}
+
+pub fn plan_for(start: Flight, cruise: F64) -> Plan {
   forecast = navigation.forecast(start, cruise)
   Plan {
     heading: flight.heading_along(forecast.meeting - start.position),
@@ -148,9 +153,7 @@ fn draft(urgency: Urgency, start: Flight, edit rng: Rng) -> Offer {
   wanted = start.gear.capacity() * between(edit rng, urgency.least_cruise, urgency.most_cruise)
   forecast = navigation.forecast(start, wanted)
   run = forecast.run
-
-  // A short run has no room to reach the rapidity that was wanted.
-  cruise = (run.thrust_years * start.gear.acceleration()).asinh()
+  cruise = cruise_with_room(start, wanted)
   distance = (forecast.meeting - start.position).length()
   allowed_years = run.years + between(edit rng, 1.0, 3.0)
   shelf_years = run.ship_years + between(edit rng, 1.0, 2.0)

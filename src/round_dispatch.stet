@@ -1,0 +1,109 @@
+// Makes up a board's round, and offers it only if it has earned the bonus with the player's ship.
+import arrays
+import random { Rng }
+import ./calendar { Reading }
+import ./delivery { Fee, Job, ShelfLife }
+import ./dispatch { Offer, Plan }
+import ./flight { Berth, Flight }
+import ./gear { Gear }
+import ./rounds { Parcel, Supply, Terms, parcel_count }
+import ./stations { Station }
+
+// The parcels, in the order that they're delivered.
+type Order = [Parcel; parcel_count]
+
+// A round's terms, and a way to earn its bonus, with a plan for each leg. Only the terms are shown.
+pub data RoundOffer { terms: Terms, order: Order, plans: List<Plan> }
+
+// Each parcel, and how much its limits allow beyond the trial pilot's readings.
+table Cargo | title: Str     | time_to_spare: Reading | freshness: Reading {
+  peaches   | "Peaches"      | 2000                   | 150
+  wine      | "Wine"         | 200                    | 2000
+  cake      | "Wedding cake" | 200                    | 150
+}
+
+// The rapidity to cruise at, as a share of a full tank.
+const cruise_share = 0.3
+
+// The rapidity for a leg of a round that was posted for a ship with this gear.
+pub fn cruise_for(berth: Berth, posted_for: Gear, customer: Station) -> F64 {
+  dispatch.cruise_with_room(
+    Flight.new(berth, posted_for, customer),
+    cruise_share * posted_for.capacity(),
+  )
+}
+
+// Returns a round for the board's customers, unless the board lacks a job or the trial fails.
+pub fn post(board: [Offer], berth: Berth, gear: Gear, edit rng: Rng) -> RoundOffer? {
+  var order: Order = [0, 1, 2]
+  rng.shuffle(edit order)
+  replan(try draft(board, order, berth, gear), berth, gear)
+}
+
+// Plans the same round for a ship with this gear, or returns none if that couldn't earn the bonus.
+pub fn replan(offer: RoundOffer, berth: Berth, gear: Gear) -> RoundOffer? {
+  route = offer.order.map(parcel => offer.terms.jobs[parcel].customer)
+  legs = try fly_route(route, berth, gear, offer.terms.posted_for)
+  planned = RoundOffer { ..offer, plans: legs.map(leg => leg.plan) }
+  if can_earn_bonus(planned, berth, gear) { planned } else { none }
+}
+
+// Flies the offer's plans, and says whether every parcel arrives on time and fresh, with no tow.
+fn can_earn_bonus(offer: RoundOffer, loaded: Berth, gear: Gear) -> Bool {
+  if not offer.order.has(0) or not offer.order.has(1) or not offer.order.has(2) { return false }
+  var berth = loaded, supply = Supply.full(gear)
+  for stop in 0..parcel_count {
+    job = offer.terms.jobs[offer.order[stop]]
+    trip = dispatch.fly(Flight.with_fuel(berth, gear, job.customer, supply.tank), offer.plans[stop])
+    receipt = delivery.judge(job, loaded, trip) else return false
+    if not receipt.is_perfect() { return false }
+    berth = trip.arrival()
+    supply = supply.after(trip)
+  }
+
+  true
+}
+
+data TrialLeg { plan: Plan, end: Flight }
+
+// Plans and flies a leg to each station in turn, or returns none if one of them doesn't dock.
+fn fly_route(route: [Station], loaded: Berth, gear: Gear, posted_for: Gear) -> List<TrialLeg>? {
+  var legs = List<TrialLeg>(), berth = loaded, supply = Supply.full(gear)
+  for customer in route {
+    start = Flight.with_fuel(berth, gear, customer, supply.tank)
+    plan = dispatch.plan_for(start, cruise_for(berth, posted_for, customer))
+    end = dispatch.fly(start, plan)
+    if end.stage is not :docked { return none }
+    legs.push(TrialLeg { plan, end })
+    berth = end.arrival()
+    supply = supply.after(end)
+  }
+
+  legs
+}
+
+// Sets a round's terms by a trial flight in this order.
+fn draft(board: [Offer], order: Order, berth: Berth, gear: Gear) -> RoundOffer? {
+  if board.size < parcel_count { return none }
+  fee = try board.map(offer => offer.job.fee).max()
+  legs = try fly_route(order.map(parcel => board[parcel].job.customer), berth, gear, gear)
+  jobs = arrays.map([Parcel(0), 1, 2], parcel => {
+    stop = order.find(parcel) else panic("an order has every parcel")
+    job_for(Cargo.all[parcel], fee, berth, legs[stop].end)
+  })
+
+  terms = Terms { jobs, bonus: fee, posted_for: gear }
+  RoundOffer { terms, order, plans: legs.map(leg => leg.plan) }
+}
+
+fn job_for(cargo: Cargo, fee: Fee, loaded: Berth, trial: Flight) -> Job {
+  clocks = delivery.read_clocks(loaded, trial)
+  Job {
+    cargo: cargo.title,
+    customer: trial.target,
+    due: clocks.customer.end + cargo.time_to_spare,
+    shelf_life: ShelfLife(clocks.ship.elapsed() + cargo.freshness),
+    fee,
+    pays_if_towed: false,
+  }
+}

@@ -1,0 +1,82 @@
+import ./shop { Part }
+
+const start = Berth { station: :orchard, step: 0, ship_years: 0.0 }
+
+fn board_at(berth: Berth, gear: Gear, seed: Int) -> List<Offer> {
+  var rng = random.new(seed)
+  dispatch.post_offers(berth, gear, edit rng)
+}
+
+fn first_round(order: Order) -> RoundOffer {
+  draft(board_at(start, Gear {}, 7), order, start, Gear {}) else panic("the trial failed")
+}
+
+test "each order sets its own terms for the first board of seed 7" {
+  (order, limits) = each(
+    ([Parcel(0), 1, 2], [(2902, 586), (1695, 2744), (3053, 1517)]),
+    ([Parcel(0), 2, 1], [(2902, 586), (3235, 3456), (2180, 1094)]),
+    ([Parcel(1), 0, 2], [(3508, 896), (1092, 2434), (2799, 1409)]),
+    ([Parcel(1), 2, 0], [(5118, 1644), (1092, 2434), (2503, 1238)]),
+    ([Parcel(2), 0, 1], [(3541, 911), (2228, 3022), (711, 417)]),
+    ([Parcel(2), 1, 0], [(4177, 1233), (1873, 2819), (711, 417)]),
+  )
+
+  for parcel, job in first_round(order).terms.jobs {
+    (time_left, shelf_life) = limits[parcel]
+    expect (job.due - job.customer.clock(0) - time_left).abs() <= 5
+    expect (job.shelf_life - shelf_life).abs() <= 5 and job.fee == 175
+  }
+}
+
+fn expect_lasting_round(berth: Berth, gear: Gear, seed: Int, upgraded: [Gear]) {
+  var rng = random.new(seed)
+  offer =
+    post(board_at(berth, gear, seed + 1), berth, gear, edit rng) else panic("there's no round")
+  for better in upgraded { expect replan(offer, berth, better)?.terms == offer.terms }
+}
+
+test "every ship has a round at every station, and keeps it through its next upgrade" {
+  station = each(Station.all)
+  for code in 0..64 {
+    gear = Gear { engine: code % 4, tank: code / 4 % 4, hook: code / 16 }
+    berth = Berth { station, step: 997 * code, ship_years: F64(code) / 0.3 }
+    upgraded = Part.all.filter_map(part => part.upgrade(gear)?.gear)
+    expect_lasting_round(berth, gear, 64 * Int(station) + code, upgraded)
+  }
+}
+
+test "no upgrades lose the round" (
+  station: Station,
+  step: u32,
+  gear: Gear,
+  extra: Gear,
+  seed: u16,
+) {
+  better = Gear {
+    engine: max(gear.engine, extra.engine),
+    tank: max(gear.tank, extra.tank),
+    hook: max(gear.hook, extra.hook),
+  }
+
+  expect_lasting_round(Berth { station, step, ship_years: F64(step) / 237.0 }, gear, seed, [better])
+}
+
+test "a board that lacks a job has no round" {
+  var rng = random.new(7)
+  expect post(board_at(start, Gear {}, 7)[..each(0..3)], start, Gear {}, edit rng) is none
+}
+
+test "a round isn't offered if any of its parcels would be late or spoiled" {
+  var offer = first_round([2, 0, 1])
+  expect replan(offer, start, Gear {}) == offer
+  edit job = offer.terms.jobs[each(0..3)]
+  if each(true, false) { job.due = job.customer.clock(300) } else { job.shelf_life = 8 }
+  expect replan(offer, start, Gear {}) is none
+}
+
+test "a round that needs more than two tankfuls isn't offered" {
+  var offer = first_round([0, 2, 1])
+  offer.terms.posted_for.tank = 2  // A leg at that speed burns three quarters of the first tank.
+  expect replan(offer, start, Gear {}) is none
+  expect replan(offer, start, Gear { tank: 2 }) is not none
+}
