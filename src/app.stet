@@ -37,7 +37,7 @@ pub fn App.press(edit self, key: Key) -> Bool {
     :char('?') => @dialog = :help
     :char('q') => @dialog = :confirm_quit
     else => return match @game.phase {
-      :choosing => @press_in_dock(key)
+      :choosing | :routing => @press_in_dock(key)
       :flying(_) => @press_in_flight(key)
       :paid(_) => @press_on_receipt(key)
     }

@@ -1,4 +1,4 @@
-// A courier's career: take a job, fly it, read the receipt, and take another.
+// A courier's career: take a job or a round, fly it, read each receipt, and take another.
 import random { Rng }
 import ./calendar
 import ./delivery { Credits, Receipt }
@@ -6,20 +6,28 @@ import ./dispatch { Offer }
 import ./flight { Berth }
 import ./gear { Gear }
 import ./mission { Mission }
+import ./round_dispatch { RoundOffer }
+import ./rounds { Parcel, Round }
 import ./shop { Part }
 
-pub type Phase = choosing | flying(Mission) | paid(Receipt)
+// In dock, the courier is choosing among the single jobs, or routing by a round's list.
+pub type Phase = choosing | routing | flying(Mission) | paid(Receipt)
 
 pub type Game {
   // Where the ship last docked. Time stands still there, so the offers never go stale.
   pub readonly berth: Berth,
   pub readonly gear: Gear,
   pub readonly offers: List<Offer>,
+  pub readonly round_offer: RoundOffer?,
+  // The round in hand, from the choice of its first stop until its last receipt is dismissed.
+  pub readonly round: Round? = none,
   pub readonly phase: Phase = :choosing,
   // This can go below zero, since stations sell fuel on credit.
   pub readonly credits: Credits = 0,
   pub readonly deliveries: Int = 0,
   rng: Rng,
+  // Rounds have their own generator, so that drawing one changes no single job.
+  round_rng: Rng,
 }
   claim every offer in @offers { dispatch.is_finishable(offer, @berth, @gear) }
   claim @offers.size <= 3
@@ -48,7 +56,7 @@ spec fn starts_fairly(before: Game, after: Game) -> Bool {
 spec fn keeps_the_job(before: Game, after: Game) -> Bool {
   :flying(taken) = before.phase else return true
   match after.phase {
-    :choosing => not taken.has_launched
+    :choosing | :routing => not taken.has_launched
     :flying(current) => current.job == taken.job
       and current.trip.step >= taken.trip.step
       and (current.has_launched or not taken.has_launched)
@@ -80,10 +88,30 @@ spec fn settles_fairly(before: Game, after: Game) -> Bool {
 }
 
 pub fn Game.new(seed: Int) -> Game {
-  var rng = random.new(seed)
+  var rng = random.new(seed), round_rng = random.stream(seed, 1)
   berth = Berth { station: :orchard, step: 0, ship_years: 0.0 }
   offers = dispatch.post_offers(berth, Gear {}, edit rng)
-  Game { berth, gear: Gear {}, offers, rng }
+  round_offer = round_dispatch.post(offers, berth, Gear {}, edit round_rng)
+  Game { berth, gear: Gear {}, offers, round_offer, rng, round_rng }
+}
+
+// Whether the ship is in dock with nothing aboard, and is free to take any work or an upgrade.
+pub fn Game.is_at_board(self) -> Bool { @phase is :choosing | :routing and @round is none }
+
+// Where the parcel in hand was loaded.
+pub fn Game.loaded_at(self) -> Berth { @round?.loaded else @berth }
+
+// The round in hand, or else the one on offer as it would be loaded.
+pub fn Game.listed_round(self) -> Round? {
+  if @round is not none { return @round }
+  Round.new((try @round_offer).terms, @berth, @gear)
+}
+
+// Switches the board between the single jobs and the round's list.
+pub fn Game.switch_list(edit self) {
+  if @is_at_board() {
+    @phase = if @phase is :choosing { :routing } else { :choosing }
+  }
 }
 
 pub fn Game.take_job(edit self, index: Size) {
@@ -96,17 +124,35 @@ pub fn Game.take_job(edit self, index: Size) {
   }
 }
 
-// Goes back to the offers, from a receipt or from a job that hasn't been launched.
-pub fn Game.show_offers(edit self) {
-  if @phase is :flying(current) and current.has_launched { return }
-  @phase = :choosing
+// Makes this parcel's customer the next stop, and loads the round if that's its first.
+pub fn Game.choose_stop(edit self, parcel: Parcel) {
+  var round = @listed_round() else return
+  if @phase is not :routing or not round.is_aboard(parcel) { return }
+  round.choose(parcel)
+  job = round.terms.jobs[parcel]
+  cruise = round_dispatch.cruise_for(@berth, round.terms.posted_for, job.customer)
+  @phase = :flying(Mission.with_fuel(job, cruise, @berth, @gear, round.supply.tank))
+  @round = round
 }
 
-// Buys the next level of a part, if the ship is in dock and the courier can pay.
+// Goes back to what there is to choose from: from a receipt, from a flight that hasn't been
+// launched, or from the list of a round that hasn't been loaded.
+pub fn Game.show_offers(edit self) {
+  if @phase is :flying(current) and current.has_launched { return }
+  if @round is some(round) and not round.is_over() {
+    if not round.has_begun() { @round = none }
+    @phase = :routing
+  } else {
+    @round = none
+    @phase = :choosing
+  }
+}
+
+// Buys the next level of a part, if the ship is at the board and the courier can pay.
 pub fn Game.buy(edit self, part: Part) {
   // Shopping never leads to debt, and never takes money for nothing.
   claim @credits == old @credits or (@credits >= 0 and @gear != old @gear)
-  claim if old @phase is :choosing
+  claim if (old self).is_at_board()
       and part.upgrade(old @gear) is some(next)
       and next.price <= old @credits {
     @gear == next.gear and @credits == old @credits - next.price
@@ -115,8 +161,12 @@ pub fn Game.buy(edit self, part: Part) {
   }
 
   upgrade = part.upgrade(@gear) else return
-  if @phase is not :choosing or upgrade.price > @credits { return }
+  if not @is_at_board() or upgrade.price > @credits { return }
   @offers = dispatch.replan(@offers, @berth, upgrade.gear)
+  if @round_offer is some(offer) {
+    @round_offer = round_dispatch.replan(offer, @berth, upgrade.gear)
+  }
+
   @gear = upgrade.gear
   @credits -= upgrade.price
 }
@@ -141,11 +191,23 @@ fn Game.settle_up(edit self) {
   }
 
   :flying(current) = @phase else return
-  receipt = delivery.judge(current.job, @berth, current.trip) else return
-  berth = current.trip.arrival()
-  @offers = dispatch.post_offers(berth, @gear, edit @rng)
-  @berth = berth
-  @credits += receipt.profit()
+  judged = if edit @round is some(round) {
+    round.deliver(current.trip)
+  } else {
+    delivery.judge(current.job, @berth, current.trip)
+  }
+
+  receipt = judged else return
+  @berth = current.trip.arrival()
+  if @round is some(round) and not round.is_over() {
+    @offers = []
+    @round_offer = none
+  } else {
+    @offers = dispatch.post_offers(@berth, @gear, edit @rng)
+    @round_offer = round_dispatch.post(@offers, @berth, @gear, edit @round_rng)
+  }
+
+  @credits += receipt.profit() + (@round?.bonus_earned() else 0)
   @deliveries += 1
   @phase = :paid(receipt)
 }

@@ -112,3 +112,88 @@ test "a tow before launch has the same receipt with every hook" {
   expect (clocks.map.end, clocks.ship.elapsed(), clocks.customer.end) == (1250, 1000, 6837)
   expect not receipt.is_late and receipt.is_spoiled and receipt.profit() == -100
 }
+
+fn Game.tow_to(edit self, parcel: Parcel) {
+  @choose_stop(parcel)
+  @pilot((edit current) => current.tow())
+}
+
+test "a round can be put back until it's launched" {
+  var game = Game.new(7)
+  game.switch_list()
+  game.choose_stop(1)
+  game.show_offers()
+  expect game.is_at_board() and game.offers == Game.new(7).offers
+  expect game.round_offer == Game.new(7).round_offer
+
+  game.choose_stop(1)
+  game.pilot((edit current) => current.set_throttle(:thrust))
+  (launched, round) = (game.phase, game.round)
+  game.show_offers()
+  game.switch_list()
+  game.choose_stop(0)
+  expect game.phase == launched and game.round == round
+}
+
+test "there are no other jobs and no upgrades until a round's last receipt" {
+  var game = Game.new(7)
+  game.credits = 1000
+  game.switch_list()
+  for parcel in 0..2 {
+    game.tow_to(parcel)
+    game.show_offers()
+    game.switch_list()
+    game.take_job(0)
+    game.choose_stop(parcel)
+    game.buy(:tank)
+    game.show_offers()
+    expect game.phase is :routing and game.offers.is_empty() and game.gear == Gear {}
+  }
+
+  game.tow_to(2)
+  game.show_offers()
+  expect game.phase is :choosing and game.berth.station == :kiln and game.credits == 700
+  expect game.offers.size == 3 and game.round_offer is not none and game.deliveries == 3
+}
+
+test "an upgrade leaves the round's terms as they were, and a new tank has a spare of its size" {
+  var game = Game.new(7)
+  game.credits = 1000
+  game.switch_list()
+  game.buy(each(Part.all))
+  round = game.listed_round() else panic("the round was lost")
+  expect game.gear != Gear {} and Game.new(7).round_offer?.terms == round.terms
+  expect round.supply.tank == game.gear.capacity() and round.supply.spare == game.gear.capacity()
+}
+
+test "each of the six orders is drawn on the first boards of seeds 1 to 100" {
+  var orders = Set<Text>()
+  for seed in 1..=100 {
+    offer = Game.new(seed).round_offer else panic("there's no round")
+    orders.add("{offer.order}")
+  }
+
+  expect orders.size == 6
+}
+
+test "a courier who takes no round gets the boards that the seed gave before there were rounds" {
+  var game = Game.new(7)
+  for index in 0..6 {
+    game.switch_list()
+    game.choose_stop(0)
+    game.show_offers()
+    game.switch_list()
+
+    game.take_job(index % 3)
+    game.pilot((edit current) => current.tow())
+    game.show_offers()
+  }
+
+  jobs = game.offers.map(offer => offer.job)
+  expect jobs.map(job => "{job.cargo} {job.customer.title} {job.due} {job.shelf_life} {job.fee}")
+    == [
+      "Peaches Halcyon 31247 728 100",
+      "Ripe figs Farthing 37384 660 165",
+      "Warm bread Orchard 41894 390 190",
+    ]
+}

@@ -33,7 +33,7 @@ test "every receipt of a career shows the readings that decided it, and what was
   var player = Player.new(each(0..12), (80, 40))  // The receipt leaves the status line in sight.
   var docked = copy player.app.game, taken: Job? = none
   player.tour((edit looker) => match copy looker.app.game.phase {
-    :choosing => docked = looker.app.game
+    :choosing | :routing => docked = looker.app.game
     :flying(current) => taken = current.job
     :paid(_) => {
       (met, credits) = (looker.app.game.berth, looker.app.game.credits)

@@ -78,7 +78,7 @@ fn panel(app: App) -> List<List<Run>> {
   match app.game.phase {
     :choosing => dock_panel.rows(app.game)
     :flying(current) => flight_panel.rows(current, app.game.berth, app.shows_estimates)
-    :paid(_) => []
+    :routing | :paid(_) => []
   }
 }
 
