@@ -2,6 +2,7 @@
 import extra/tui { Key }
 import ./copilot
 import ./game { Game }
+import ./rounds { Parcel }
 import ./shop { Part }
 
 // How many notches a key turns the nose with Shift.
@@ -79,8 +80,12 @@ fn App.press_on_receipt(edit self, key: Key) -> Bool {
 
 fn App.press_in_dock(edit self, key: Key) -> Bool {
   match key {
-    _ if numbered(key) is some(index) => @game.take_job(index)
-    :char('u') => @dialog = :shop
+    _ if @game.phase is :choosing and numbered(key) is some(index) => @game.take_job(index)
+    _ if numbered(key) is some(index) and Parcel.of(index) is some(parcel) =>
+      @game.choose_stop(parcel)
+    :char('r') => @game.switch_list()
+    :char('u') if @game.is_at_board() => @dialog = :shop
+    :escape => @game.show_offers()
     else => return false
   }
 

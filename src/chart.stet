@@ -10,6 +10,7 @@ import ./mission { Mission }
 import ./navigation
 import ./plot { Plot, Region }
 import ./relativity { Momentum, Vector }
+import ./rounds
 import ./stations { Station }
 
 const orbit_color: Color = :numbered(239)
@@ -52,7 +53,7 @@ pub fn draw_from_dock(edit frame: Frame, game: Game, shows_estimates: Bool) {
   mark_stations(edit frame, edit plot, eye, shows_estimates)
 
   for station in Station.all {
-    job_index = game.offers.find_where(offer => offer.job.customer == station)
+    job_index = place_on_list(game, station)
     is_here = station == game.berth.station
     title = if job_index is some(index) { "{station.title} [{index + 1}]" } else { station.title }
     style = Style { color: color_of(station), bold: job_index is not none, reverse: is_here }
@@ -60,6 +61,17 @@ pub fn draw_from_dock(edit frame: Frame, game: Game, shows_estimates: Bool) {
   }
 
   draw_legend(edit frame, plot, shows_estimates)
+}
+
+fn place_on_list(game: Game, station: Station) -> Int? {
+  round = if game.phase is :routing { game.listed_round() } else { game.round }
+  if round is some(listed) and not listed.is_over() {
+    rounds.parcels.find_where(
+      parcel => listed.is_aboard(parcel) and listed.terms.jobs[parcel].customer == station
+    )
+  } else {
+    game.offers.find_where(offer => offer.job.customer == station)
+  }
 }
 
 // The map from the ship. Unless it's to show everything, it closes in as the ship nears its target.

@@ -1,4 +1,3 @@
-import ./delivery { Job }
 import ./player { Player }
 import ./sky { written }
 
@@ -50,8 +49,62 @@ test "the widest terms keep apart, and fit 80 columns" {
   job = Job { ..game.offers[0].job, cargo: "Wedding cake", customer: :bellwether, fee: 600 }
 
   // That's the rapidity of a rush job for the largest tank.
-  row = offer_row(game, 1, Offer { ..game.offers[0], job, cruise: 3.87 })
+  row = job_row(game, 1, job, 3.87)
   text = row.map(run => run.text).join("")
   expect text.contains("Wedding cake Bellwether 1") and text.ends_with(" yr 0.99913c 600")
   expect tui.row_width(row) < 80
+}
+
+test "r switches between the jobs and the round, and both keep their terms if it's put back" {
+  var player = Player.new()
+  jobs = player.screen()
+  expect player.sees("r round")
+  list = player.press("r")
+  for start in ["1  Peaches      Bellwether", "2  Wine         Halcyon", "3  Wedding cake Kiln"] {
+    expect list.lines().any(line => line.contains(start) and line.ends_with("0.905c 175"))
+  }
+
+  for label in ["Bellwether [1]", "Halcyon [2]", "Kiln [3]"] { expect list.contains(label) }
+  expect list.contains(heading) and player.sees("tank 100% spare 100%") and player.sees("? help")
+  expect player.press(each("r", "\x1b")) == jobs
+
+  expect player.press("r2").contains("To Halcyon")
+  expect player.press("\x1b") == list and player.press("r") == jobs
+  expect player.press("1").contains("aged 0.00 of 7.42 yr")
+}
+
+test "a round's list and map have just the parcels aboard, with what's left of each limit" {
+  var player = Player.new(each(0..6), (120, 40))
+  _ = player.press("2ty\rr")
+  offer = copy player.app.game.round_offer else panic("there's no round")
+  loaded = sky.ship_clock(player.app.game.berth.ship_years)
+  order = each([0, 1, 2], [2, 0, 1], [1, 2, 0])
+  for stop, next in order {
+    age = sky.ship_clock(player.app.game.berth.ship_years) - loaded
+    (here, step) = player.whereabouts()
+    for parcel, job in offer.terms.jobs {
+      away = (sky.image(job.customer, here, step) - here).length().to_fixed(1)
+      time_left = job.due - sky.true_clock(job.customer, step)
+      due = if time_left >= 0 { "in {written(time_left)} yr" } else { "late" }
+      keeps = if age <= job.shelf_life { "{written(job.shelf_life - age)} yr" } else { "spoiled" }
+      row = "{parcel + 1} {job.cargo} {job.customer.title} {away} ly {due} {keeps} 0.905c"
+
+      is_aboard = order[stop..].has(parcel)
+      expect player.sees(row) == is_aboard and player.sees(job.cargo) == is_aboard
+      expect player.screen().contains("{job.customer.title} [{parcel + 1}]") == is_aboard
+    }
+
+    expect player.screen().count("[") == 3 - stop
+    _ = player.press("{next + 1}ty\r")
+  }
+}
+
+test "a limit that has just been reached isn't listed as passed" {
+  var player = Player.new()
+  _ = player.press("r2ty\r")
+  (over, expected) = each((0, "ly in 0.00 yr 0.00 yr"), (1, "ly late spoiled"))
+  due = sky.true_clock(:kiln, 1247) - over
+  job = Job { cargo: "Wedding cake", customer: :kiln, due, shelf_life: 997 - over, fee: 175 }
+  text = job_row(player.app.game, 3, job, 1.5).map(run => run.text).join("")
+  expect text.words().list().join(" ").contains(expected)
 }

@@ -1,3 +1,5 @@
+import ./dock_panel
+
 fn Game.receipt(self) -> Receipt {
   :paid(receipt) = @phase else panic("the flight hasn't ended")
   receipt
@@ -196,4 +198,15 @@ test "a courier who takes no round gets the boards that the seed gave before the
       "Ripe figs Farthing 37384 660 165",
       "Warm bread Orchard 41894 390 190",
     ]
+}
+
+test "a board with no round says so, and its jobs can still be taken" {
+  var game = Game.new(7)
+  game.round_offer = none
+  game.switch_list()
+  game.choose_stop(0)
+  expect game.phase is :routing and dock_panel.round_rows(game)[0][0].text.contains("no round")
+  game.switch_list()
+  game.take_job(0)
+  expect game.phase is :flying(_)
 }

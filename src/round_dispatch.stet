@@ -6,7 +6,7 @@ import ./delivery { Fee, Job, ShelfLife }
 import ./dispatch { Offer, Plan }
 import ./flight { Berth, Flight }
 import ./gear { Gear }
-import ./rounds { Parcel, Supply, Terms, parcel_count }
+import ./rounds { Parcel, Supply, Terms, parcel_count, parcels }
 import ./stations { Station }
 
 // The parcels, in the order that they're delivered.
@@ -35,7 +35,7 @@ pub fn cruise_for(berth: Berth, posted_for: Gear, customer: Station) -> F64 {
 
 // Returns a round for the board's customers, unless the board lacks a job or the trial fails.
 pub fn post(board: [Offer], berth: Berth, gear: Gear, edit rng: Rng) -> RoundOffer? {
-  var order: Order = [0, 1, 2]
+  var order = parcels
   rng.shuffle(edit order)
   replan(try draft(board, order, berth, gear), berth, gear)
 }
@@ -50,7 +50,7 @@ pub fn replan(offer: RoundOffer, berth: Berth, gear: Gear) -> RoundOffer? {
 
 // Flies the offer's plans, and says whether every parcel arrives on time and fresh, with no tow.
 fn can_earn_bonus(offer: RoundOffer, loaded: Berth, gear: Gear) -> Bool {
-  if not offer.order.has(0) or not offer.order.has(1) or not offer.order.has(2) { return false }
+  if not parcels.all(parcel => offer.order.has(parcel)) { return false }
   var berth = loaded, supply = Supply.full(gear)
   for stop in 0..parcel_count {
     job = offer.terms.jobs[offer.order[stop]]
@@ -87,7 +87,7 @@ fn draft(board: [Offer], order: Order, berth: Berth, gear: Gear) -> RoundOffer? 
   if board.size < parcel_count { return none }
   fee = try board.map(offer => offer.job.fee).max()
   legs = try fly_route(order.map(parcel => board[parcel].job.customer), berth, gear, gear)
-  jobs = arrays.map([Parcel(0), 1, 2], parcel => {
+  jobs = arrays.map(parcels, parcel => {
     stop = order.find(parcel) else panic("an order has every parcel")
     job_for(Cargo.all[parcel], fee, berth, legs[stop].end)
   })

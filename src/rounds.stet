@@ -8,6 +8,8 @@ pub const parcel_count = 3
 // A parcel's place on the round's list. The player's number for it is one more.
 pub type Parcel = Int where 0 <= it < parcel_count
 
+pub const parcels: [Parcel; parcel_count] = [0, 1, 2]
+
 pub data Terms {
   jobs: [Job; parcel_count],
   bonus: Credits,
@@ -46,6 +48,8 @@ pub fn Round.new(terms: Terms, berth: Berth, gear: Gear) -> Round {
 }
 
 pub fn Round.is_aboard(self, parcel: Parcel) -> Bool { @receipts[parcel] is none }
+
+pub fn Round.parcels_aboard(self) -> List<Parcel> { parcels.filter(parcel => @is_aboard(parcel)) }
 
 pub fn Round.stops_made(self) -> Int { @receipts.count(receipt => receipt is not none) }
 

@@ -77,8 +77,9 @@ fn draw_map(edit frame: Frame, app: App) {
 fn panel(app: App) -> List<List<Run>> {
   match app.game.phase {
     :choosing => dock_panel.rows(app.game)
+    :routing => dock_panel.round_rows(app.game)
     :flying(current) => flight_panel.rows(current, app.game.berth, app.shows_estimates)
-    :routing | :paid(_) => []
+    :paid(_) => []
   }
 }
 

@@ -20,6 +20,11 @@ pub fn key_row(keys: [(Str, Str)]) -> List<Run> {
   keys.flat_map(((key, action)) => [styled(key, strong), styled(" {action}  ", quiet)])
 }
 
+// An amount of fuel as a percentage of a full tank, rounded down.
+pub fn fuel_text(fuel: F64, capacity: F64) -> Text { "{(fuel * 100.0 / capacity).floor()}%" }
+
+expect fuel_text(7.5, 7.5) == "100%" and fuel_text(4.999, 5.0) == "99%"
+
 // A speed as a share of light's. It's rounded down, and has as many places as it takes to show two
 // digits after its nines, so it never reads as 1.
 pub fn speed_text(speed: F64) -> Text {
