@@ -6,6 +6,7 @@ import ./copilot { Advice }
 import ./delivery { Clocks, Job }
 import ./flight { Berth, Flight }
 import ./mission { Mission }
+import ./rounds { Round, parcel_count }
 import ./words { bad, good, key_row, notice, plain, quiet, strong, styled }
 
 const gauge_width = 16
@@ -13,27 +14,49 @@ const gauge_width = 16
 // The column at which the forecast for each limit begins.
 const outlook_column = 56
 
-pub fn rows(current: Mission, berth: Berth, shows_estimates: Bool) -> List<List<Run>> {
-  clocks = delivery.read_clocks(berth, current.trip)
+pub fn rows(
+  current: Mission,
+  loaded: Berth,
+  shows_estimates: Bool,
+  round: Round? = none,
+) -> List<List<Run>> {
+  clocks = delivery.read_clocks(loaded, current.trip)
   var parcel = parcel_row(current.job, clocks)
   var customer = customer_row(current, clocks, shows_estimates)
   shows_outlook = shows_estimates or current.trip.fuel <= 0.0 or current.trip.stage is not :flying
-  if shows_outlook and copilot.outlook(current, berth) is some(outlook) {
+  if shows_outlook and copilot.outlook(current, loaded) is some(outlook) {
     add_outlook(edit parcel, outlook.freshness, "fresh", "spoiled")
     add_outlook(edit customer, outlook.time_to_spare, "early", "late")
   }
 
   advice = advice_text(copilot.advise(current, shows_estimates), current)
-  [[advice], ship_row(current.trip), parcel, customer, keys(current)]
+  var lines: List<List<Run>> = [[advice], ship_row(current.trip), parcel, customer]
+  if round is some(in_hand) { lines.push(round_row(in_hand, current.trip)) }
+  lines.push(keys(current, round))
+  lines
 }
 
-fn keys(current: Mission) -> List<Run> {
+fn round_row(round: Round, leg: Flight) -> List<Run> {
+  [
+    styled("Round".pad_end(13), strong),
+    styled("stop {round.stops_made() + 1} of {parcel_count}"),
+    styled("  spare ", quiet),
+    styled(words.fuel_text(round.supply.spare, leg.gear.capacity())),
+  ]
+}
+
+fn keys(current: Mission, round: Round?) -> List<Run> {
   if not current.has_launched {
+    going_back = match round {
+      none => "put the job back"
+      some(in_hand) => if in_hand.has_begun() { "back to the list" } else { "put the round back" }
+    }
+
     return key_row([
       ("←→", "aim"),
       ("↑", "launch"),
       ("e", "estimate"),
-      ("esc", "put the job back"),
+      ("esc", going_back),
       ("?", "help"),
     ])
   }

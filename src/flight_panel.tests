@@ -134,3 +134,22 @@ test "a ship that starts with an empty tank is sent for a tow, and never seems t
   expect rows(current, berth, each(true, false))[0][0].text.contains("Press t for a tow")
   expect engine_light(current.trip).text == ""
 }
+
+test "a leg shows its stop and the spare, and its parcel's age from the round's first launch" {
+  var player = Player.new()
+  _ = player.press("r3")
+  expect player.sees("Round stop 1 of 3 spare 100%") and player.sees("esc put the round back")
+  expect player.press("fddddw").contains("0.905c")
+  player.fly_with([(106, " "), (422, "s")])
+
+  _ = player.press("\r1")
+  expect player.sees("Round stop 2 of 3 spare 53%") and player.sees("esc back to the list")
+  expect player.sees("Peaches aged 2.67") and player.sees("Lead the target: Bellwether")
+  expect player.press("t").contains("no fee or tip")
+  _ = player.press("y\r2")
+  expect player.sees("Round stop 3 of 3 spare 53%")
+
+  single = player.press("ty\r1")
+  expect single.contains("put the job back") and not single.contains("spare")
+  expect not player.press("t").contains("no fee or tip")
+}

@@ -109,3 +109,13 @@ pub fn Player.whereabouts(self) -> (Vector, Int) {
 pub fn Player.fly_until(edit self, step: Int) {
   while @trip().step < step { @app.tick() }
 }
+
+// Presses each of these when the status line shows its step, and then waits for the receipt.
+pub fn Player.fly_with(edit self, presses: [(Int, Str)]) {
+  for (step, keys) in presses {
+    @fly_until(step)
+    _ = @press(keys)
+  }
+
+  while @app.game.phase is :flying(_) { @app.tick() }
+}

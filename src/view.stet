@@ -12,7 +12,8 @@ import ./receipt_page
 import ./shop_page
 import ./words { key_row, styled }
 
-const panel_rows = 5
+// The panel keeps this height when it has fewer rows, so that the map stays put.
+const least_panel_rows = 5
 
 // At the usual speed of time, a year on the map takes four seconds.
 const tick_period = 40ms
@@ -31,7 +32,9 @@ pub fn show(edit app: App) {
 
   ui.canvas((edit frame) => draw_map(edit frame, app))
   ui.canvas(height: :fixed(1), (edit frame) => draw_status(edit frame, app))
-  ui.canvas(height: :fixed(panel_rows), (edit frame) => words.put_rows(edit frame, panel(app)))
+  rows = panel(app)
+  height = max(rows.size, least_panel_rows)
+  ui.canvas(height: :fixed(height), (edit frame) => words.put_rows(edit frame, rows))
   if app.dialog is some(dialog) {
     show_dialog(dialog, app)
   } else if app.game.phase is :paid(receipt) {
@@ -48,16 +51,25 @@ fn show_dialog(dialog: Dialog, app: App) {
         [styled("Your customer is already reeling you in, so there's no charge.")],
         key_row([("y", "skip"), ("n", "fly on")]),
       ])
-    :confirm_tow => show_box("Call for a tow?", [
-      [styled("Your customer will reel you in from here, for {delivery.tow_charge} cr.")],
-      [styled("It's slow, and both clocks run all the way.")],
-      key_row([("y", "tow"), ("n", "fly on")]),
-    ])
+    :confirm_tow => show_box("Call for a tow?", tow_rows(app.game.round is not none))
     :confirm_quit => show_box("Quit?", [
       [styled("The game isn't saved.")],
       key_row([("y", "quit"), ("n", "play on")]),
     ])
   }
+}
+
+fn tow_rows(is_on_round: Bool) -> List<List<Run>> {
+  var lines: List<List<Run>> = [
+    [styled("Your customer will reel you in from here, for {delivery.tow_charge} cr.")],
+    [styled("It's slow, and both clocks run all the way.")],
+  ]
+  if is_on_round {
+    lines.push([styled("This parcel will earn no fee or tip, and the round no bonus.")])
+  }
+
+  lines.push(key_row([("y", "tow"), ("n", "fly on")]))
+  lines
 }
 
 fn show_box(title: Str, rows: [List<Run>]) {
@@ -78,7 +90,8 @@ fn panel(app: App) -> List<List<Run>> {
   match app.game.phase {
     :choosing => dock_panel.rows(app.game)
     :routing => dock_panel.round_rows(app.game)
-    :flying(current) => flight_panel.rows(current, app.game.berth, app.shows_estimates)
+    :flying(current) =>
+      flight_panel.rows(current, app.game.loaded_at(), app.shows_estimates, app.game.round)
     :paid(_) => []
   }
 }
