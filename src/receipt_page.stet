@@ -2,12 +2,16 @@
 import extra/tui { Run, Style }
 import ./calendar { years_text }
 import ./delivery { Receipt, Span }
+import ./rounds { Round }
 import ./words { bad, good, key_row, plain, quiet, strong, styled }
 
 pub fn title(receipt: Receipt) -> Text { "{receipt.job.cargo} for {receipt.job.customer.title}" }
 
-pub fn rows(receipt: Receipt) -> List<List<Run>> {
+// `round` is the one that the parcel belongs to, as it stands after this receipt.
+pub fn rows(receipt: Receipt, round: Round? = none) -> List<List<Run>> {
   clocks = receipt.clocks
+  has_more_stops = round is some(in_hand) and not in_hand.is_over()
+  next = if has_more_stops { "choose the next stop" } else { "see new jobs" }
   [
     [styled("                     Loaded   Delivered     Elapsed", quiet)],
     clock_row("Your ship's clock", clocks.ship),
@@ -18,8 +22,8 @@ pub fn rows(receipt: Receipt) -> List<List<Run>> {
     freshness_row(receipt),
     [],
   ]
-    + money_rows(receipt)
-    + [[], key_row([("enter", "see new jobs")])]
+    + money_rows(receipt, round)
+    + [[], key_row([("enter", next)])]
 }
 
 fn clock_row(name: Str, span: Span) -> List<Run> {
@@ -50,8 +54,10 @@ fn freshness_row(receipt: Receipt) -> List<Run> {
   }
 }
 
-fn money_rows(receipt: Receipt) -> List<List<Run>> {
-  fee_name = if receipt.is_spoiled {
+fn money_rows(receipt: Receipt, round: Round?) -> List<List<Run>> {
+  fee_name = if receipt.was_towed and not receipt.job.pays_if_towed {
+    "Fee (none if towed)"
+  } else if receipt.is_spoiled {
     "Fee (none if spoiled)"
   } else if receipt.is_late {
     "Fee (half if late)"
@@ -65,8 +71,15 @@ fn money_rows(receipt: Receipt) -> List<List<Run>> {
     money_row("Fuel", -receipt.fuel_bill),
   ]
   if receipt.tow_bill > 0 { lines.push(money_row("Tow", -receipt.tow_bill)) }
-  lines.push(money_row("Total", receipt.profit(), if receipt.profit() > 0 { good } else { bad }))
+  bonus = round?.bonus_earned() else 0
+  if bonus > 0 { lines.push(money_row("Bonus", bonus)) }
+  lines.push(total_row("Total", receipt.profit() + bonus))
+  if round is some(done) and done.is_over() { lines.push(total_row("Round's total", done.total())) }
   lines
+}
+
+fn total_row(name: Str, amount: Int) -> List<Run> {
+  money_row(name, amount, if amount > 0 { good } else { bad })
 }
 
 fn money_row(name: Str, amount: Int, style: Style = plain) -> List<Run> {

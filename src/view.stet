@@ -38,7 +38,7 @@ pub fn show(edit app: App) {
   if app.dialog is some(dialog) {
     show_dialog(dialog, app)
   } else if app.game.phase is :paid(receipt) {
-    show_box(receipt_page.title(receipt), receipt_page.rows(receipt))
+    show_box(receipt_page.title(receipt), receipt_page.rows(receipt, app.game.round))
   }
 }
 
