@@ -236,7 +236,7 @@ test "earnings buy a lead computer, which marks the map" {
 type Input { key: u8, ticks: u8 }
 
 test "no keys leave the player stuck" (seed: u8, inputs: [Input]) {
-  keys = "123uwosadADf +-pzetyn?\r\x1b"
+  keys = "123ruwosadADf +-pzetyn?\r\x1b"
   var player = Player.new(seed)
   for input in inputs.first_items(60) {
     at = input.key % keys.size
@@ -246,6 +246,11 @@ test "no keys leave the player stuck" (seed: u8, inputs: [Input]) {
 
   _ = player.press("\x1b")
   _ = player.press("ty\r")
+  for number in 1..=3 {
+    if player.app.game.round is not none { _ = player.press("{number}ty\r") }
+  }
+
+  _ = player.press("\x1b")
   expect player.fly_by_plan(0).contains("ON TIME")
 }
 

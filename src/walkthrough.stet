@@ -1,20 +1,35 @@
-// The proofs that a player can always get back to the board, and finish any job on it. The game
-// never calls this. It's a player who has nothing but the keys and the passing of time.
+// The proofs that a player can always get back to the board, finish any job on it, and earn its
+// round's bonus. The game never calls this. It's a player who has nothing but the keys and the
+// passing of time.
 import extra/tui { Key }
 import ./app { App }
 import ./delivery { Job }
-import ./dispatch { Offer }
+import ./dispatch { Offer, Plan }
 import ./flight { Flight, Heading, Throttle, notches }
 import ./game { Game }
+import ./rounds { Parcel, parcel_count }
 
 const job_keys: [Key; 3] = [:char('1'), :char('2'), :char('3')]
 
-// Closes any box, calls a tow if the ship is in flight, and dismisses the receipt.
+// Closes any box, calls a tow if the ship is in flight, and dismisses the receipt. Any parcels that
+// are left of a round are towed too.
 pub fn return_to_board(edit app: App) {
   // It needs no fuel and no money. That the tow comes to an end is only tested.
   claim app.game.phase is :choosing and app.dialog is none
 
   _ = app.press(:escape)
+  tow_in(edit app)
+  for parcel in 0..parcel_count {
+    if app.game.round is not none {
+      _ = app.press(job_keys[parcel])
+      tow_in(edit app)
+    }
+  }
+
+  _ = app.press(:escape)
+}
+
+fn tow_in(edit app: App) {
   _ = app.press(:char('t'))
   _ = app.press(:char('y'))
   _ = app.press(:enter)
@@ -31,17 +46,36 @@ pub fn deliver(edit app: App, index: Size) {
     and not receipt.is_spoiled
     and app.game.credits > (old app).game.credits
 
-  Offer { job, plan, .. } = copy app.game.offers[index]
-  spec docked = app.game
-  spec start = Flight.new(docked.berth, docked.gear, job.customer)
-  prove dispatch.is_finishable(docked.offers[index], docked.berth, docked.gear)
+  plan = app.game.offers[index].plan
+  prove dispatch.is_finishable(app.game.offers[index], app.game.berth, app.game.gear)
   take_job(edit app, index)
+  fly_by_plan(edit app, plan)
+}
+
+// Takes the round, and types the trial pilot's plan for each of its legs.
+pub fn deliver_round(edit app: App) {
+  require app.game.phase is :choosing and app.dialog is none and app.game.round_offer is not none
+
+  offer = copy app.game.round_offer else return
+  _ = app.press(:char('r'))
+  for stop in 0..parcel_count {
+    if stop > 0 { _ = app.press(:enter) }
+    fly_leg(edit app, offer.order[stop], offer.plans[stop])
+  }
+}
+
+fn fly_leg(edit app: App, parcel: Parcel, plan: Plan) {
+  _ = app.press(job_keys[parcel])
+  fly_by_plan(edit app, plan)
+}
+
+fn fly_by_plan(edit app: App, plan: Plan) {
+  proved require is_playing(app) and is_ready_to_launch(app.game)
+  claim is_playing(app) and has_flown(app.game, old app.game, plan, plan.duration())
+
   launch(edit app, plan.heading)
   for step in 0..plan.duration() {
-    // The player's flight is the trial pilot's, step for step.
-    invariant dispatch.flown(start, plan, step) is some(trip)
-      and keeps_pace(app.game, docked, job, trip)
-    invariant is_playing(app)
+    invariant is_playing(app) and has_flown(app.game, old app.game, plan, step)
 
     if step == plan.brake_at {
       work_throttle(edit app, :brake)
@@ -66,10 +100,7 @@ fn take_job(edit app: App, index: Size) {
 
 // Turns left until the nose is on this heading, and thrusts.
 fn launch(edit app: App, heading: Heading) {
-  proved require is_playing(app)
-  proved require app.game.phase is :flying(taken)
-    and taken.warp == 1
-    and taken.trip.stage is :flying
+  proved require is_playing(app) and is_ready_to_launch(app.game)
   claim is_playing(app)
   claim old app.game.phase is :flying(taken)
     and keeps_pace(
@@ -128,6 +159,17 @@ fn wait_a_tick(edit app: App) {
 }
 
 spec fn is_playing(app: App) -> Bool { app.dialog is none and not app.is_paused }
+
+spec fn is_ready_to_launch(game: Game) -> Bool {
+  game.phase is :flying(taken) and taken.warp == 1 and taken.trip.stage is :flying
+}
+
+// Since `earlier`, the player's flight has been the trial pilot's, step for step.
+spec fn has_flown(game: Game, earlier: Game, plan: Plan, steps: Int) -> Bool {
+  earlier.phase is :flying(taken)
+    and dispatch.flown(taken.trip, plan, steps) is some(trip)
+    and keeps_pace(game, earlier, taken.job, trip)
+}
 
 spec fn is_under_way(game: Game) -> Bool {
   game.phase is :flying(current)
