@@ -1,4 +1,6 @@
 // Whole rounds, played with the keys and read off a screen of 80 by 24.
+import ./delivery { Job }
+import ./flight { Berth, Flight }
 import ./player { Player }
 import ./sky { written }
 
@@ -141,4 +143,78 @@ test "a pilot who burns both tankfuls is sent for a tow before the last launch" 
   ])
   _ = player.press("\r")
   expect_lines(edit player, ["Docked at Kiln", "1-3 take a job"])
+}
+
+// What an onlooker has seen of a round, from nothing but the ship and the receipts.
+type Tally {
+  loaded: Berth,
+  owed: List<Job>,
+  burned: F64 = 0.0,
+  paid: Int = 0,
+  is_flawless: Bool = true,
+}
+
+// Watches one key or tick, after which `expected` is the ship if it has docked.
+fn Tally.watch(edit self, before: Flight, expected: Flight, game: Game) {
+  if game.phase is :flying(current) { @burned += before.fuel - current.trip.fuel }
+  :paid(receipt) = game.phase else return
+  job = @owed.remove(@owed.find(receipt.job) else panic("this parcel has had its receipt"))
+  age = sky.ship_clock(expected.ship_years) - sky.ship_clock(@loaded.ship_years)
+  expect expected.position == sky.true_place(job.customer, expected.step)
+  expect receipt.is_late == (sky.true_clock(job.customer, expected.step) > job.due)
+  expect receipt.is_spoiled == (age > job.shelf_life) and receipt.clocks.ship.elapsed() == age
+  @paid += receipt.fee + receipt.tip - receipt.fuel_bill - receipt.tow_bill
+  if receipt.is_late or receipt.is_spoiled or receipt.tow_bill > 0 { @is_flawless = false }
+}
+
+fn Tally.play(edit self, edit app: App, keys: Str, ticks: Int = 0) {
+  for char in keys.chars {
+    if @owed.is_empty() { return }
+    before = app.game.phase
+    is_tow = app.dialog is some(:confirm_tow) and char == 'y'
+    _ = app.press(match char {
+      '\r' => :enter
+      '\x1b' => :escape
+      else => :char(char)
+    })
+
+    if before is :flying(was) {
+      var towed = copy was.trip
+      if is_tow { towed.tow() }
+      @watch(was.trip, towed, app.game)
+    }
+  }
+
+  for _ in 0..ticks {
+    :flying(was) = copy app.game.phase else return
+    app.tick()
+    @watch(was.trip, was.trip.advanced() else panic("the step failed"), app.game)
+  }
+}
+
+type Input { key: u8, ticks: u8 }
+
+test "whatever the keys, each parcel gets one receipt, on two tankfuls at most" (
+  seed: u8,
+  legs: [[Input; 12]; 3],
+) {
+  keys = "123ruoowws adAfty\r\x1b"
+  var player = Player.new(seed)
+  _ = player.press("2ty\rr")
+  edit app = player.app
+  offer = copy app.game.round_offer else panic("there's no round")
+  var tally = Tally { loaded: app.game.berth, owed: copy offer.terms.jobs[..] }
+  for leg, inputs in legs {
+    tally.play(edit app, "{(leg + seed) % 3 + 1}fo", 800 * Int(inputs[0].ticks % 6))
+    for input in inputs {
+      at = input.key % keys.size
+      tally.play(edit app, keys[at..at + 1], input.ticks)
+    }
+
+    tally.play(edit app, "\x1bty\r")
+  }
+
+  expect tally.owed.is_empty() and app.game.deliveries == 4 and tally.burned <= 10.0 + 1e-9
+  bonus = if tally.is_flawless { offer.terms.jobs[0].fee } else { 0 }
+  expect app.game.credits == -100 + tally.paid + bonus
 }
