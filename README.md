@@ -30,12 +30,28 @@ aren't saved.
 | e | Show or hide the estimates of where stations are now, and the forecast that rests on them |
 | z | Switch between the close-up and the whole map |
 | t | Call a tow |
+| r | Switch between the single jobs and the round, in dock |
 | u | Buy upgrades, in dock |
-| Esc | Put a job back before launch, or close a box |
+| Esc | Put a job or a round back before launch, leave the list of a round that isn't loaded, or close a box |
 | ?, q | Help, quit |
 
 To try it with `--seed 7`: press Enter, 1, f, → four times and ↑. Press Space at 0.85c, and ↓ at
 "BRAKE NOW".
+
+## Rounds
+Each board also offers a round: a parcel for each of its three customers, all carried at once. Press r
+for its list, and a parcel's number to load all three and fly to that customer first. After each
+receipt, Enter lists what's still aboard, with what's left of each limit, and you choose the next stop.
+Esc before its launch lets you choose again. There are no other jobs or upgrades until the last receipt.
+
+- **The order.** Every parcel ages from the first launch. The peaches have a loose deadline but won't
+  keep, the wine keeps but is due soon, and the cake is tight on both clocks. At least one order meets
+  every limit at the speed that you're asked for.
+- **Fuel.** You leave with a full tank and one spare tankful, which tops up the tank at the first two
+  stops, as far as it goes. So two legs flat out leave little for the third. Each receipt bills what
+  its leg burned.
+- **Pay.** Each parcel is paid as usual, except that one that's towed earns no fee or tip. A tow ends
+  only that leg. If all three are on time and fresh, with no tow, the last receipt adds one more fee.
 
 ## What's proved
 Each proof is about calls that return, so none rules out a panic or a loop that never ends.

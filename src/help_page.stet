@@ -13,6 +13,10 @@ const story = """
 
   To dock, slow down inside the customer's ring. On your green course
   line, + marks where you'd stop. The gauge's ▒ is the fuel to stop with.
+
+  In dock, r lists a round: three parcels at once, in the order you choose.
+  All age from the first launch, and you get just one spare tankful. If all
+  are on time and fresh, with no tow, you earn a bonus of one more fee.
   """
 
 pub fn rows() -> List<List<Run>> {
@@ -28,7 +32,6 @@ pub fn rows() -> List<List<Run>> {
       styled("o".pad_end(8), strong),
       styled("thrust past the limit, and burn the fuel to stop with", quiet),
     ],
-    [],
     key_row([("enter", "play"), ("?", "this page"), ("q", "quit")]),
   ]
 }

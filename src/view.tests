@@ -218,6 +218,7 @@ test "the game opens with the whole of its help, and ? brings that back and stop
   screen = player.screen()
   expect screen.contains("wants fresh peaches") and screen.contains("enter play")
   expect player.sees("o thrust past the limit, and burn the fuel to stop with")
+  expect screen.contains("r lists a round") and screen.contains("bonus of one more fee")
   _ = player.press("\r1w?")
   expect player.wait(5).contains("wants fresh peaches") and player.trip().step == 0
 }
