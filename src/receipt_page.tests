@@ -3,6 +3,7 @@ import ./flight { Berth, Flight }
 import ./gear { Gear }
 import ./player { Player }
 import ./sky { written }
+import ./walkthrough
 
 fn clock_line(name: Str, start: Int, end: Int) -> Text {
   "{name} {written(start)} {written(end)} {written(end - start)} yr"
@@ -70,4 +71,20 @@ test "a receipt explains each verdict and fee, up to the last hundredth of each 
   receipt = delivery.judge(job, loaded, trip) else panic("the tow didn't dock")
   shown = rows(receipt).map(row => row.map(run => run.text).join("").words().list().join(" "))
   for line in lines_for(job, loaded, met) + [fee_line] { expect shown.has(line) }
+}
+
+test "a perfect round's last receipt adds the bonus, and totals that round alone" {
+  var player = Player.new(each(0..4))
+  _ = player.press("2ty\r")
+  walkthrough.deliver_round(edit player.app)
+  :paid(last) = copy player.app.game.phase else panic("the round hasn't ended")
+  expect player.sees("Bonus {last.job.fee} cr")
+  expect player.sees("Total {2 * last.job.fee + last.tip - last.fuel_bill} cr")
+  expect player.sees("Round's total {player.app.game.credits + 100} cr")
+  expect player.sees("enter see new jobs")
+
+  single = player.press("\r1ty")
+  expect single.contains("Delivered")
+    and not single.contains("Bonus")
+    and not single.contains("Round")
 }
