@@ -54,6 +54,12 @@ pub type Flight {
     identical(@position, @target.position(calendar.years_at(@step)))
   }
 
+  // A flight burns only the fuel that it started with, and gains none.
+  claim if 0.0 <= @starting_fuel <= @gear.capacity() { 0.0 <= @fuel <= @starting_fuel }
+  claim every method {
+    identical(@starting_fuel, old @starting_fuel) and @gear == old @gear
+  }
+
   // The ship moves and ages only in the steps of `advance`, and a tow is made of those.
   claim every method except [advance, tow] {
     @step == old @step
@@ -216,24 +222,29 @@ pub fn Flight.is_thrusting(self) -> Bool {
 }
 
 fn Flight.run_engine(edit self) {
-  burn = @next_burn()
   match @throttle {
     :coast => {}
-    :thrust | :override => if @is_thrusting() { @thrust(burn) } else { @throttle = :coast }
-    :brake => @brake(burn)
+    :thrust | :override => if @is_thrusting() { @thrust() } else { @throttle = :coast }
+    :brake => @brake()
   }
 
   if @fuel <= 0.0 { @throttle = :coast }
 }
 
-fn Flight.thrust(edit self, burn: F64) {
+fn Flight.thrust(edit self) {
+  burn = @next_burn()
   @momentum = @momentum.boosted(direction_of(@heading), burn)
   @fuel -= burn
 }
 
+// The prover can't see that asinh keeps its sign, so braking checks this to show that it gains no
+// fuel.
+type Rapidity = F64 where it >= 0.0
+
 // Braking pushes against the ship's course, wherever the nose points, and ends at rest.
-fn Flight.brake(edit self, burn: F64) {
-  rapidity = @momentum.rapidity()
+fn Flight.brake(edit self) {
+  burn = @next_burn()
+  rapidity = Rapidity(@momentum.rapidity())
   if burn < rapidity and @momentum.course() is some(course) {
     @momentum = @momentum.boosted(-course, burn)
     @fuel -= burn

@@ -7,7 +7,7 @@ import ./flight { Berth }
 import ./gear { Gear }
 import ./mission { Mission }
 import ./round_dispatch { RoundOffer }
-import ./rounds { Parcel, Round }
+import ./rounds { Parcel, Round, parcel_count }
 import ./shop { Part }
 
 // In dock, the courier is choosing among the single jobs, or routing by a round's list.
@@ -31,16 +31,32 @@ pub type Game {
 }
   claim every offer in @offers { dispatch.is_finishable(offer, @berth, @gear) }
   claim @offers.size <= 3
+  claim if @round is some(round) { round.gear == @gear and suits_phase(round, @phase) }
 
   // Every change to a game keeps these rules, including any that's added later.
   claim every method { starts_fairly(old self, self) }
   claim every method { keeps_the_job(old self, self) }
+  claim every method { keeps_the_round(old self, self) }
   claim every method { settles_fairly(old self, self) }
 
-// A flight begins with a job from the board, at the berth, and with the ship's own gear.
+// With a round in hand there are no single jobs, and the ship flies only to deliver a parcel that's
+// still aboard, on the round's own fuel.
+spec fn suits_phase(round: Round, phase: Phase) -> Bool {
+  match phase {
+    :choosing => false
+    :routing => round.has_begun() and not round.is_over()
+    :flying(current) => round.is_aboard(round.chosen)
+      and current.job == round.terms.jobs[round.chosen]
+      and round.has_fueled(current.trip)
+    :paid(receipt) => round.receipts[round.chosen] == receipt
+  }
+}
+
+// A flight begins with a job from the board or the round, at the berth, and with the ship's own
+// gear.
 spec fn starts_fairly(before: Game, after: Game) -> Bool {
   if before.phase is not :flying(_) and after.phase is :flying(current) {
-    any offer in after.offers { offer.job == current.job }
+    (after.round is not none or any offer in after.offers { offer.job == current.job })
       and current.trip.gear == after.gear
       and current.trip.target == current.job.customer
       and current.trip.step == after.berth.step
@@ -64,12 +80,42 @@ spec fn keeps_the_job(before: Game, after: Game) -> Bool {
   }
 }
 
+// A round is loaded at the berth, on the terms that were offered. Once it's launched, it stays in
+// hand on those terms until every parcel has its receipt.
+spec fn keeps_the_round(before: Game, after: Game) -> Bool {
+  match (before.round, after.round) {
+    (none, none) => true
+    (none, some(round)) => before.phase is :routing
+      and before.round_offer is some(offer)
+      and round.terms == offer.terms
+      and identical(round.loaded, after.berth)
+      and not round.has_begun()
+    (some(was), some(round)) => round.terms == was.terms
+      and identical(round.loaded, was.loaded)
+      and after.gear == before.gear
+      and every parcel in 0..parcel_count {
+        if before.phase is :flying(_) and after.phase is :paid(receipt) and parcel == was.chosen {
+          was.receipts[parcel] is none and round.receipts[parcel] == receipt
+        } else {
+          round.receipts[parcel] == was.receipts[parcel]
+        }
+      }
+    (some(was), none) => after.phase is :choosing | :routing
+      and if before.phase is :flying(taken) {
+        not taken.has_launched and every slot in was.receipts { slot is none }
+      } else {
+        every slot in was.receipts { slot is not none }
+      }
+  }
+}
+
 // A receipt reads the clocks at the berth where the parcel was loaded and at the customer's, and
-// pays what it says. Nothing else moves the berth, issues a receipt or earns money.
+// pays what it says, with any bonus. Nothing else moves the berth, issues a receipt or earns money.
 spec fn settles_fairly(before: Game, after: Game) -> Bool {
-  (loaded, met) = (before.berth, after.berth)
+  (loaded, met) = (before.round?.loaded else before.berth, after.berth)
   if before.phase is :flying(_) and after.phase is :paid(receipt) {
     (customer, clocks) = (receipt.job.customer, receipt.clocks)
+    bonus = after.round?.bonus_earned() else 0
     met.station == customer
       and clocks.map.start == loaded.step
       and clocks.map.end == met.step
@@ -78,9 +124,9 @@ spec fn settles_fairly(before: Game, after: Game) -> Bool {
       and clocks.ship.start == calendar.reading_of(loaded.ship_years)
       and clocks.ship.end == calendar.reading_of(met.ship_years)
       and after.credits
-        == before.credits + receipt.fee + receipt.tip - receipt.fuel_bill - receipt.tow_bill
+        == before.credits + receipt.fee + receipt.tip - receipt.fuel_bill - receipt.tow_bill + bonus
   } else {
-    identical(met, loaded)
+    identical(met, before.berth)
       and (after.phase is not :paid(_) or after.phase == before.phase)
       and (after.credits == before.credits
         or (after.credits < before.credits and after.gear != before.gear))

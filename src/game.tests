@@ -130,11 +130,14 @@ test "a round can be put back until it's launched" {
 
   game.choose_stop(1)
   game.pilot((edit current) => current.set_throttle(:thrust))
-  (launched, round) = (game.phase, game.round)
+  launched = game.phase
+  was = game.round else panic("the round wasn't loaded")
   game.show_offers()
   game.switch_list()
   game.choose_stop(0)
-  expect game.phase == launched and game.round == round
+  round = game.round else panic("the round was put back")
+  expect game.phase == launched and round.chosen == 1 and not round.has_begun()
+  expect round.terms == was.terms and round.loaded == was.loaded and round.supply == was.supply
 }
 
 test "there are no other jobs and no upgrades until a round's last receipt" {
