@@ -31,6 +31,7 @@ pub type Game {
 }
   claim every offer in @offers { dispatch.is_finishable(offer, @berth, @gear) }
   claim @offers.size <= 3
+  claim if @round_offer is some(offer) { round_dispatch.is_winnable(offer, @berth, @gear) }
   claim if @round is some(round) { round.gear == @gear and suits_phase(round, @phase) }
 
   // Every change to a game keeps these rules, including any that's added later.
@@ -205,6 +206,8 @@ pub fn Game.buy(edit self, part: Part) {
   } else {
     identical(self, old self)
   }
+
+  claim if @round_offer is some(offer) { (old @round_offer)?.terms == offer.terms }
 
   upgrade = part.upgrade(@gear) else return
   if not @is_at_board() or upgrade.price > @credits { return }

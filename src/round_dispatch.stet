@@ -10,7 +10,7 @@ import ./rounds { Parcel, Supply, Terms, parcel_count, parcels }
 import ./stations { Station }
 
 // The parcels, in the order that they're delivered.
-type Order = [Parcel; parcel_count]
+type Order = [Parcel; parcel_count] where it[0] != it[1] and it[1] != it[2] and it[2] != it[0]
 
 // A round's terms, and a way to earn its bonus, with a plan for each leg. Only the terms are shown.
 pub data RoundOffer { terms: Terms, order: Order, plans: List<Plan> }
@@ -35,6 +35,8 @@ pub fn cruise_for(berth: Berth, posted_for: Gear, customer: Station) -> F64 {
 
 // Returns a round for the board's customers, unless the board lacks a job or the trial fails.
 pub fn post(board: [Offer], berth: Berth, gear: Gear, edit rng: Rng) -> RoundOffer? {
+  claim if result is some(offer) { is_winnable(offer, berth, gear) }
+
   var order = parcels
   rng.shuffle(edit order)
   replan(try draft(board, order, berth, gear), berth, gear)
@@ -42,6 +44,10 @@ pub fn post(board: [Offer], berth: Berth, gear: Gear, edit rng: Rng) -> RoundOff
 
 // Plans the same round for a ship with this gear, or returns none if that couldn't earn the bonus.
 pub fn replan(offer: RoundOffer, berth: Berth, gear: Gear) -> RoundOffer? {
+  claim if result is some(planned) {
+    is_winnable(planned, berth, gear) and planned.terms == offer.terms
+  }
+
   route = offer.order.map(parcel => offer.terms.jobs[parcel].customer)
   legs = try fly_route(route, berth, gear, offer.terms.posted_for)
   planned = RoundOffer { ..offer, plans: legs.map(leg => leg.plan) }
@@ -50,18 +56,75 @@ pub fn replan(offer: RoundOffer, berth: Berth, gear: Gear) -> RoundOffer? {
 
 // Flies the offer's plans, and says whether every parcel arrives on time and fresh, with no tow.
 fn can_earn_bonus(offer: RoundOffer, loaded: Berth, gear: Gear) -> Bool {
-  if not parcels.all(parcel => offer.order.has(parcel)) { return false }
+  claim if result { is_winnable(offer, loaded, gear) }
+
   var berth = loaded, supply = Supply.full(gear)
   for stop in 0..parcel_count {
-    job = offer.terms.jobs[offer.order[stop]]
-    trip = dispatch.fly(Flight.with_fuel(berth, gear, job.customer, supply.tank), offer.plans[stop])
-    receipt = delivery.judge(job, loaded, trip) else return false
-    if not receipt.is_perfect() { return false }
+    invariant if goes_well_from(stop, offer, loaded, gear, berth, supply) {
+      is_winnable(offer, loaded, gear)
+    }
+
+    trip = perfect_leg(stop, offer, loaded, gear, berth, supply) else return false
     berth = trip.arrival()
     supply = supply.after(trip)
   }
 
   true
+}
+
+// Flies one of the offer's legs by its plan, and returns the docked ship if the delivery is
+// perfect.
+fn perfect_leg(
+  stop: Int,
+  offer: RoundOffer,
+  loaded: Berth,
+  gear: Gear,
+  berth: Berth,
+  supply: Supply,
+) -> Flight? {
+  claim if result is some(end) {
+    (owed, planned) = (offer.terms.jobs[offer.order[stop]], offer.plans[stop])
+    start = Flight.with_fuel(berth, gear, owed.customer, supply.tank)
+    identical(dispatch.flown(start, planned, planned.duration()), some(end))
+      and is_perfect_delivery(owed, loaded, end)
+  }
+
+  job = offer.terms.jobs[offer.order[stop]]
+  trip = dispatch.fly(Flight.with_fuel(berth, gear, job.customer, supply.tank), offer.plans[stop])
+  receipt = try delivery.judge(job, loaded, trip)
+  if receipt.is_perfect() { trip } else { none }
+}
+
+// Following the offer's plans, from this berth and with this gear, delivers every parcel perfectly.
+pub spec fn is_winnable(offer: RoundOffer, berth: Berth, gear: Gear) -> Bool {
+  goes_well_from(0, offer, berth, gear, berth, Supply.full(gear))
+}
+
+// The legs from this one on are perfect, for a ship that sets out from `berth` with this fuel.
+pub spec fn goes_well_from(
+  stop: Int,
+  offer: RoundOffer,
+  loaded: Berth,
+  gear: Gear,
+  berth: Berth,
+  supply: Supply,
+) -> Bool {
+  decreases parcel_count - stop
+
+  if not 0 <= stop < parcel_count { return true }
+  perfect_leg(stop, offer, loaded, gear, berth, supply) is some(trip)
+    and goes_well_from(stop + 1, offer, loaded, gear, trip.arrival(), supply.after(trip))
+}
+
+// The ship has docked with the customer without a tow, by the deadline on their clock and within
+// the shelf life on its own.
+spec fn is_perfect_delivery(job: Job, loaded: Berth, trip: Flight) -> Bool {
+  age = calendar.reading_of(trip.ship_years) - calendar.reading_of(loaded.ship_years)
+  trip.stage is :docked
+    and trip.target == job.customer
+    and not trip.was_towed
+    and job.customer.clock(trip.step) <= job.due
+    and age <= job.shelf_life
 }
 
 data TrialLeg { plan: Plan, end: Flight }

@@ -111,6 +111,9 @@ pub fn Round.is_over(self) -> Bool { @stops_made() == parcel_count }
 
 pub fn Round.choose(edit self, parcel: Parcel) { @chosen = parcel }
 
+// All that choosing may change, for claims about what a pilot can do.
+pub spec fn Round.with_chosen(self, chosen: Parcel) -> Round { Round { ..self, chosen } }
+
 // The leg is flown by the round's ship, and left with just what the round had in the tank.
 pub spec fn Round.has_fueled(self, leg: Flight) -> Bool {
   leg.gear == @gear and @supply.is_start_of(leg)

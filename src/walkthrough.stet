@@ -3,11 +3,12 @@
 // passing of time.
 import extra/tui { Key }
 import ./app { App }
-import ./delivery { Job }
+import ./delivery { Job, Receipt }
 import ./dispatch { Offer, Plan }
 import ./flight { Flight, Heading, Throttle, notches }
 import ./game { Game }
-import ./rounds { Parcel, parcel_count }
+import ./round_dispatch { RoundOffer }
+import ./rounds { Parcel, Round, parcel_count }
 
 const job_keys: [Key; 3] = [:char('1'), :char('2'), :char('3')]
 
@@ -20,6 +21,11 @@ pub fn return_to_board(edit app: App) {
   _ = app.press(:escape)
   tow_in(edit app)
   for parcel in 0..parcel_count {
+    invariant is_at_a_list(app)
+    invariant if app.game.round is some(round) {
+      every done in 0..parcel { not round.is_aboard(done) }
+    }
+
     if app.game.round is not none {
       _ = app.press(job_keys[parcel])
       tow_in(edit app)
@@ -30,6 +36,14 @@ pub fn return_to_board(edit app: App) {
 }
 
 fn tow_in(edit app: App) {
+  proved require app.dialog is none
+  claim is_at_a_list(app)
+  claim if app.game.round is some(round) {
+    old app.game.round is some(was)
+      and (old app.game.phase is not :flying(_) or not round.is_aboard(was.chosen))
+      and every parcel in 0..parcel_count { was.is_aboard(parcel) or not round.is_aboard(parcel) }
+  }
+
   _ = app.press(:char('t'))
   _ = app.press(:char('y'))
   _ = app.press(:enter)
@@ -56,17 +70,50 @@ pub fn deliver(edit app: App, index: Size) {
 pub fn deliver_round(edit app: App) {
   require app.game.phase is :choosing and app.dialog is none and app.game.round_offer is not none
 
+  // In any game, the round on offer ends with three perfect receipts, and its bonus.
+  claim app.game.phase is :paid(_)
+    and app.game.round is some(round)
+    and (old app).game.round_offer?.terms == round.terms
+    and round.bonus_earned() == round.terms.bonus
+    and every parcel in 0..parcel_count { has_perfect_receipt(round, parcel) }
+
   offer = copy app.game.round_offer else return
+  prove round_dispatch.is_winnable(offer, app.game.berth, app.game.gear)
   _ = app.press(:char('r'))
-  for stop in 0..parcel_count {
-    if stop > 0 { _ = app.press(:enter) }
-    fly_leg(edit app, offer.order[stop], offer.plans[stop])
-  }
+  fly_leg(edit app, offer, 0)
+  _ = app.press(:enter)
+  fly_leg(edit app, offer, 1)
+  _ = app.press(:enter)
+  fly_leg(edit app, offer, 2)
 }
 
-fn fly_leg(edit app: App, parcel: Parcel, plan: Plan) {
+fn fly_leg(edit app: App, offer: RoundOffer, stop: Size) {
+  proved require stop < parcel_count and app.game.phase is :routing and app.dialog is none
+  proved require app.game.listed_round() is some(round)
+    and is_on_track(app.game, round, offer, stop)
+  claim app.game.phase is :paid(_) and app.dialog is none
+  claim app.game.round is some(round) and is_on_track(app.game, round, offer, stop + 1)
+
+  choose_stop(edit app, offer.order[stop])
+  fly_by_plan(edit app, offer.plans[stop])
+}
+
+fn choose_stop(edit app: App, parcel: Parcel) {
+  proved require app.game.phase is :routing and app.dialog is none
+  proved require app.game.listed_round() is some(listed) and listed.is_aboard(parcel)
+  spec docked = old app.game
+  claim is_playing(app) and is_ready_to_launch(app.game) and app.game.gear == docked.gear
+  claim docked.listed_round() is some(listed)
+    and app.game.round is some(round)
+    and identical(round, listed.with_chosen(parcel))
+    and app.game.phase is :flying(current)
+    and current.job == listed.terms.jobs[parcel]
+    and identical(
+      current.trip,
+      Flight.with_fuel(docked.berth, docked.gear, current.job.customer, listed.supply.tank),
+    )
+
   _ = app.press(job_keys[parcel])
-  fly_by_plan(edit app, plan)
 }
 
 fn fly_by_plan(edit app: App, plan: Plan) {
@@ -158,6 +205,28 @@ fn wait_a_tick(edit app: App) {
   app.tick()
 }
 
+// The first so many stops of the offer's order were perfect, and its plans will do for the rest.
+spec fn is_on_track(game: Game, round: Round, offer: RoundOffer, stops: Int) -> Bool {
+  round.terms == offer.terms
+    and round_dispatch.goes_well_from(
+      stops, offer, round.loaded, game.gear, game.berth, round.supply,
+    )
+    and every stop, parcel in offer.order {
+      if stop < stops { has_perfect_receipt(round, parcel) } else { round.is_aboard(parcel) }
+    }
+}
+
+spec fn has_perfect_receipt(round: Round, parcel: Parcel) -> Bool {
+  round.receipts[parcel] is some(receipt)
+    and not receipt.is_late
+    and not receipt.is_spoiled
+    and not receipt.was_towed
+}
+
+spec fn is_at_a_list(app: App) -> Bool {
+  app.dialog is none and app.game.phase is :choosing | :routing
+}
+
 spec fn is_playing(app: App) -> Bool { app.dialog is none and not app.is_paused }
 
 spec fn is_ready_to_launch(game: Game) -> Bool {
@@ -185,6 +254,8 @@ spec fn has_in_hand(game: Game, earlier: Game, job: Job, trip: Flight) -> Bool {
     and current.warp == 1
     and identical(current.trip, trip)
     and identical(game.berth, earlier.berth)
+    and identical(game.round, earlier.round)
+    and game.gear == earlier.gear
     and game.credits == earlier.credits
 }
 
@@ -192,10 +263,27 @@ spec fn has_in_hand(game: Game, earlier: Game, job: Job, trip: Flight) -> Bool {
 spec fn keeps_pace(game: Game, earlier: Game, job: Job, trip: Flight) -> Bool {
   if trip.stage is :docked {
     game.phase is :paid(receipt)
-      and delivery.judge(job, earlier.berth, trip) == receipt
-      and game.credits
-        == earlier.credits + receipt.fee + receipt.tip - receipt.fuel_bill - receipt.tow_bill
+      and delivery.judge(job, earlier.loaded_at(), trip) == receipt
+      and identical(game.berth, trip.arrival())
+      and game.gear == earlier.gear
+      and if earlier.round is some(was) {
+        game.round is some(round) and has_handed_over(round, was, receipt, trip)
+      } else {
+        game.credits
+          == earlier.credits + receipt.fee + receipt.tip - receipt.fuel_bill - receipt.tow_bill
+      }
   } else {
     has_in_hand(game, earlier, job, trip) and is_under_way(game)
   }
+}
+
+// The round is as it was, but for this receipt for the chosen parcel, and the fuel of its leg.
+spec fn has_handed_over(round: Round, was: Round, receipt: Receipt, leg: Flight) -> Bool {
+  round.terms == was.terms
+    and identical(round.loaded, was.loaded)
+    and identical(round.supply, was.supply.after(leg))
+    and every parcel in 0..parcel_count {
+      round.receipts[parcel]
+        == if parcel == was.chosen { some(receipt) } else { was.receipts[parcel] }
+    }
 }
