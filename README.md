@@ -72,14 +72,23 @@ Each proof is about calls that return, so none rules out a panic or a loop that 
 - **The verdict.** A receipt is late exactly when the customer's clock at that meeting is past the
   deadline, and spoiled exactly when the ship's clock has gained more than the shelf life since
   loading. It holds the readings that decided both. How it's printed is only tested.
-- **The job.** A flight starts from your berth with a job from the board. Once it's launched, you keep
-  that job on the same terms until its receipt, which reads the clocks from that berth.
-- **Money.** A parcel earns the whole fee, half if it's late, and nothing if it's spoiled. A tip is
-  never negative, and a late or spoiled parcel gets none. Your purse changes by just what the receipt
-  says, and otherwise only by buying an upgrade, which costs its price and never puts you in debt.
-  The amounts of the tip and the bills are only tested.
-- **Getting back.** From any state of the game, Esc, t, y and Enter bring you to the board, whatever
-  your fuel or money. That the tow ends, and that the board has jobs, are only tested.
+- **The job.** A flight starts from your berth with a job from the board or a parcel of your round.
+  Once it's launched, you keep that job on the same terms until its receipt, which reads the clocks
+  from where it was loaded.
+- **A round's parcels.** A round is loaded at your berth on the terms that were offered, which an upgrade
+  doesn't change. Once it's launched, you keep it until each parcel has had exactly one receipt, with no
+  other job or upgrade meanwhile. Each is judged at its own meeting, and aged from that one loading.
+- **A round's fuel.** Its legs burn no more than two tankfuls in all, to within a float's rounding. That
+  the spare tops up the tank as far as it goes is only tested.
+- **Money.** A parcel earns the whole fee, half if it's late, and nothing if it's spoiled or is towed on
+  a round. A tip is never negative, and only a parcel that earns the whole fee gets one. A round's bonus
+  is paid exactly when all three parcels were on time and fresh, with no tow. Your purse changes by just
+  what the receipt says, with that bonus, and otherwise only by buying an upgrade, which costs its price
+  and never puts you in debt. The amounts of the tip, the bills, the bonus and the round's total are only
+  tested, and so is that the rule about tows is in the terms of a round's parcels and no others.
+- **Getting back.** From any state of the game, Esc, t, y and Enter, with the numbers of any parcels
+  still aboard, bring you to the board, whatever your fuel or money. That the tow ends, and that the
+  board has jobs, are only tested.
 
 ## What's checked as it runs
 - Every job on the board has just been flown by a trial pilot, from your berth with your gear, and a
@@ -87,6 +96,9 @@ Each proof is about calls that return, so none rules out a panic or a loop that 
   enough: if you press the job's number, ←, ↑, Space and ↓ at the trial pilot's steps, you get a
   receipt that's on time, fresh and at a profit. That proof is in src/walkthrough.stet. It's for a
   pilot with perfect timing, and starts from keys that the terminal has already decoded.
+- Every round on offer has been flown in the same way, on its own fuel, and again after each upgrade.
+  It's proved that none skips this check, and that the trial pilot's keys then earn the bonus.
+- The proof about a round's fuel needs a rapidity that isn't negative, which is checked as you brake.
 - The proof about speed holds for a gamma up to 100,000, which is checked at each step. The largest
   tank, burned dry in a test, reaches about 4,000.
 
@@ -104,6 +116,8 @@ Each proof is about calls that return, so none rules out a panic or a loop that 
 - That there are always three jobs, that a pilot who is a little late on the keys can fly them, and
   that an upgrade loses none of them. An empty board would end the game, so this is tried for every
   engine, tank and hook at every station.
+- That there's always a round, and that an upgrade doesn't lose it, for those same ships and stations.
+  Also a round's terms and speed, its list, and that drawing its order changes no single job.
 - That a tow pulls at 0.6c with any hook, that it ends, and that steering has the same effect at any
   speed of time.
 - That the forecast has exactly the margins of the receipt that a pilot gets by coasting and braking on
