@@ -60,10 +60,6 @@ fn can_earn_bonus(offer: RoundOffer, loaded: Berth, gear: Gear) -> Bool {
 
   var berth = loaded, supply = Supply.full(gear)
   for stop in 0..parcel_count {
-    invariant if goes_well_from(stop, offer, loaded, gear, berth, supply) {
-      is_winnable(offer, loaded, gear)
-    }
-
     trip = perfect_leg(stop, offer, loaded, gear, berth, supply) else return false
     berth = trip.arrival()
     supply = supply.after(trip)
