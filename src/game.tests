@@ -169,6 +169,8 @@ test "an upgrade leaves the round's terms as they were, and a new tank has a spa
   round = game.listed_round() else panic("the round was lost")
   expect game.gear != Gear {} and Game.new(7).round_offer?.terms == round.terms
   expect round.supply.tank == game.gear.capacity() and round.supply.spare == game.gear.capacity()
+  game.choose_stop(0)
+  expect game.phase is :flying(current) and current.cruise.is_near(1.5, 1e-9)
 }
 
 test "each of the six orders is drawn on the first boards of seeds 1 to 100" {

@@ -80,3 +80,13 @@ test "a round that needs more than two tankfuls isn't offered" {
   expect replan(offer, start, Gear {}) is none
   expect replan(offer, start, Gear { tank: 2 }) is not none
 }
+
+test "a leg asks for 0.3 of a full tank, or what it has room for" {
+  kiln = Berth { station: :kiln, step: 0, ship_years: 0.0 }
+  expect cruise_for(kiln, Gear {}, :orchard).is_near(1.5, 1e-9)
+  expect cruise_for(kiln, Gear { engine: 3, tank: 3 }, :orchard).is_near(2.7, 1e-9)
+
+  // The first engine adds 2 to gamma in each light-year, and has half of the way to do it in.
+  peak_gamma = 1.0 + Station.kiln.position(0.0).length()
+  expect cruise_for(kiln, Gear { tank: 3 }, :orchard).is_near(peak_gamma.acosh(), 1e-9)
+}
