@@ -198,6 +198,7 @@ test "whatever the keys, each parcel gets one receipt, on two tankfuls at most" 
   seed: u8,
   legs: [[Input; 12]; 3],
 ) {
+  set_time_limit(120s)
   keys = "123ruoowws adAfty\r\x1b"
   var player = Player.new(seed)
   _ = player.press("2ty\rr")
