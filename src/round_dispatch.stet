@@ -1,5 +1,4 @@
 // Makes up a board's round, and offers it only if it has earned the bonus with the player's ship.
-import arrays
 import random { Rng }
 import ./calendar { Reading }
 import ./delivery { Fee, Job, ShelfLife }
@@ -146,12 +145,12 @@ fn draft(board: [Offer], order: Order, berth: Berth, gear: Gear) -> RoundOffer? 
   if board.size < parcel_count { return none }
   fee = try board.map(offer => offer.job.fee).max()
   legs = try fly_route(order.map(parcel => board[parcel].job.customer), berth, gear, gear)
-  jobs = arrays.map(parcels, parcel => {
+  jobs = parcels.map(parcel => {
     stop = order.find(parcel) else panic("an order has every parcel")
     job_for(Cargo.all[parcel], fee, berth, legs[stop].end)
   })
 
-  terms = Terms { jobs, bonus: fee, posted_for: gear }
+  terms = Terms { jobs: [jobs[0], jobs[1], jobs[2]], bonus: fee, posted_for: gear }
   RoundOffer { terms, order, plans: legs.map(leg => leg.plan) }
 }
 
