@@ -1,10 +1,11 @@
 # Notes
 
 ## Open questions
-- Is a round's speed one of the terms that an upgrade leaves alone? It's taken to be, as a single job's
-  is. So every leg asks for the speed that suits the tank and engine I had when the round was posted.
-- Should a leg ask for less when the tank is too low to reach the round's speed? It doesn't, so the
-  advice before launch and the lead computer lead the customer too little, until thrust cuts out.
+- What should a sale do to work on the board that my ship could no longer finish? Rules 5 and 11 forbid
+  leaving it, and dropping it could empty the board, against rule 7. So the sale goes through, and just
+  that work is posted again for the ship I now have. Buying the level again doesn't bring the old terms back.
+- Does "with an empty tank, there's no ◆" cover a tank that runs dry in flight? It's taken to mean a leg
+  that starts empty, so a ship that burns its last fuel with o keeps its ◆.
 
 ## Rules that must always hold
 1. My ship never reaches light speed, however long I thrust, and the screen never says that it has.
@@ -23,6 +24,8 @@
 12. Each parcel that I launch with gets exactly one receipt, judged at its own meeting, and aged from
     its loading.
 13. A round never burns more than two tankfuls.
+14. A sale takes one level off one part, and pays exactly half of that level's price.
+15. No buying and selling that ends with the ship I had leaves me richer.
 
 ## Other rules that a player would notice
 - The map, its speeds and "map time" are in the frame where Orchard is at rest. The other stations fly
@@ -41,9 +44,20 @@
   highest fee. A trial pilot flies one of the six orders, which is drawn from the seed and never shown.
   Each limit is its reading at that meeting, plus 2 years for a deadline and 1.5 for a shelf life, but
   20 for the peaches' deadline and the wine's shelf life. Drawing the order changes no single job.
-- In any order, a leg asks for a rapidity of 0.3 of a full tank, or what its length has room for.
+- A round's speed is one of its terms: a rapidity of 0.3 of a full tank, or what a leg's length has room
+  for, both for the ship that it was posted for.
+- A leg asks for that rapidity, but at most 0.45 of the fuel in its tank at launch. The list's Cruise, the
+  advice, the lead computer and the trial pilot all go by that. If it starts with no fuel at all, Cruise
+  says "tow" and there's no ◆. A tank that only rounds down to 0% still has a speed.
 - If the trial fails, or the board lacks a job, r says that there's no round. An upgrade neither loses
   the round nor changes its terms, and can be bought from its list until the parcels are loaded.
+- The upgrades box always opens on buying, and s switches to selling and back. I can sell wherever I can
+  buy, even in debt, and it takes no time. A part that's as I started with it can't be sold.
+- A sale leaves a job as it is if the tank can still reach its speed and stop, and the trial pilot still
+  finishes it. Any other becomes the job that this board would have had for my present ship, with the
+  same number, cargo and customer.
+- A sale leaves the round as it is if the trial pilot still earns its bonus. Otherwise its terms are set
+  again for my present ship and board, in the same order. A sale draws nothing from the seed.
 - Esc before a round's first launch puts it back, and shows its list. A tow counts as a launch.
 - At a round's first two stops, the spare tops up the tank as far as it goes. What's left of it after
   the last is neither kept nor billed. The tank and the spare are shown as percentages, rounded down.
