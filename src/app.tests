@@ -3,6 +3,7 @@ import ./delivery { Job }
 import ./flight { Berth, Flight }
 import ./player { Player }
 import ./sky { written }
+import ./words
 
 fn expect_lines(edit player: Player, lines: [Str]) {
   shown = player.screen().lines().map(line => " {line.words().list().join(" ")} ").join("\n")
@@ -93,8 +94,10 @@ test "two legs flat out leave a slow third, and the wine is late but fresh" {
   player.fly_with([(1590, "s")])
   expect_lines(edit player, ["Map time 0.00 18.81", "Aged 5.82", "Fuel -87 cr"])
   expect player.press("\r").contains("tank 27%  spare 0%")
+  expect player.sees("0.54c 175")
 
-  _ = player.press("2fddddddw")
+  expect player.press("2").contains("Halcyon will go 2.8 ly")
+  expect player.press("fddddddw").contains("to 0.54c")
   player.fly_until(2000)
   expect player.trip().throttle is :coast and player.trip().momentum.speed() < 0.6
   player.fly_with([])
@@ -132,7 +135,7 @@ test "a pilot who burns both tankfuls is sent for a tow before the last launch" 
   player.fly_with([(12868, "ty")])
   expect_lines(edit player, ["Map time 0.00 180.82", "Fuel -100 cr"])
 
-  expect player.press("\r").contains("tank 0%  spare 0%")
+  expect player.press("\r").contains("tank 0%  spare 0%") and player.sees("tow 175")
   expect player.press("3").contains("Press t for a tow")
   _ = player.press("ty")
   expect_lines(edit player, [
@@ -143,6 +146,49 @@ test "a pilot who burns both tankfuls is sent for a tow before the last launch" 
   ])
   _ = player.press("\r")
   expect_lines(edit player, ["Docked at Kiln", "1-3 take a job"])
+}
+
+// Buys a lead computer, and lists a round's last parcel once all but this much fuel is burned.
+fn before_the_last_leg(fuel: F64) -> Player {
+  var player = Player.new()
+  _ = player.fly_by_plan(2)
+  _ = player.press("\ru1ur")
+  for (number, left) in [(1, 0.0), (2, fuel)] {
+    _ = player.press("{number}AAAo")
+    while player.trip().fuel > left { player.app.tick() }
+    _ = player.press("ty\r")
+  }
+
+  expect player.app.game.gear.has_computer
+  player
+}
+
+test "on a low tank, the listed speed can be reached, and takes the ship to the ◆" {
+  var player = before_the_last_leg(each(0.7, 1.0, 1.4))
+  list = player.screen()
+  expect player.press("3").contains("◆")
+  cruise = 0.45 * player.trip().fuel
+  speed = words.speed_text(cruise.tanh())
+  expect list.contains(speed) and player.press("fw").contains("Thrust up to {speed}")
+  while player.trip().momentum.rapidity() < cruise {
+    expect player.trip().is_thrusting()
+    player.app.tick()
+  }
+
+  _ = player.press(" ")
+  for _ in 0..10_000 { player.app.tick() }
+  expect player.app.game.phase is :paid(receipt) and not receipt.was_towed
+}
+
+test "a leg has a speed and a ◆ unless it starts with no fuel at all" {
+  fuel = each(0.0, 0.0005, 0.04)
+  var player = before_the_last_leg(fuel)
+  expect player.sees("tank 0%") and player.sees("tow") == (fuel == 0.0)
+  expect player.press("3").contains("◆") == (fuel > 0.0)
+  for key in ["f", "w", "o", "e", "f", "s"] {
+    _ = player.press(key)
+    expect player.wait(2).contains("◆") == (fuel > 0.0)
+  }
 }
 
 // What an onlooker has seen of a round, from nothing but the ship and the receipts.

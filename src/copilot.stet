@@ -39,10 +39,11 @@ fn expected(trip: Flight, cruise: F64) -> Forecast {
   navigation.forecast(trip, expected_rapidity(trip, cruise))
 }
 
-// The meeting place, if the ship has a lead computer to work it out.
+// The meeting place, if the ship has a lead computer to work it out, and a speed to go by.
 pub fn lead_point(current: Mission) -> Vector? {
-  if not current.trip.gear.has_computer or current.trip.stage is not :flying { return none }
-  expected(current.trip, current.cruise).meeting
+  (trip, cruise) = (current.trip, current.cruise)
+  if not trip.gear.has_computer or trip.stage is not :flying or cruise <= 0.0 { return none }
+  expected(trip, cruise).meeting
 }
 
 // The best place to aim at that the map shows.

@@ -36,7 +36,8 @@ pub fn round_rows(game: Game) -> List<List<Run>> {
   var lines: List<List<Run>> = [[styled(heading, quiet)]]
   for parcel in round.parcels_aboard() {
     job = round.terms.jobs[parcel]
-    cruise = round_dispatch.cruise_for(game.berth, round.terms.posted_for, job.customer)
+    cruise =
+      round_dispatch.cruise_for(game.berth, round.terms.posted_for, job.customer, round.supply.tank)
     lines.push(job_row(game, parcel + 1, job, cruise))
   }
 
@@ -82,7 +83,11 @@ fn job_row(game: Game, number: Int, job: Job, cruise: F64) -> List<Run> {
     } else {
       styled("{years_text(job.shelf_life - age)} yr".pad_start(14))
     },
-    styled(words.speed_text(cruise.tanh()).pad_start(9)),
+    if cruise <= 0.0 {
+      styled("tow".pad_start(9), bad)
+    } else {
+      styled(words.speed_text(cruise.tanh()).pad_start(9))
+    },
     styled("{job.fee}".pad_start(4), strong),
   ]
 }

@@ -16,7 +16,7 @@ const warning_distance = 0.75
 
 pub type Mission {
   pub readonly job: Job,
-  // A rapidity that's fast enough for the job.
+  // The rapidity that the pilot is asked for. It's zero on a leg that starts with an empty tank.
   pub readonly cruise: F64,
   pub readonly trip: Flight,
   // The clocks wait for the first thrust, so a job can't slip away while the pilot takes aim.

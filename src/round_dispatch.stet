@@ -24,12 +24,18 @@ table Cargo | title: Str     | time_to_spare: Reading | freshness: Reading {
 // The rapidity to cruise at, as a share of a full tank.
 const cruise_share = 0.3
 
-// The rapidity for a leg of a round that was posted for a ship with this gear.
-pub fn cruise_for(berth: Berth, posted_for: Gear, customer: Station) -> F64 {
-  dispatch.cruise_with_room(
+// The most that a leg asks for, as a share of the fuel that it starts with.
+const most_fuel_share = 0.45
+
+// The rapidity for a leg that starts with this fuel, in a round that was posted for a ship with
+// this gear. It's zero if the tank is empty.
+pub fn cruise_for(berth: Berth, posted_for: Gear, customer: Station, fuel: F64) -> F64 {
+  by_terms = dispatch.cruise_with_room(
     Flight.new(berth, posted_for, customer),
     cruise_share * posted_for.capacity(),
   )
+
+  min(by_terms, most_fuel_share * fuel)
 }
 
 // Returns a round for the board's customers, unless the board lacks a job or the trial fails.
@@ -129,7 +135,7 @@ fn fly_route(route: [Station], loaded: Berth, gear: Gear, posted_for: Gear) -> L
   var legs = List<TrialLeg>(), berth = loaded, supply = Supply.full(gear)
   for customer in route {
     start = Flight.with_fuel(berth, gear, customer, supply.tank)
-    plan = dispatch.plan_for(start, cruise_for(berth, posted_for, customer))
+    plan = dispatch.plan_for(start, cruise_for(berth, posted_for, customer, supply.tank))
     end = dispatch.fly(start, plan)
     if end.stage is not :docked { return none }
     legs.push(TrialLeg { plan, end })

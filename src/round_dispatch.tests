@@ -75,18 +75,32 @@ test "a round isn't offered if any of its parcels would be late or spoiled" {
 }
 
 test "a round that needs more than two tankfuls isn't offered" {
-  var offer = first_round([0, 2, 1])
-  offer.terms.posted_for.tank = 2  // A leg at that speed burns three quarters of the first tank.
+  // A leg at this ship's speed burns three quarters of the first tank.
+  gear = Gear { tank: 2 }
+  offer = draft(board_at(start, gear, 7), [2, 1, 0], start, gear) else panic("the trial failed")
   expect replan(offer, start, Gear {}) is none
-  expect replan(offer, start, Gear { tank: 2 }) is not none
+  expect replan(offer, start, gear) is not none
+}
+
+test "the trial pilot slows down for a low tank, and earns the bonus if the last parcel can wait" {
+  var offer = first_round([0, 2, 1])
+  offer.terms.posted_for.tank = 2
+  planned = replan(offer, start, Gear {}) else panic("the trial failed")
+  thrust_steps = planned.plans.map(plan => plan.coast_at)
+  expect thrust_steps == [235, 235, 64]  // Those reach rapidities of 2.25, 2.25 and 1.07.
 }
 
 test "a leg asks for 0.3 of a full tank, or what it has room for" {
   kiln = Berth { station: :kiln, step: 0, ship_years: 0.0 }
-  expect cruise_for(kiln, Gear {}, :orchard).is_near(1.5, 1e-9)
-  expect cruise_for(kiln, Gear { engine: 3, tank: 3 }, :orchard).is_near(2.7, 1e-9)
+  expect cruise_for(kiln, Gear {}, :orchard, 5.0).is_near(1.5, 1e-9)
+  expect cruise_for(kiln, Gear { engine: 3, tank: 3 }, :orchard, 9.0).is_near(2.7, 1e-9)
 
   // The first engine adds 2 to gamma in each light-year, and has half of the way to do it in.
   peak_gamma = 1.0 + Station.kiln.position(0.0).length()
-  expect cruise_for(kiln, Gear { tank: 3 }, :orchard).is_near(peak_gamma.acosh(), 1e-9)
+  expect cruise_for(kiln, Gear { tank: 3 }, :orchard, 9.0).is_near(peak_gamma.acosh(), 1e-9)
+}
+
+test "a leg asks for at most 0.45 of the fuel in its tank" {
+  (fuel, cruise) = each((0.0, 0.0), (1.0, 0.45), (3.3, 1.485), (3.4, 1.5), (9.0, 1.5))
+  expect cruise_for(start, Gear {}, :kiln, fuel).is_near(cruise, 1e-9)
 }
