@@ -56,8 +56,9 @@
 - A sale leaves a job as it is if the tank can still reach its speed and stop, and the trial pilot still
   finishes it. Any other becomes the job that this board would have had for my present ship, with the
   same number, cargo and customer.
-- A sale leaves the round as it is if the trial pilot still earns its bonus. Otherwise its terms are set
-  again for my present ship and board, in the same order. A sale draws nothing from the seed.
+- A sale leaves the round as it is if the trial pilot still earns its bonus, and would with any better
+  engine. Otherwise its terms are set again for my present ship and board, in the same order. A sale
+  draws nothing from the seed.
 - Esc before a round's first launch puts it back, and shows its list. A tow counts as a launch.
 - At a round's first two stops, the spare tops up the tank as far as it goes. What's left of it after
   the last is neither kept nor billed. The tank and the spare are shown as percentages, rounded down.

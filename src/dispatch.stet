@@ -59,6 +59,17 @@ pub fn replan(offers: [Offer], berth: Berth, gear: Gear) -> List<Offer> {
     .filter(offer => can_finish(offer, berth, gear))
 }
 
+// Fits a board to a ship that has lost a part. A job stays if the ship can still reach its speed
+// and finish it. Any other is posted again for this ship, from the draws that made the board.
+pub fn revise(offers: [Offer], berth: Berth, gear: Gear, board_rng: Rng) -> List<Offer> {
+  claim every offer in result { is_finishable(offer, berth, gear) }
+
+  var rng = copy board_rng
+  kept = replan(offers.filter(offer => 2.0 * offer.cruise <= gear.capacity()), berth, gear)
+  choices = kept + post_offers(berth, gear, edit rng)
+  offers.filter_map(was => choices.first_where(offer => offer.job.customer == was.job.customer))
+}
+
 // Flies the offer's plan, and says whether the parcel arrives on time and fresh, at a profit.
 pub fn can_finish(offer: Offer, berth: Berth, gear: Gear) -> Bool {
   claim result == is_finishable(offer, berth, gear)

@@ -84,3 +84,36 @@ test "a plan that misses the station doesn't finish the job" {
   plan = Plan { ..offer.plan, heading: (offer.plan.heading + 45) % 180 }
   expect not can_finish(Offer { ..offer, plan }, start, Gear {})
 }
+
+test "a lesser ship keeps each job that suits it, and gets its own version of any other" (
+  station: Station,
+  step: u32,
+  gear: Gear,
+  most: Gear,
+  seed: u16,
+) {
+  berth = berth_at(station, step)
+  lesser = Gear {
+    engine: min(gear.engine, most.engine),
+    tank: min(gear.tank, most.tank),
+    hook: min(gear.hook, most.hook),
+  }
+
+  (board, own) = (offers_at(berth, gear, seed), offers_at(berth, lesser, seed))
+  revised = revise(board, berth, lesser, random.new(seed))
+  expect revised.size == 3
+  for index, offer in revised {
+    was = board[index]
+    suits = was.cruise <= lesser.capacity() / 2.0 and replan([was], berth, lesser).size == 1
+    expected = if suits { was } else { own[index] }
+    expect offer.job == expected.job and offer.cruise == expected.cruise
+    expect offer.job.cargo == was.job.cargo and offer.job.customer == was.job.customer
+    expect can_finish(offer, berth, lesser)
+  }
+}
+
+test "a board isn't emptied when none of its jobs could be finished" {
+  var board = offers_at(start, Gear { engine: 3, tank: 3 }, 1)
+  for edit offer in board { offer.job.shelf_life = 8 }
+  expect revise(board, start, Gear {}, random.new(1)) == offers_at(start, Gear {}, 1)
+}

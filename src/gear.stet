@@ -2,6 +2,8 @@
 
 pub type Level = Int where 0 <= it <= 3
 
+pub const levels: [Level; 4] = [0, 1, 2, 3]
+
 pub data Gear { has_computer: Bool = false, engine: Level = 0, tank: Level = 0, hook: Level = 0 }
 
 // The acceleration felt on board, in light speeds a year. One of those is about 1 g.

@@ -4,7 +4,7 @@ import ./calendar { Reading }
 import ./delivery { Fee, Job, ShelfLife }
 import ./dispatch { Offer, Plan }
 import ./flight { Berth, Flight }
-import ./gear { Gear }
+import ./gear { Gear, levels }
 import ./rounds { Parcel, Supply, Terms, parcel_count, parcels }
 import ./stations { Station }
 
@@ -57,6 +57,20 @@ pub fn replan(offer: RoundOffer, berth: Berth, gear: Gear) -> RoundOffer? {
   legs = try fly_route(route, berth, gear, offer.terms.posted_for)
   planned = RoundOffer { ..offer, plans: legs.map(leg => leg.plan) }
   if can_earn_bonus(planned, berth, gear) { planned } else { none }
+}
+
+// Fits a round to a ship that has lost a part. If that couldn't earn the bonus, the terms are set
+// again for this ship and board.
+pub fn revise(offer: RoundOffer, board: [Offer], berth: Berth, gear: Gear) -> RoundOffer? {
+  claim if result is some(revised) { is_winnable(revised, berth, gear) }
+
+  // With a smaller tank than the round was posted for, a better engine can leave too little fuel
+  // for the last leg. Buying one mustn't lose the round, so those are tried too.
+  will_last = levels
+    .filter(engine => engine >= gear.engine)
+    .all(engine => replan(offer, berth, Gear { ..gear, engine }) is not none)
+  revised = if will_last { offer } else { try draft(board, offer.order, berth, gear) }
+  replan(revised, berth, gear)
 }
 
 // Flies the offer's plans, and says whether every parcel arrives on time and fresh, with no tow.

@@ -104,3 +104,23 @@ test "a leg asks for at most 0.45 of the fuel in its tank" {
   (fuel, cruise) = each((0.0, 0.0), (1.0, 0.45), (3.3, 1.485), (3.4, 1.5), (9.0, 1.5))
   expect cruise_for(start, Gear {}, :kiln, fuel).is_near(cruise, 1e-9)
 }
+
+test "a lesser ship keeps the round if it could earn the bonus, and otherwise gets new terms" {
+  (gear, is_kept) = each((Gear { hook: 1 }, true), (Gear { tank: 2 }, false))
+  offer = draft(board_at(start, gear, 7), [2, 1, 0], start, gear) else panic("the trial failed")
+  expected = if is_kept { offer } else { first_round([2, 1, 0]) }
+  expect revise(offer, board_at(start, Gear {}, 7), start, Gear {})?.terms == expected.terms
+}
+
+test "a lesser ship doesn't keep a round that a better engine would then lose" {
+  var rng = random.new(1549)
+  berth = Berth { station: :kiln, step: 150_253, ship_years: 150_253.0 / 237.0 }
+  (posted_for, lesser, better) =
+    (Gear { engine: 1, tank: 3 }, Gear { tank: 1 }, Gear { engine: 1, tank: 1 })
+  board = dispatch.post_offers(berth, posted_for, edit rng)
+  offer = post(board, berth, posted_for, edit rng) else panic("there's no round")
+  expect replan(offer, berth, lesser) is not none and replan(offer, berth, better) is none
+
+  revised = revise(offer, board, berth, lesser) else panic("the round was lost")
+  expect replan(revised, berth, better)?.terms == revised.terms
+}
