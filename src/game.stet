@@ -26,6 +26,8 @@ pub type Game {
   pub readonly credits: Credits = 0,
   pub readonly deliveries: Int = 0,
   rng: Rng,
+  // What `rng` was before it drew this board, so that a sale can post its jobs again.
+  board_rng: Rng,
   // Rounds have their own generator, so that drawing one changes no single job.
   round_rng: Rng,
 }
@@ -137,9 +139,10 @@ spec fn settles_fairly(before: Game, after: Game) -> Bool {
 pub fn Game.new(seed: Int) -> Game {
   var rng = random.new(seed), round_rng = random.stream(seed, 1)
   berth = Berth { station: :orchard, step: 0, ship_years: 0.0 }
+  board_rng = copy rng
   offers = dispatch.post_offers(berth, Gear {}, edit rng)
   round_offer = round_dispatch.post(offers, berth, Gear {}, edit round_rng)
-  Game { berth, gear: Gear {}, offers, round_offer, rng, round_rng }
+  Game { berth, gear: Gear {}, offers, round_offer, rng, board_rng, round_rng }
 }
 
 // Whether the ship is in dock with nothing aboard, and is free to take any work or an upgrade.
@@ -221,6 +224,19 @@ pub fn Game.buy(edit self, part: Part) {
   @credits -= upgrade.price
 }
 
+// Sells one level of a part, if the ship is at the board and has one to sell.
+pub fn Game.sell(edit self, part: Part) {
+  sale = part.sale(@gear) else return
+  if not @is_at_board() { return }
+  @offers = dispatch.revise(@offers, @berth, sale.gear, @board_rng)
+  if @round_offer is some(offer) {
+    @round_offer = round_dispatch.revise(offer, @offers, @berth, sale.gear)
+  }
+
+  @gear = sale.gear
+  @credits += sale.refund
+}
+
 // Lets `act` fly the job in hand, if there is one, and settles up if that ends it.
 pub fn Game.pilot(edit self, act: fn(edit Mission)) {
   // No step goes by between the meeting and its receipt.
@@ -253,6 +269,7 @@ fn Game.settle_up(edit self) {
     @offers = []
     @round_offer = none
   } else {
+    @board_rng = copy @rng
     @offers = dispatch.post_offers(@berth, @gear, edit @rng)
     @round_offer = round_dispatch.post(@offers, @berth, @gear, edit @round_rng)
   }

@@ -215,3 +215,109 @@ test "a board with no round says so, and its jobs can still be taken" {
   game.take_job(0)
   expect game.phase is :flying(_)
 }
+
+// A game with no money, at a board that was posted for this gear.
+fn game_with(gear: Gear, seed: Int = 7) -> Game {
+  var game = Game.new(seed)
+  game.credits = 10_000
+  if gear.has_computer { game.buy(:computer) }
+  for _ in 0..gear.engine { game.buy(:engine) }
+  for _ in 0..gear.tank { game.buy(:tank) }
+  for _ in 0..gear.hook { game.buy(:hook) }
+  game.take_job(seed % 3)
+  game.pilot((edit current) => current.tow())
+  game.show_offers()
+  game.credits = 0
+  game
+}
+
+const best_gear = Gear { has_computer: true, engine: 3, tank: 3, hook: 3 }
+
+test "each level sells for half its price, until the part is as it started" {
+  (part, refunds, left) = each(
+    (Part.computer, [75, 0, 0, 0], Gear { ..best_gear, has_computer: false }),
+    (Part.engine, [400, 200, 100, 0], Gear { ..best_gear, engine: 0 }),
+    (Part.tank, [500, 250, 125, 0], Gear { ..best_gear, tank: 0 }),
+    (Part.hook, [300, 150, 75, 0], Gear { ..best_gear, hook: 0 }),
+  )
+
+  var game = game_with(best_gear)
+  for refund in refunds {
+    game.credits = -1000
+    game.sell(part)
+    expect game.credits == refund - 1000
+  }
+
+  expect game.gear == left and game.berth == game_with(best_gear).berth
+}
+
+test "nothing can be sold in flight, at a receipt or between a round's stops" {
+  var game = game_with(best_gear)
+  game.switch_list()
+  game.choose_stop(0)
+  stage = each(0..3)
+  if stage >= 1 { game.pilot((edit current) => current.tow()) }
+  if stage >= 2 { game.show_offers() }
+  purse = game.credits
+  game.sell(each(Part.all))
+  expect game.gear == best_gear and game.credits == purse
+}
+
+test "a courier in debt who sells the best ship's parts still has three jobs to fly, and a round" {
+  var game = game_with(best_gear, each(0..12))
+  game.credits = -5000
+  before = game.offers.map(offer => offer.job)
+  for part in Part.all {
+    for _ in 0..3 { game.sell(part) }
+  }
+
+  round = game.listed_round() else panic("the round was lost")
+  expect game.gear == Gear {} and game.offers[2].job.fee < before[2].fee
+  for index, was in before {
+    var flown = copy game
+    flown.fly_by_plan(index)
+    receipt = flown.receipt()
+    expect receipt.is_perfect() and receipt.profit() > 0 and receipt.job.cargo == was.cargo
+    expect receipt.job.customer == was.customer and round.terms.jobs[index].customer == was.customer
+  }
+}
+
+fn next_board(take game: Game) -> (List<Offer>, RoundOffer?) {
+  game.take_job(0)
+  game.pilot((edit current) => current.tow())
+  (game.offers, game.round_offer)
+}
+
+test "buying a level and selling it back changes nothing but the purse" (gear: Gear, seed: u8) {
+  before = game_with(gear, seed)
+  for part in Part.all {
+    upgrade = part.upgrade(gear) else continue
+    var game = copy before
+    game.credits = upgrade.price
+    game.buy(part)
+    game.sell(part)
+    expect game.credits * 2 == upgrade.price and game.gear == gear and game.berth == before.berth
+    expect game.offers == before.offers and game.round_offer == before.round_offer
+    expect next_board(game) == next_board(before)
+  }
+}
+
+test "no trading loses a job or the round, and no purchase changes their terms" (
+  gear: Gear,
+  seed: u8,
+  trades: [(Part, Bool); 10],
+) {
+  set_time_limit(120s)
+  var game = game_with(gear, seed)
+  game.credits = 10_000
+  for (part, is_sale) in trades {
+    before = copy game
+    if is_sale { game.sell(part) } else { game.buy(part) }
+    expect game.offers.size == 3 and game.round_offer is not none
+    if game.gear == gear { expect game.credits <= 10_000 }
+    if not is_sale {
+      expect game.offers.map(offer => offer.job) == before.offers.map(offer => offer.job)
+      expect game.round_offer?.terms == before.round_offer?.terms
+    }
+  }
+}

@@ -1,4 +1,4 @@
-// The upgrades that every station sells.
+// The upgrades that every station sells, and buys back.
 import ./delivery { Credits }
 import ./gear { Gear, Level }
 
@@ -30,4 +30,21 @@ pub fn Part.upgrade(self, gear: Gear) -> Upgrade? {
       price: 150 << gear.hook,
     }
   }
+}
+
+// What the ship's gear would be after a sale, and what the station would pay.
+pub data Sale { gear: Gear, refund: Credits }
+
+// Selling a part's present level, or none if the part is as the ship started with it.
+pub fn Part.sale(self, gear: Gear) -> Sale? {
+  lesser = match self {
+    :computer if not gear.has_computer => return none
+    :computer => Gear { ..gear, has_computer: false }
+    :engine => Gear { ..gear, engine: try Level.of(gear.engine - 1) }
+    :tank => Gear { ..gear, tank: try Level.of(gear.tank - 1) }
+    :hook => Gear { ..gear, hook: try Level.of(gear.hook - 1) }
+  }
+
+  bought = @upgrade(lesser) else panic("the level that's being sold has a price")
+  Sale { gear: lesser, refund: bought.price / 2 }
 }
