@@ -31,7 +31,7 @@ aren't saved.
 | z | Switch between the close-up and the whole map |
 | t | Call a tow |
 | r | Switch between the single jobs and the round, in dock |
-| u | Buy upgrades, in dock |
+| u | Buy or sell upgrades, in dock. In that box, s switches between buying and selling |
 | Esc | Put a job or a round back before launch, leave the list of a round that isn't loaded, or close a box |
 | ?, q | Help, quit |
 
@@ -53,6 +53,16 @@ Esc before its launch lets you choose again. There are no other jobs or upgrades
   burned.
 - **Pay.** Each parcel is paid as usual, except that one that's towed earns no fee or tip. A tow ends
   only that leg. If all three are on time and fresh, with no tow, the last receipt adds one more fee.
+
+## Selling an upgrade
+Press u, and then s to switch the box from buying to selling. Each row shows what the part does now,
+what it would do one level down, and what you'd get, which is half of what its present level cost. The
+part's number sells that one level. You can sell wherever you can buy, even in debt, and it takes no
+time. The parts you started with can't be sold, and buying a level again costs its usual price.
+
+The board only offers work that your ship can do. If a job or the round needs what you've sold, it's
+posted again for the same customers on terms that suit your ship, which may pay less. The rest stays as
+it was. Buying the level again doesn't bring the old terms back.
 
 ## What's proved
 Each proof is about calls that return, so none rules out a panic or a loop that never ends.

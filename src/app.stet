@@ -3,13 +3,13 @@ import extra/tui { Key }
 import ./copilot
 import ./game { Game }
 import ./rounds { Parcel }
-import ./shop { Part }
+import ./shop { Part, Trade }
 
 // How many notches a key turns the nose with Shift.
 const big_turn = 15
 
 // A box over the map, which takes every key and stops time.
-pub type Dialog = help | shop | confirm_tow | confirm_quit
+pub type Dialog = help | shop(Trade) | confirm_tow | confirm_quit
 
 pub type App {
   pub readonly game: Game,
@@ -49,15 +49,21 @@ pub fn App.press(edit self, key: Key) -> Bool {
 
 fn App.press_in_dialog(edit self, dialog: Dialog, key: Key) -> Bool {
   match (dialog, key) {
-    (:shop, _) if numbered(key) is some(index) and Part.all.get(index) is some(part) =>
-      @game.buy(part)
+    (:shop(trade), _)
+      if numbered(key) is some(index) and Part.all.get(index) is some(part) => if trade is :buying {
+        @game.buy(part)
+      } else {
+        @game.sell(part)
+      }
+    (:shop(:buying), :char('s')) => @dialog = :shop(:selling)
+    (:shop(:selling), :char('s')) => @dialog = :shop(:buying)
     (:confirm_tow, :char('y')) => {
       @game.pilot((edit current) => current.tow())
       @dialog = none
     }
     (:confirm_quit, :char('y')) => @has_quit = true
     (_, :char('q')) => @dialog = :confirm_quit
-    (_, :escape) | (:help, :enter | :char('?' | ' ')) | (:shop, :enter | :char('u')) =>
+    (_, :escape) | (:help, :enter | :char('?' | ' ')) | (:shop(_), :enter | :char('u')) =>
       @dialog = none
     (:confirm_tow | :confirm_quit, :char('n')) => @dialog = none
     else => return false
@@ -84,7 +90,7 @@ fn App.press_in_dock(edit self, key: Key) -> Bool {
     _ if numbered(key) is some(index) and Parcel.of(index) is some(parcel) =>
       @game.choose_stop(parcel)
     :char('r') => @game.switch_list()
-    :char('u') if @game.is_at_board() => @dialog = :shop
+    :char('u') if @game.is_at_board() => @dialog = :shop(:buying)
     :escape => @game.show_offers()
     else => return false
   }

@@ -9,6 +9,8 @@ pub table Part | title: Str {
   hook         | "Docking hook"
 }
 
+pub type Trade = buying | selling
+
 // What the ship's gear would be after a purchase.
 pub data Upgrade { gear: Gear, price: Credits }
 

@@ -45,7 +45,7 @@ pub fn show(edit app: App) {
 fn show_dialog(dialog: Dialog, app: App) {
   match dialog {
     :help => show_box("Near Light Courier", help_page.rows())
-    :shop => show_box("Upgrades", shop_page.rows(app.game))
+    :shop(trade) => show_box("Upgrades: {trade.name}", shop_page.rows(app.game, trade))
     :confirm_tow if app.game.phase is :flying(current) and current.trip.stage is :reeling =>
       show_box("Skip to the meeting?", [
         [styled("Your customer is already reeling you in, so there's no charge.")],

@@ -262,6 +262,7 @@ test "a screen of any size can be drawn" (columns: u8, rows: u8) {
   _ = player.wait(2)
   _ = player.press("ty")
   _ = player.press("\ru")
+  _ = player.press("s")
 }
 
 const limit_notice = "↑ at fuel limit o override space coast ↓ brake +- time ? help"
