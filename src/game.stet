@@ -113,7 +113,8 @@ spec fn keeps_the_round(before: Game, after: Game) -> Bool {
 }
 
 // A receipt reads the clocks at the berth where the parcel was loaded and at the customer's, and
-// pays what it says, with any bonus. Nothing else moves the berth, issues a receipt or earns money.
+// pays what it says, with any bonus. Nothing else moves the berth or issues a receipt. Otherwise
+// money changes hands only with gear, and never adds to what the purse and the ship are worth.
 spec fn settles_fairly(before: Game, after: Game) -> Bool {
   (loaded, met) = (before.round?.loaded else before.berth, after.berth)
   if before.phase is :flying(_) and after.phase is :paid(receipt) {
@@ -131,10 +132,12 @@ spec fn settles_fairly(before: Game, after: Game) -> Bool {
   } else {
     identical(met, before.berth)
       and (after.phase is not :paid(_) or after.phase == before.phase)
-      and (after.credits == before.credits
-        or (after.credits < before.credits and after.gear != before.gear))
+      and (after.credits == before.credits or after.gear != before.gear)
+      and after.worth() <= before.worth()
   }
 }
+
+pub spec fn Game.worth(self) -> Int { @credits + shop.resale_value(@gear) }
 
 pub fn Game.new(seed: Int) -> Game {
   var rng = random.new(seed), round_rng = random.stream(seed, 1)
@@ -226,6 +229,12 @@ pub fn Game.buy(edit self, part: Part) {
 
 // Sells one level of a part, if the ship is at the board and has one to sell.
 pub fn Game.sell(edit self, part: Part) {
+  claim if (old self).is_at_board() and part.sale(old @gear) is some(sold) {
+    @gear == sold.gear and @credits == old @credits + sold.refund
+  } else {
+    identical(self, old self)
+  }
+
   sale = part.sale(@gear) else return
   if not @is_at_board() { return }
   @offers = dispatch.revise(@offers, @berth, sale.gear, @board_rng)

@@ -39,6 +39,18 @@ pub data Sale { gear: Gear, refund: Credits }
 
 // Selling a part's present level, or none if the part is as the ship started with it.
 pub fn Part.sale(self, gear: Gear) -> Sale? {
+  claim (result is none) == (@level(gear) == 0)
+  claim if result is some(sale) {
+    every part: Part {
+      part.level(sale.gear) == part.level(gear) - if part == self { 1 } else { 0 }
+    }
+  }
+
+  // Buying the level again restores the ship, for exactly twice the refund.
+  claim if result is some(sale) {
+    @upgrade(sale.gear) is some(again) and again.gear == gear and again.price == 2 * sale.refund
+  }
+
   lesser = match self {
     :computer if not gear.has_computer => return none
     :computer => Gear { ..gear, has_computer: false }
@@ -49,4 +61,21 @@ pub fn Part.sale(self, gear: Gear) -> Sale? {
 
   bought = @upgrade(lesser) else panic("the level that's being sold has a price")
   Sale { gear: lesser, refund: bought.price / 2 }
+}
+
+spec fn Part.level(self, gear: Gear) -> Int {
+  match self {
+    :computer => if gear.has_computer { 1 } else { 0 }
+    :engine => gear.engine
+    :tank => gear.tank
+    :hook => gear.hook
+  }
+}
+
+// What selling every upgrade on the ship would bring.
+pub spec fn resale_value(gear: Gear) -> Int {
+  [0, 100, 300, 700][gear.engine]
+    + [0, 125, 375, 875][gear.tank]
+    + [0, 75, 225, 525][gear.hook]
+    + if gear.has_computer { 75 } else { 0 }
 }

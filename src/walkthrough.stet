@@ -1,6 +1,6 @@
 // The proofs that a player can always get back to the board, finish any job on it, and earn its
-// round's bonus. The game never calls this. It's a player who has nothing but the keys and the
-// passing of time.
+// round's bonus, but can't get rich in the shop. The game never calls this. It's a player who has
+// nothing but the keys and the passing of time.
 import extra/tui { Key }
 import ./app { App }
 import ./delivery { Job, Receipt }
@@ -47,6 +47,21 @@ fn tow_in(edit app: App) {
   _ = app.press(:char('t'))
   _ = app.press(:char('y'))
   _ = app.press(:enter)
+}
+
+// Opens the upgrades box, and presses these keys for as long as it stays open.
+pub fn trade(edit app: App, keys: [Key]) {
+  require app.game.is_at_board() and app.dialog is none
+
+  // No buying and selling that ends with the same ship leaves the courier richer.
+  claim if app.game.gear == (old app).game.gear { app.game.credits <= (old app).game.credits }
+
+  _ = app.press(:char('u'))
+  for key in keys {
+    invariant app.game.is_at_board() and app.game.worth() <= (old app).game.worth()
+
+    if app.dialog is some(:shop(_)) { _ = app.press(key) }
+  }
 }
 
 // Takes a job, and types the dispatcher's plan for it.

@@ -100,3 +100,29 @@ test "a courier can get back to the board from any point of a round" {
   expect app.game.phase is :choosing and app.dialog is none and app.game.offers.size == 3
   expect app.game.deliveries is 0 | 3
 }
+
+test "after selling any part of the best ship, the keys still finish each job and earn the bonus" {
+  var app = App.new(each(0..3))
+  type_keys(edit app, "\r")
+  while app.game.credits < 4200 {
+    deliver(edit app, 2)
+    type_keys(edit app, "\r")
+  }
+
+  type_keys(edit app, "u222333444u")
+  deliver(edit app, 2)
+  type_keys(edit app, "\r")
+  for sales in ["222", "3", "333", "444", "234234234"] {
+    var sold = copy app
+    trade(edit sold, "s{sales}u".char_list().map(char => Key.char(char)))
+    expect sold.game.credits > app.game.credits
+    for index in 0..3 {
+      var flown = copy sold
+      deliver(edit flown, index)
+      expect flown.game.phase is :paid(receipt) and receipt.is_perfect()
+    }
+
+    deliver_round(edit sold)
+    expect sold.game.round is some(round) and round.bonus_earned() > 0
+  }
+}
