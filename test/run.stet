@@ -36,6 +36,8 @@ fn main() {
   wait_for(terminal, edit screen, "Delivered")
   terminal.add("\rr1ty\r2ty\r3ty".bytes)
   wait_for(terminal, edit screen, "Round's total")
+  terminal.add("\rus1".bytes)
+  wait_for(terminal, edit screen, "nothing to sell")
   terminal.add("qy".bytes)
 
   // Read to the end, since it can't end while the terminal's buffer is full.
