@@ -94,9 +94,14 @@ Each proof is about calls that return, so none rules out a panic or a loop that 
 - **Money.** A parcel earns the whole fee, half if it's late, and nothing if it's spoiled or is towed on
   a round. A tip is never negative, and only a parcel that earns the whole fee gets one. A round's bonus
   is paid exactly when all three parcels were on time and fresh, with no tow. Your purse changes by just
-  what the receipt says, with that bonus, and otherwise only by buying an upgrade, which costs its price
-  and never puts you in debt. The amounts of the tip, the bills, the bonus and the round's total are only
-  tested, and so is that the rule about tows is in the terms of a round's parcels and no others.
+  what the receipt says, with that bonus, and otherwise only by selling an upgrade or by buying one, which
+  costs its price and never puts you in debt. The amounts of the tip, the bills, the bonus and the round's
+  total are only tested, and so is that the rule about tows is in the terms of a round's parcels and no
+  others.
+- **Selling.** Wherever you can buy, you can sell any upgraded part, even in debt. A sale takes one level
+  off that part alone, pays exactly half of that level's price, and moves no clock. No buying and selling
+  that ends with the ship you had leaves you richer. What the box shows, and which key sells which part,
+  are only tested.
 - **Getting back.** From any state of the game, Esc, t, y and Enter, with the numbers of any parcels
   still aboard, bring you to the board, whatever your fuel or money. That the tow ends, and that the
   board has jobs, are only tested.
@@ -107,8 +112,8 @@ Each proof is about calls that return, so none rules out a panic or a loop that 
   enough: if you press the job's number, ←, ↑, Space and ↓ at the trial pilot's steps, you get a
   receipt that's on time, fresh and at a profit. That proof is in src/walkthrough.stet. It's for a
   pilot with perfect timing, and starts from keys that the terminal has already decoded.
-- Every round on offer has been flown in the same way, on its own fuel, and again after each upgrade.
-  It's proved that none skips this check, and that the trial pilot's keys then earn the bonus.
+- Every round on offer has been flown in the same way, on its own fuel, and again after each upgrade
+  or sale. It's proved that none skips this check, and that the trial pilot's keys then earn the bonus.
 - The proof about a round's fuel needs a rapidity that isn't negative, which is checked as you brake.
 - The proof about speed holds for a gamma up to 100,000, which is checked at each step. The largest
   tank, burned dry in a test, reaches about 4,000.
@@ -129,6 +134,9 @@ Each proof is about calls that return, so none rules out a panic or a loop that 
   engine, tank and hook at every station.
 - That there's always a round, and that an upgrade doesn't lose it, for those same ships and stations.
   Also a round's terms and speed, its list, and that drawing its order changes no single job.
+- That a sale leaves three jobs and a round, which of them keep their terms, and that no later upgrade
+  loses one. Work that you keep through a sale can be finished, but may have less time to spare.
+- That a leg with a low tank asks for less, and that the list, the advice and the ◆ go by that speed.
 - That a tow pulls at 0.6c with any hook, that it ends, and that steering has the same effect at any
   speed of time.
 - That the forecast has exactly the margins of the receipt that a pilot gets by coasting and braking on
