@@ -65,43 +65,45 @@ posted again for the same customers on terms that suit your ship, which may pay 
 it was. Buying the level again doesn't bring the old terms back.
 
 ## What's proved
-Each proof is about calls that return, so none rules out a panic or a loop that never ends.
+No proof rules out a crash or a hang, and none is about what the screen shows. So the advice, the lists
+and how a receipt is printed are only tested. So is what each key does, except in "Getting back" and the
+trial pilot's proofs below.
 
 - **Speed and the ship's clock.** The ship's speed is below light's. In every step of a flight its
   clock gains √(1 − v²) of the map's time, to within rounding, and it moves at that same v. For the
   step that ends in dock, how far it moves is only tested. No control moves the ship or its clock
   except by such steps, and the clock carries over from one flight to the next.
-- **The fuel limit.** A step of plain thrust, as ↑ sets it, burns nothing unless it leaves the fuel to
-  stop. That braking then takes no more than that, and that only o lifts the limit, are only tested.
+- **The fuel limit.** Plain thrust never burns the fuel that's set aside for stopping. That this is enough
+  to stop with, and that only o lifts the limit, are only tested.
 - **Faster time.** At any speed of time, a tick is a whole number of those same steps, and changing
   the speed changes nothing else. A tow is made of them too.
 - **Readings.** A clock reads its time rounded down to a hundredth of a year, and a station's clock
-  gains √(1 − v²) of the map's time, for the speed in its table. Both hold to within a float's
-  rounding, for the first ten million years. That a station flies at that speed is only tested.
+  gains √(1 − v²) of the map's time, for that station's set speed. Both hold to within a float's
+  rounding, for the first ten million years. That a station really flies at that speed is only tested.
 - **The meeting.** A docked ship is at its station's true position. There's a receipt only for a ship
   that's docked with the job's customer, and it's for the very step at which it docked.
 - **The verdict.** A receipt is late exactly when the customer's clock at that meeting is past the
   deadline, and spoiled exactly when the ship's clock has gained more than the shelf life since
-  loading. It holds the readings that decided both. How it's printed is only tested.
+  loading. It holds the readings that decided both.
 - **The job.** A flight starts from your berth with a job from the board or a parcel of your round.
   Once it's launched, you keep that job on the same terms until its receipt, which reads the clocks
   from where it was loaded.
-- **A round's parcels.** A round is loaded at your berth on the terms that were offered, which an upgrade
-  doesn't change. Once it's launched, you keep it until each parcel has had exactly one receipt, with no
-  other job or upgrade meanwhile. Each is judged at its own meeting, and aged from that one loading.
+- **A round's parcels.** A round is loaded at your berth on the terms that were offered. Buying an
+  upgrade doesn't change them, though selling one can. Once it's launched, you keep it until each parcel
+  has had exactly one receipt, with no other job or upgrade meanwhile. Each is judged at its own meeting,
+  and aged from that one loading.
 - **A round's fuel.** Its legs burn no more than two tankfuls in all, to within a float's rounding. That
   the spare tops up the tank as far as it goes is only tested.
-- **Money.** A parcel earns the whole fee, half if it's late, and nothing if it's spoiled or is towed on
-  a round. A tip is never negative, and only a parcel that earns the whole fee gets one. A round's bonus
-  is paid exactly when all three parcels were on time and fresh, with no tow. Your purse changes by just
-  what the receipt says, with that bonus, and otherwise only by selling an upgrade or by buying one, which
-  costs its price and never puts you in debt. The amounts of the tip, the bills, the bonus and the round's
-  total are only tested, and so is that the rule about tows is in the terms of a round's parcels and no
-  others.
+- **Money.** A parcel earns the whole fee, half if it's late, and nothing if it's spoiled or a tow
+  forfeits the fee. A tip is never negative, and only a parcel that earns the whole fee gets one. A round's
+  bonus is paid exactly when all three parcels were on time and fresh, with no tow. The amounts of the tip,
+  the bills, the bonus and the round's total are only tested. So is that a tow forfeits the fee on every
+  round, and on no single job.
+- **Your purse.** A delivery changes it by just what the receipt says, with any bonus. Nothing else does,
+  except buying or selling an upgrade. Buying one costs its price, and never puts you in debt.
 - **Selling.** Wherever you can buy, you can sell any upgraded part, even in debt. A sale takes one level
   off that part alone, pays exactly half of that level's price, and moves no clock. No buying and selling
-  that ends with the ship you had leaves you richer. What the box shows, and which key sells which part,
-  are only tested.
+  that ends with the ship you had leaves you richer.
 - **Getting back.** From any state of the game, Esc, t, y and Enter, with the numbers of any parcels
   still aboard, bring you to the board, whatever your fuel or money. That the tow ends, and that the
   board has jobs, are only tested.
@@ -114,6 +116,8 @@ Each proof is about calls that return, so none rules out a panic or a loop that 
   pilot with perfect timing, and starts from keys that the terminal has already decoded.
 - Every round on offer has been flown in the same way, on its own fuel, and again after each upgrade
   or sale. It's proved that none skips this check, and that the trial pilot's keys then earn the bonus.
+- Neither proof says that following the screen's advice is enough. Work that you keep through a sale can
+  have almost no time to spare, and then you may have to fly faster than you're asked to.
 - The proof about a round's fuel needs a rapidity that isn't negative, which is checked as you brake.
 - The proof about speed holds for a gamma up to 100,000, which is checked at each step. The largest
   tank, burned dry in a test, reaches about 4,000.
@@ -135,7 +139,7 @@ Each proof is about calls that return, so none rules out a panic or a loop that 
 - That there's always a round, and that an upgrade doesn't lose it, for those same ships and stations.
   Also a round's terms and speed, its list, and that drawing its order changes no single job.
 - That a sale leaves three jobs and a round, which of them keep their terms, and that no later upgrade
-  loses one. Work that you keep through a sale can be finished, but may have less time to spare.
+  loses one.
 - That a leg with a low tank asks for less, and that the list, the advice and the ◆ go by that speed.
 - That a tow pulls at 0.6c with any hook, that it ends, and that steering has the same effect at any
   speed of time.
