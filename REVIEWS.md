@@ -64,3 +64,51 @@ a time is pressed when the status line shows that map time.
 - 4,000 legs with a low tank, for the speed that's asked for and the warning of a miss.
 - The built program on a terminal: bad and extreme seeds, no terminal, a repeating ↑, Ctrl-Z, Ctrl-C, and
   shrinking to 20 by 4 in flight. Bug 1 was seen there too, and the rest through a `Session`.
+
+## 2027-01-07, of f59f2c9
+A second look at the same code, where the first didn't go. There's one new bug, which is in the advice
+and gives no wrong verdict. The four above are still open. Cases start, and keys are timed, as above.
+
+### The bug
+1. **After a miss, the second try is asked for a speed that ↑ can't reach, and the ◆ leads too short.**
+   This is on an ordinary job that left with a full tank, and with plenty of fuel for ↑ to work.
+   - Input: 3, f, a ten times and w, Space at 2.00, and ↓ at "BRAKE NOW", at 3.00. The screen says "You've
+     stopped. Face Kiln (f) and thrust." At 7.00, press f and w.
+   - Right answer: a speed that ↑ reaches, and a ◆ and a warning that go by it. The ticket on selling calls
+     this same thing wrong ("I'm told to 'Thrust up to 0.905c', though thrust cuts out at 0.58c, and the
+     lead is too short"), but its rule covers only the fuel that a round's leg has at launch.
+   - The program says "Thrust up to 0.969c or more, then coast.", and thrust cuts out at 0.37c.
+   - Input, for the ◆: 3, f, d four times and w, Space at 1.97, ↓ at 3.14, and Enter at the receipt. Buy the
+     lead computer with u, 1 and u. Then 1, f and w, Space at 5.60, ↓ at 14.98, and Enter. Then 3, f,
+     Shift-← and w, Space at 17.21 and ↓ at 24.91. At 26.66 the ship has stopped, so press f and w.
+   - The nose is on the ◆, and the program says "You'll miss by 0.1 ly. Turn left (←) of your course, and
+     thrust to 0.960c." By 27.00 thrust has cut out at 0.48c, the ◆ has jumped ahead, and it says "You'll
+     miss by 0.7 ly. Turn right (→)". So it named the wrong side while there was still fuel to steer with.
+     The ship passes outside the ring.
+   - With random ships, launched 10° to 38° off and then stopped on cue, the second try's speed was out of
+     reach on 2,895 of 2,961 brisk and rush jobs, and on 40 of 1,485 easy ones. Flying straight at the ◆
+     missed again on 79 of the 1,479 rush jobs.
+
+### For the owner to decide
+- **Should time drop to ×1 before "… is behind you", for a ship that's slow enough to be caught?** NOTES.md
+  calls that a cue to brake, and says that time drops "0.75 ly before the place to brake". It drops only
+  for a ship that's too fast for its hook. Mostly the slow ship has been warned of a miss (1,431 of 1,434
+  such flights), but in the rest it's told to coast, and its forecast rests on braking at that cue.
+  - To see it, press 3, f, d eleven times and w, Space at 0.23, and + four times. The screen has a forecast,
+    and says "Coast into Kiln's ring", though a ship that coasts never gets there. The cue comes at 10.81,
+    and time stays at ×16, which is four years a second. At ×1, braking on that cue docks the ship.
+
+### What was tried
+- 120,000 boards with random ships, stations and dates, each with up to six purchases and sales in a row.
+  Then 15,000 with the longest legs, the best engine and the first hook, selling any tank levels. None
+  lacked or lost a job or its round.
+- Tows for profit. None of 60,000 made any before launch. On 6,000 jobs, a tow in place of braking paid
+  more only 5 times, with the best tank, and by 19 cr at most.
+- 2,100 jobs with any ship, flown with no lead computer by the tests' beginner, who obeys the advice. None
+  was stuck, and all but three rush jobs were on time and fresh with no tow.
+- 15,000 flights at ×16, from any speed up to the job's. Time always dropped before "BRAKE NOW", unless it
+  was sped up within the last 0.75 ly.
+- 10,000 maps in dock at 80 by 24. Every station's ● and every customer's number was there.
+- The built program at 80 by 24 and 500 by 150, with ← held, and at ×16 with a slow ship. Time kept its
+  rate, and didn't jump after the help page or a stopped process. It ends when its terminal closes, and
+  restores the terminal on SIGTERM. The bug's first case was seen there too, and the rest through a `Session`.
