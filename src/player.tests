@@ -110,12 +110,16 @@ pub fn Player.fly_until(edit self, step: Int) {
   while @trip().step < step { @app.tick() }
 }
 
-// Presses each of these when the status line shows its step, and then waits for the receipt.
-pub fn Player.fly_with(edit self, presses: [(Int, Str)]) {
+// Presses each of these when the status line shows its step.
+pub fn Player.press_at(edit self, presses: [(Int, Str)]) {
   for (step, keys) in presses {
     @fly_until(step)
     _ = @press(keys)
   }
+}
 
+// Does the same, and then waits for the receipt.
+pub fn Player.fly_with(edit self, presses: [(Int, Str)]) {
+  @press_at(presses)
   while @app.game.phase is :flying(_) { @app.tick() }
 }

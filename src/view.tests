@@ -467,3 +467,13 @@ test "the forecast takes \"is behind you\" as a cue to brake, even if coasting o
   _ = obedient.press("s")
   expect obedient.wait(19).contains("You've stopped.")
 }
+
+test "a pilot who has stopped with too little fuel is sent for a tow, which saves the peaches" {
+  var player = Player.new()
+  _ = player.press(each("1w", "1ew"))
+  player.press_at([(400, "s"), (800, each("", "fw"))])
+  expect player.sees("There's too little fuel to thrust. Press t for a tow.")
+  expect player.sees("Ship 0.00c") and player.sees(limit_notice)
+  _ = player.press("ty")
+  expect player.sees("Map time 0.00 12.00") and player.sees("ON TIME") and player.sees("FRESH")
+}
