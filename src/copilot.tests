@@ -5,6 +5,7 @@ import ./dispatch
 import ./flight { Throttle }
 import ./game { Game }
 import ./gear { Gear }
+import ./mishaps { berth_for }
 import ./stations { Station }
 
 const start = Berth { station: :orchard, step: 0, ship_years: 0.0 }
@@ -171,10 +172,6 @@ fn some_flight(berth: Berth, gear: Gear, seed: Int) -> Mission {
   }
 
   current
-}
-
-fn berth_for(seed: Int) -> Berth {
-  Berth { station: Station.all[seed % 7], step: seed * 777, ship_years: F64(seed) / 3.0 }
 }
 
 // Plays the game on for a century, with no turning or thrust, and brakes when the advice has "↓".

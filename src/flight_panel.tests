@@ -2,6 +2,7 @@ import random
 import extra/tui { Frame }
 import ./dispatch
 import ./gear { Gear }
+import ./mishaps { berth_for }
 import ./player { Player }
 import ./sky { written }
 
@@ -152,4 +153,59 @@ test "a leg shows its stop and the spare, and its parcel's age from the round's 
   single = player.press("ty\r1")
   expect single.contains("put the job back") and not single.contains("spare")
   expect not player.press("t").contains("no fee or tip")
+}
+
+// The panel's lines, each of which has to fit in 80 columns, inside the margin.
+fn panel_lines(current: Mission, seed: Int, shows_estimates: Bool) -> List<Text> {
+  rows(current, berth_for(seed), shows_estimates).map(row => {
+    line = row.map(run => run.text).join("")
+    expect tui.display_width(line.trim_end()) < 80
+    line
+  })
+}
+
+fn would_thrust(take trip: Flight) -> Bool {
+  before = trip.fuel
+  trip.set_throttle(:thrust)
+  trip.advance()
+  trip.fuel < before
+}
+
+test "advice to face the customer and thrust can always be followed" (gear: Gear, seed: u16) {
+  for shows_estimates in [true, false] {
+    for current in [mishaps.stopped(gear, seed), mishaps.second_try(gear, seed)] {
+      advice = panel_lines(current, seed, shows_estimates)[0]
+      if not advice.contains("(f) and thrust") { continue }
+      var obedient = copy current
+      if advice.contains("Brake (↓)") { obedient.set_throttle(:brake) }
+      while obedient.trip.throttle is :brake { obedient.tick() }
+      obedient.face(copilot.aim_point(obedient, shows_estimates))
+      expect obedient.trip.stage is not :flying or would_thrust(obedient.trip)
+    }
+  }
+}
+
+test "a stopped ship is told to thrust if it can, or else how waiting ends" (
+  gear: Gear,
+  seed: u16,
+) {
+  current = mishaps.stopped(gear, seed)
+  if current.trip.stage is not :flying { return }
+  var left_alone = copy current.trip
+  for _ in 0..100 * 100 { left_alone.advance() }
+  years = (left_alone.year() - current.trip.year()).to_fixed(1)
+
+  for shows_estimates in [true, false] {
+    var faced = copy current
+    faced.face(copilot.aim_point(current, shows_estimates))
+    advice = panel_lines(current, seed, shows_estimates)[0]
+    if would_thrust(current.trip) and would_thrust(faced.trip) {
+      expect advice.starts_with("You've stopped.")
+    } else if left_alone.stage is :docked {
+      expect advice.starts_with("Too little fuel, but you'll dock in {years} yr if you wait.")
+        and advice.ends_with("press t for a tow.")
+    } else {
+      expect advice == "There's too little fuel to thrust. Press t for a tow."
+    }
+  }
 }
