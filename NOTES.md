@@ -26,6 +26,7 @@
 13. A round never burns more than two tankfuls.
 14. A sale takes one level off one part, and pays exactly half of that level's price.
 15. No buying and selling that ends with the ship I had leaves me richer.
+16. I'm never told to thrust from a stop when ↑ can't.
 
 ## Other rules that a player would notice
 - The map, its speeds and "map time" are in the frame where Orchard is at rest. The other stations fly
@@ -80,7 +81,11 @@
 - The forecast is the receipt of a ship that turns and thrusts no more, and brakes at the first step
   that it's told to, or keeps braking. It includes the reeling in. There's no forecast if that ship
   would come to rest uncaught, or not dock within 100 years.
-- "… is behind you" is a cue to brake, as "BRAKE NOW" is.
+- "… is behind you" is a cue to brake, as "BRAKE NOW" is. It goes on to say "face it (f) and thrust"
+  only if ↑ would still work after braking.
+- Below 0.05c, the ship counts as stopped. If ↑ is then at its limit, or would be after f, the advice
+  says that there's too little fuel, and names t. If the ship would dock within 100 years with no more
+  keys, even from rest, it also says when. Hiding the estimates hides none of this.
 - "You'll miss" shows exactly when the forecast's ship wouldn't be caught, unless there's more pressing
   advice. For this alone, a ship that's thrusting along its course below the job's speed is taken to
   thrust on until it has that speed, and the warning names that speed too. The distance and the side

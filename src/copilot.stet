@@ -23,6 +23,7 @@ pub type Advice =
   | hold_course
   | turn_back
   | set_off_again
+  | stranded(years_to_dock: F64?)
   | wait_to_dock(years: F64)
   | call_a_tow
   | sit_back
@@ -72,17 +73,52 @@ pub fn advise(current: Mission, uses_estimates: Bool) -> Advice {
     return :take_aim(trip.target.speed.abs() * expected(trip, cruise).run.years)
   }
 
-  if pressing_advice(trip, cruise) is some(advice) { return advice }
-  if trip.fuel > 0.0 { return steer(trip, cruise, uses_estimates) }
-  end = look_ahead(trip, cruise)
-  if end.stage is :docked { :wait_to_dock(end.year() - trip.year()) } else { :call_a_tow }
+  match pressing_advice(trip, cruise) {
+    some(:set_off_again) if not can_thrust_after_facing(current, uses_estimates) =>
+      wait_or_tow(trip)
+    some(advice) => advice
+    none if is_adrift(trip) => wait_or_tow(trip)
+    none => steer(trip, cruise, uses_estimates)
+  }
+}
+
+// The tank is empty, or the ship has stopped with ↑ at its limit.
+fn is_adrift(trip: Flight) -> Bool {
+  trip.fuel <= 0.0 or (trip.momentum.speed() < crawl and not trip.can_thrust())
+}
+
+// A crawling ship may have the fuel to thrust against its course, and not toward the customer.
+fn can_thrust_after_facing(take current: Mission, uses_estimates: Bool) -> Bool {
+  current.face(aim_point(current, uses_estimates))
+  current.trip.can_thrust()
+}
+
+pub fn can_thrust_after_braking(trip: Flight) -> Bool {
+  var end = copy trip
+  end.set_throttle(:brake)
+  while end.throttle is :brake { end.advance() }
+  end.can_thrust()
+}
+
+fn wait_or_tow(trip: Flight) -> Advice {
+  years = years_to_dock(trip)
+  if trip.fuel > 0.0 { return :stranded(years) }
+  :wait_to_dock(years else return :call_a_tow)
+}
+
+// How long the ship takes to dock if the pilot does nothing, or none if that's beyond the longest
+// look. Unlike the forecast, this goes on with a ship at rest, since its customer may come by.
+fn years_to_dock(trip: Flight) -> F64? {
+  var end = copy trip
+  for _ in 0..longest_look { end.advance() }
+  if end.stage is :docked { end.year() - trip.year() } else { none }
 }
 
 // The advice that comes before any other, and takes no looking ahead.
 fn pressing_advice(trip: Flight, cruise: F64) -> Advice? {
   if trip.stage is not :flying { return :sit_back }
   if trip.fuel < trip.momentum.rapidity() - trip.gear.catch_speed().atanh() { return :call_a_tow }
-  if trip.fuel <= 0.0 { return none }
+  if is_adrift(trip) { return none }
   if trip.throttle is :brake { return :keep_braking }
   if trip.momentum.speed() < crawl and not trip.is_thrusting() { return :set_off_again }
   if trip.momentum.course() is none { return none }

@@ -41,7 +41,7 @@ fn obey(edit current: Mission) {
         current.face(aim_point(current, true))
         current.set_throttle(:thrust)
       }
-      :call_a_tow => current.tow()
+      :call_a_tow | :stranded(_) => current.tow()
       :take_aim(_) | :keep_braking | :wait_to_dock(_) | :sit_back => {}
     }
   }

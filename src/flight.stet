@@ -216,6 +216,9 @@ pub fn Flight.has_fuel_to_spare(self) -> Bool {
   @fuel - burn >= @momentum.boosted(direction_of(@heading), burn).rapidity()
 }
 
+// Whether plain thrust would do anything, with the nose as it is.
+pub fn Flight.can_thrust(self) -> Bool { @fuel > 0.0 and @has_fuel_to_spare() }
+
 // Whether the engine will push toward the nose in the next step, and isn't held back by the limit.
 pub fn Flight.is_thrusting(self) -> Bool {
   @fuel > 0.0 and (@throttle is :override or (@throttle is :thrust and @has_fuel_to_spare()))

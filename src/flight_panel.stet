@@ -106,8 +106,15 @@ fn advice_text(advice: Advice, current: Mission) -> Run {
       good,
     )
     :hold_course => styled("You're slow enough to be caught. Coast into {name}'s ring.", good)
+    :turn_back if not copilot.can_thrust_after_braking(current.trip) =>
+      styled("{name} is behind you. Brake (↓).", notice)
     :turn_back => styled("{name} is behind you. Brake (↓), face it (f) and thrust.", notice)
     :set_off_again => styled("You've stopped. Face {name} (f) and thrust.", notice)
+    :stranded(none) => styled("There's too little fuel to thrust. Press t for a tow.", bad)
+    :stranded(some(years)) => styled(
+      "Too little fuel, but you'll dock in {years.to_fixed(1)} yr if you wait. Or press t for a tow.",
+      notice,
+    )
     :wait_to_dock(years) => styled(
       "No fuel left, but you'll dock in {years.to_fixed(1)} yr if you wait. Or press t for a tow.",
       notice,

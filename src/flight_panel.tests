@@ -2,7 +2,7 @@ import random
 import extra/tui { Frame }
 import ./dispatch
 import ./gear { Gear }
-import ./mishaps { berth_for }
+import ./mishaps
 import ./player { Player }
 import ./sky { written }
 
@@ -155,13 +155,15 @@ test "a leg shows its stop and the spare, and its parcel's age from the round's 
   expect not player.press("t").contains("no fee or tip")
 }
 
-// The panel's lines, each of which has to fit in 80 columns, inside the margin.
-fn panel_lines(current: Mission, seed: Int, shows_estimates: Bool) -> List<Text> {
-  rows(current, berth_for(seed), shows_estimates).map(row => {
-    line = row.map(run => run.text).join("")
-    expect tui.display_width(line.trim_end()) < 80
-    line
-  })
+// A row's text, which has to fit in 80 columns, inside the margin.
+fn fitted(row: [Run]) -> Text {
+  text = row.map(run => run.text).join("")
+  expect tui.display_width(text.trim_end()) < 80
+  text
+}
+
+fn advice_shown(current: Mission, shows_estimates: Bool) -> Text {
+  fitted([advice_text(copilot.advise(current, shows_estimates), current)])
 }
 
 fn would_thrust(take trip: Flight) -> Bool {
@@ -174,7 +176,7 @@ fn would_thrust(take trip: Flight) -> Bool {
 test "advice to face the customer and thrust can always be followed" (gear: Gear, seed: u16) {
   for shows_estimates in [true, false] {
     for current in [mishaps.stopped(gear, seed), mishaps.second_try(gear, seed)] {
-      advice = panel_lines(current, seed, shows_estimates)[0]
+      advice = advice_shown(current, shows_estimates)
       if not advice.contains("(f) and thrust") { continue }
       var obedient = copy current
       if advice.contains("Brake (↓)") { obedient.set_throttle(:brake) }
@@ -198,7 +200,7 @@ test "a stopped ship is told to thrust if it can, or else how waiting ends" (
   for shows_estimates in [true, false] {
     var faced = copy current
     faced.face(copilot.aim_point(current, shows_estimates))
-    advice = panel_lines(current, seed, shows_estimates)[0]
+    advice = advice_shown(current, shows_estimates)
     if would_thrust(current.trip) and would_thrust(faced.trip) {
       expect advice.starts_with("You've stopped.")
     } else if left_alone.stage is :docked {

@@ -472,8 +472,27 @@ test "a pilot who has stopped with too little fuel is sent for a tow, which save
   var player = Player.new()
   _ = player.press(each("1w", "1ew"))
   player.press_at([(400, "s"), (800, each("", "fw"))])
-  expect player.sees("There's too little fuel to thrust. Press t for a tow.")
+  expect player.sees(
+    "Too little fuel, but you'll dock in 25.5 yr if you wait. Or press t for a tow."
+  )
   expect player.sees("Ship 0.00c") and player.sees(limit_notice)
   _ = player.press("ty")
   expect player.sees("Map time 0.00 12.00") and player.sees("ON TIME") and player.sees("FRESH")
+}
+
+test "a stranded pilot who waits for the customer to come by docks when the advice said" {
+  var player = Player.new()
+  _ = player.press("1w")
+  player.press_at([(400, "s"), (805, "")])
+  expect player.trip().momentum.speed() == 0.0 and player.sees("you'll dock in 25.4 yr")
+  player.fly_with([])
+  expect player.sees("Map time 0.00 33.45") and not player.sees("Tow")
+}
+
+test "a pilot who has passed the customer is told to come back only with the fuel for it" {
+  (coast_at, advice) = each((50, "Brake (↓), face it (f) and thrust."), (400, "Brake (↓)."))
+  var player = Player.new()
+  _ = player.press("1AAAAAAw")
+  player.press_at([(coast_at, " ")])
+  expect player.sees("Bellwether is behind you. {advice}")
 }
