@@ -211,3 +211,27 @@ test "a stopped ship is told to thrust if it can, or else how waiting ends" (
     }
   }
 }
+
+test "a launch is offered just if ↑ would move the ship, and else a tow" (gear: Gear, seed: u16) {
+  current = mishaps.unlaunched(gear, seed)
+  can_launch = would_thrust(current.trip)
+  row = fitted(keys(current, none))
+  expect row.contains("↑ launch") == can_launch
+  expect row.contains("t tow  o override") == not can_launch
+  for shows_estimates in [true, false] {
+    expect advice_shown(current, shows_estimates).contains("t for a tow") == not can_launch
+  }
+}
+
+test "there's a ◆ just if the ship is moving, or ↑ would move it" (gear: Gear, seed: u16) {
+  ship = Gear { ..gear, has_computer: true }
+  for current in [
+    mishaps.unlaunched(ship, seed),
+    mishaps.stopped(ship, seed),
+    mishaps.second_try(ship, seed),
+  ] {
+    trip = current.trip
+    can_move = trip.stage is :flying and (trip.momentum.speed() > 0.0 or would_thrust(trip))
+    expect (copilot.lead_point(current) is not none) == can_move
+  }
+}
