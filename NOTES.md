@@ -4,8 +4,6 @@
 - What should a sale do to work on the board that my ship could no longer finish? Rules 5 and 11 forbid
   leaving it, and dropping it could empty the board, against rule 7. So the sale goes through, and just
   that work is posted again for the ship I now have. Buying the level again doesn't bring the old terms back.
-- Does "with an empty tank, there's no ◆" cover a tank that runs dry in flight? It's taken to mean a leg
-  that starts empty, so a ship that burns its last fuel with o keeps its ◆.
 
 ## Rules that must always hold
 1. My ship never reaches light speed, however long I thrust, and the screen never says that it has.
@@ -48,8 +46,11 @@
 - A round's speed is one of its terms: a rapidity of 0.3 of a full tank, or what a leg's length has room
   for, both for the ship that it was posted for.
 - A leg asks for that rapidity, but at most 0.45 of the fuel in its tank at launch. The list's Cruise, the
-  advice, the lead computer and the trial pilot all go by that. If it starts with no fuel at all, Cruise
-  says "tow" and there's no ◆. A tank that only rounds down to 0% still has a speed.
+  advice, the lead computer and the trial pilot all go by that.
+- If ↑ can't move the ship on a leg, Cruise says "tow" and the advice calls for one. Until the launch, the
+  row of keys names t in place of ↑, and o too unless the tank is dry. A tank that only rounds down to
+  0% may still have a speed.
+- A moving ship keeps its ◆ when its tank runs dry. A ship at rest that ↑ can't move has none.
 - If the trial fails, or the board lacks a job, r says that there's no round. An upgrade neither loses
   the round nor changes its terms, and can be bought from its list until the parcels are loaded.
 - The upgrades box always opens on buying, and s switches to selling and back. I can sell wherever I can
@@ -69,7 +70,7 @@
 - The fuel that a flight burned is billed on arrival, at 20 cr for each unit of rapidity, on credit if
   need be.
 - Braking pushes against the ship's course wherever the nose points, and ends at rest on the map.
-- Whenever the fuel limit would stop ↑, the row of keys says so and names o, unless the tank is dry.
+- Whenever the fuel limit would stop ↑ in flight, the row of keys says so and names o, unless the tank is dry.
 - At ×1, a year on the map takes four seconds. Time drops to ×1 by itself 0.75 ly before the place to brake.
 - Only the customer catches the ship, by its true position and the ship's speed on the map. Its beam
   uses no fuel, and pulls at the hook's catching speed. With the estimates hidden, the ring is around

@@ -49,8 +49,8 @@ Esc before its launch lets you choose again. There are no other jobs or upgrades
   every limit at the speed that you're asked for.
 - **Fuel.** You leave with a full tank and one spare tankful, which tops up the tank at the first two
   stops, as far as it goes. So two legs flat out leave little for the third. A leg with a low tank
-  asks for a lower speed, and with an empty one its Cruise says "tow". Each receipt bills what its leg
-  burned.
+  asks for a lower speed, and if ↑ can't move the ship at all, its Cruise says "tow". Each receipt
+  bills what its leg burned.
 - **Pay.** Each parcel is paid as usual, except that one that's towed earns no fee or tip. A tow ends
   only that leg. If all three are on time and fresh, with no tow, the last receipt adds one more fee.
 

@@ -180,12 +180,30 @@ test "on a low tank, the listed speed can be reached, and takes the ship to the 
   expect player.app.game.phase is :paid(receipt) and not receipt.was_towed
 }
 
-test "a leg has a speed and a ◆ unless it starts with no fuel at all" {
+test "a leg has a speed and a ◆ if ↑ can move the ship, and keeps its ◆ when the tank runs dry" {
+  var player = before_the_last_leg(0.045)
+  expect player.sees("tank 0%") and not player.sees("tow")
+  expect player.press("3").contains("◆") and player.sees("↑ launch")
+  for key in ["f", "w", "o", "e", "f", "s"] {
+    _ = player.press(key)
+    expect player.wait(2).contains("◆")
+  }
+
+  expect player.trip().fuel == 0.0
+}
+
+test "a leg that ↑ can't fly has no speed, and no ◆ unless o moves the ship" {
   fuel = each(0.0, 0.0005, 0.04)
   var player = before_the_last_leg(fuel)
-  expect player.sees("tank 0%") and player.sees("tow") == (fuel == 0.0)
-  expect player.press("3").contains("◆") == (fuel > 0.0)
-  for key in ["f", "w", "o", "e", "f", "s"] {
+  expect player.sees("tank 0%") and player.sees("tow")
+  expect not player.press("3").contains("◆") and player.sees("t tow") and not player.sees("launch")
+  expect player.sees("o override") == (fuel > 0.0)
+  for key in ["f", "w", "s"] {
+    _ = player.press(key)
+    expect not player.wait(2).contains("◆") and player.sees("Press t for a tow.")
+  }
+
+  for key in ["o", "e", "f", "s"] {
     _ = player.press(key)
     expect player.wait(2).contains("◆") == (fuel > 0.0)
   }

@@ -43,7 +43,8 @@ fn expected(trip: Flight, cruise: F64) -> Forecast {
 // The meeting place, if the ship has a lead computer to work it out, and a speed to go by.
 pub fn lead_point(current: Mission) -> Vector? {
   (trip, cruise) = (current.trip, current.cruise)
-  if not trip.gear.has_computer or trip.stage is not :flying or cruise <= 0.0 { return none }
+  if not trip.gear.has_computer or trip.stage is not :flying { return none }
+  if trip.momentum == at_rest and not trip.can_thrust() { return none }
   expected(trip, cruise).meeting
 }
 
@@ -69,7 +70,7 @@ fn is_getting_up_to_speed(trip: Flight, cruise: F64) -> Bool {
 pub fn advise(current: Mission, uses_estimates: Bool) -> Advice {
   (trip, cruise) = (current.trip, current.cruise)
   if not current.has_launched {
-    if trip.fuel <= 0.0 { return :call_a_tow }
+    if not trip.can_thrust() { return :call_a_tow }
     return :take_aim(trip.target.speed.abs() * expected(trip, cruise).run.years)
   }
 

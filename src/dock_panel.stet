@@ -3,6 +3,7 @@ import extra/tui { Run, Style }
 import ./calendar { reading_of, years_text }
 import ./chart
 import ./delivery { Job }
+import ./flight { Flight }
 import ./game { Game }
 import ./round_dispatch
 import ./rounds { Round }
@@ -38,7 +39,8 @@ pub fn round_rows(game: Game) -> List<List<Run>> {
     job = round.terms.jobs[parcel]
     cruise =
       round_dispatch.cruise_for(game.berth, round.terms.posted_for, job.customer, round.supply.tank)
-    lines.push(job_row(game, parcel + 1, job, cruise))
+    start = Flight.with_fuel(game.berth, game.gear, job.customer, round.supply.tank)
+    lines.push(job_row(game, parcel + 1, job, if start.can_thrust() { cruise } else { 0.0 }))
   }
 
   fuel: List<Run> = [

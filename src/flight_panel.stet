@@ -52,13 +52,9 @@ fn keys(current: Mission, round: Round?) -> List<Run> {
       some(in_hand) => if in_hand.has_begun() { "back to the list" } else { "put the round back" }
     }
 
-    return key_row([
-      ("←→", "aim"),
-      ("↑", "launch"),
-      ("e", "estimate"),
-      ("esc", going_back),
-      ("?", "help"),
-    ])
+    return key_row([("←→", "aim")])
+      + launch_keys(current.trip)
+      + key_row([("e", "estimate"), ("esc", going_back), ("?", "help")])
   }
 
   // This takes the keys' row, so that it never hides the advice.
@@ -78,6 +74,11 @@ fn keys(current: Mission, round: Round?) -> List<Run> {
     ("e", "estimate"),
     ("?", "help"),
   ])
+}
+
+fn launch_keys(trip: Flight) -> List<Run> {
+  if trip.can_thrust() { return key_row([("↑", "launch")]) }
+  if trip.fuel > 0.0 { key_row([("t", "tow"), ("o", "override")]) } else { key_row([("t", "tow")]) }
 }
 
 fn advice_text(advice: Advice, current: Mission) -> Run {
