@@ -296,3 +296,13 @@ test "a leg that ↑ can't fly is one for a tow, though the tank isn't dry" {
   _ = player.press("ty")
   expect player.sees("Map time 0.00 46.25")
 }
+
+test "a strong engine on a low tank is asked for the speed at which its thrust cuts out" {
+  var player = Player.with_better_engine()
+  _ = player.press("r1w")
+  player.press_at([(3200, "s"), (3500, "ty\r2o"), (5150, "ty\r")])
+  expect player.sees("tank 10%") and player.sees("Wedding cake") and player.sees("0.21c")
+  expect player.press("3w").contains("to 0.21c")
+  _ = player.wait(20)
+  expect player.sees("Ship 0.21c")
+}

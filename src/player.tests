@@ -123,3 +123,20 @@ pub fn Player.fly_with(edit self, presses: [(Int, Str)]) {
   @press_at(presses)
   while @app.game.phase is :flying(_) { @app.tick() }
 }
+
+// A player of seed 7 who has flown the first round, and bought an engine of 4.5 g with its pay.
+pub fn Player.with_better_engine() -> Player {
+  var player = Player.new()
+  for (keys, coast_at, brake_at) in [
+    ("r1fddddw", 106, 818),
+    ("2fddddw", 1017, 1420),
+    ("3fdw", 1621, 2779),
+  ] {
+    _ = player.press(keys)
+    player.fly_with([(coast_at, " "), (brake_at, "s")])
+    _ = player.press("\r")
+  }
+
+  expect player.press("u22u").contains(" 147 cr")
+  player
+}
