@@ -3,6 +3,7 @@ import extra/tui { Frame }
 import ./dispatch
 import ./gear { Gear }
 import ./mishaps
+import ./navigation
 import ./player { Player }
 import ./sky { written }
 
@@ -233,5 +234,50 @@ test "there's a ◆ just if the ship is moving, or ↑ would move it" (gear: Gea
     trip = current.trip
     can_move = trip.stage is :flying and (trip.momentum.speed() > 0.0 or would_thrust(trip))
     expect (copilot.lead_point(current) is not none) == can_move
+  }
+}
+
+// The rapidity that the ship gets to if ↑ is held until it has the job's or cuts out, or none if
+// it's caught first.
+fn rapidity_by_holding(current: Mission) -> F64? {
+  var trip = copy current.trip
+  trip.set_throttle(:thrust)
+  while trip.throttle is :thrust and trip.momentum.rapidity() < current.cruise { trip.advance() }
+  if trip.stage is :flying { min(trip.momentum.rapidity(), current.cruise) } else { none }
+}
+
+// The speed that the advice asks the pilot to thrust to, if it names one.
+fn speed_asked(current: Mission, shows_estimates: Bool) -> Text? {
+  advice = advice_shown(current, shows_estimates)
+  if not advice.lower_ascii().contains("thrust") { return none }
+  (try advice.words()
+    .first_where(word => word.starts_with("0.") and word.contains("c"))).trim_suffix(".")
+}
+
+test "the speed that's asked for is the job's, or else all that ↑ gives" (gear: Gear, seed: u16) {
+  var current = mishaps.second_try(gear, seed)
+  reached = rapidity_by_holding(current) else return
+  for throttle in [flight.Throttle.thrust, :override] {
+    var held = copy current
+    held.set_throttle(throttle)
+    for _ in 0..12 {
+      for shows_estimates in [true, false] {
+        if speed_asked(held, shows_estimates) is some(speed) {
+          expect speed == words.speed_text(reached.tanh())
+        }
+      }
+
+      held.tick()
+    }
+  }
+}
+
+test "from a stop, the ◆ goes by the speed that ↑ gets to" (gear: Gear, seed: u16) {
+  ship = Gear { ..gear, has_computer: true }
+  for current in [mishaps.unlaunched(ship, seed), mishaps.stopped(ship, seed)] {
+    lead = copilot.lead_point(current) else continue
+    reached = rapidity_by_holding(current) else continue
+    rapidity = max(reached, current.trip.momentum.rapidity())
+    expect lead == navigation.forecast(current.trip, rapidity).meeting
   }
 }
