@@ -1,6 +1,9 @@
 # Notes
 
 ## Open questions
+- Is "the most that ↑ can reach from here" with the nose as it is, or with the best steering? It's taken
+  to be with the nose as it is, so that ↑ alone always gets there. So on a low tank, the speed that I'm
+  asked for drops while I point off my course, and comes back in part when I straighten up.
 - What should a sale do to work on the board that my ship could no longer finish? Rules 5 and 11 forbid
   leaving it, and dropping it could empty the board, against rule 7. So the sale goes through, and just
   that work is posted again for the ship I now have. Buying the level again doesn't bring the old terms back.
@@ -24,7 +27,7 @@
 13. A round never burns more than two tankfuls.
 14. A sale takes one level off one part, and pays exactly half of that level's price.
 15. No buying and selling that ends with the ship I had leaves me richer.
-16. I'm never told to thrust from a stop when ↑ can't.
+16. I'm never asked for a speed that ↑ can't reach, or told to thrust from a stop when ↑ can't.
 
 ## Other rules that a player would notice
 - The map, its speeds and "map time" are in the frame where Orchard is at rest. The other stations fly
@@ -45,8 +48,11 @@
   20 for the peaches' deadline and the wine's shelf life. Drawing the order changes no single job.
 - A round's speed is one of its terms: a rapidity of 0.3 of a full tank, or what a leg's length has room
   for, both for the ship that it was posted for.
-- A leg asks for that rapidity, but at most 0.45 of the fuel in its tank at launch. The list's Cruise, the
-  advice, the lead computer and the trial pilot all go by that.
+- A leg's speed is that rapidity, but at most 0.45 of the fuel in its tank at launch. The trial pilot goes
+  by that.
+- At any moment, I'm asked for the job's or the leg's speed, or for the speed at which ↑ would cut out if
+  that's less. The list's Cruise, the advice, the ◆ and the warning of a miss all go by it. Pressing o
+  doesn't raise it.
 - If ↑ can't move the ship on a leg, Cruise says "tow" and the advice calls for one. Until the launch, the
   row of keys names t in place of ↑, and o too unless the tank is dry. A tank that only rounds down to
   0% may still have a speed.
@@ -88,9 +94,9 @@
   says that there's too little fuel, and names t. If the ship would dock within 100 years with no more
   keys, even from rest, it also says when. Hiding the estimates hides none of this.
 - "You'll miss" shows exactly when the forecast's ship wouldn't be caught, unless there's more pressing
-  advice. For this alone, a ship that's thrusting along its course below the job's speed is taken to
-  thrust on until it has that speed, and the warning names that speed too. The distance and the side
-  are those of the present course.
+  advice. For this alone, a ship that's thrusting along its course below the speed that's asked for is
+  taken to thrust on until it has that speed, and the warning names that speed too. The distance and the
+  side are those of the present course.
 - Hiding the estimates hides the warning of a miss, and the forecast unless the tank is empty or the
   ship is caught. It leaves the cue to brake and the lead computer's mark.
 - With an empty tank, the advice and the forecast say how the ship's drift will really end, even with

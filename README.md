@@ -15,8 +15,9 @@ aren't saved.
 1. Press 1, 2 or 3 to take a job.
 2. Aim. ● is where the customer is seen and ○ is where it should be by now, so point the dotted line
    further along its orbit than ○. No time passes until you thrust.
-3. Thrust up to the speed that the screen asks for, and then coast. The forecast on the right is what
-   your receipt will say if you coast from here and brake on cue, so look for "fresh" and "early".
+3. Thrust up to the speed that the screen asks for, and then coast. It asks for less if that's all that
+   your fuel allows. The forecast on the right is what your receipt will say if you coast from here and
+   brake on cue, so look for "fresh" and "early".
 4. Brake when you're told to. Once you're inside the customer's ring at 0.6c or less, it reels you in.
 5. Read the receipt, and spend what you've earned on a lead computer, an engine, a tank or a hook.
 

@@ -28,8 +28,8 @@ pub type Advice =
   | call_a_tow
   | sit_back
 
-// The rapidity for the rest of the flight: the job's `cruise` if the ship is getting up to that,
-// and otherwise the one it has.
+// The rapidity for the rest of the flight: the `cruise` that's asked for if the ship is getting up
+// to that, and otherwise the one it has.
 fn expected_rapidity(trip: Flight, cruise: F64) -> F64 {
   rapidity = trip.momentum.rapidity()
   is_starting = trip.momentum.speed() < crawl or is_speeding_up(trip)
@@ -42,10 +42,10 @@ fn expected(trip: Flight, cruise: F64) -> Forecast {
 
 // The meeting place, if the ship has a lead computer to work it out, and a speed to go by.
 pub fn lead_point(current: Mission) -> Vector? {
-  (trip, cruise) = (current.trip, current.cruise)
+  trip = current.trip
   if not trip.gear.has_computer or trip.stage is not :flying { return none }
   if trip.momentum == at_rest and not trip.can_thrust() { return none }
-  expected(trip, cruise).meeting
+  expected(trip, current.asked_rapidity()).meeting
 }
 
 // The best place to aim at that the map shows.
@@ -68,7 +68,7 @@ fn is_getting_up_to_speed(trip: Flight, cruise: F64) -> Bool {
 
 // Course corrections rest on the target's estimated path, so they need `uses_estimates`.
 pub fn advise(current: Mission, uses_estimates: Bool) -> Advice {
-  (trip, cruise) = (current.trip, current.cruise)
+  (trip, cruise) = (current.trip, current.asked_rapidity())
   if not current.has_launched {
     if not trip.can_thrust() { return :call_a_tow }
     return :take_aim(trip.target.speed.abs() * expected(trip, cruise).run.years)
@@ -159,7 +159,7 @@ fn steer(trip: Flight, cruise: F64, uses_estimates: Bool) -> Advice {
   :brake_in(distance)
 }
 
-// Here, a ship that's getting up to the job's speed is taken to thrust on until it has that speed.
+// Here, a ship that's getting up to speed is taken to thrust on until it has what's asked for.
 fn would_miss(take trip: Flight, cruise: F64) -> Bool {
   while is_getting_up_to_speed(trip, cruise) {
     if is_told_to_brake(trip, cruise) { trip.set_throttle(:brake) } else { trip.advance() }
@@ -174,7 +174,8 @@ pub data Outlook { freshness: Reading, time_to_spare: Reading }
 // The margins on the receipt that looking ahead comes to, or none if it doesn't come to one.
 pub fn outlook(current: Mission, berth: Berth) -> Outlook? {
   job = current.job
-  clocks = (try delivery.judge(job, berth, look_ahead(current.trip, current.cruise))).clocks
+  end = look_ahead(current.trip, current.asked_rapidity())
+  clocks = (try delivery.judge(job, berth, end)).clocks
   Outlook {
     freshness: job.shelf_life - clocks.ship.elapsed(),
     time_to_spare: job.due - clocks.customer.end,

@@ -3,8 +3,8 @@ import extra/tui { Run, Style }
 import ./calendar { reading_of, years_text }
 import ./chart
 import ./delivery { Job }
-import ./flight { Flight }
 import ./game { Game }
+import ./mission { Mission }
 import ./round_dispatch
 import ./rounds { Round }
 import ./words { bad, fuel_text, key_row, notice, quiet, strong, styled }
@@ -14,7 +14,8 @@ const heading = "   Cargo        For           Away  Due: their clock  Keeps: yo
 pub fn rows(game: Game) -> List<List<Run>> {
   var lines: List<List<Run>> = [[styled(heading, quiet)]]
   for index, offer in game.offers {
-    lines.push(job_row(game, index + 1, offer.job, offer.cruise))
+    taken = Mission.new(offer, game.berth, game.gear)
+    lines.push(job_row(game, index + 1, offer.job, taken.asked_rapidity()))
   }
 
   lines.push(key_row([
@@ -39,8 +40,8 @@ pub fn round_rows(game: Game) -> List<List<Run>> {
     job = round.terms.jobs[parcel]
     cruise =
       round_dispatch.cruise_for(game.berth, round.terms.posted_for, job.customer, round.supply.tank)
-    start = Flight.with_fuel(game.berth, game.gear, job.customer, round.supply.tank)
-    lines.push(job_row(game, parcel + 1, job, if start.can_thrust() { cruise } else { 0.0 }))
+    leg = Mission.with_fuel(job, cruise, game.berth, game.gear, round.supply.tank)
+    lines.push(job_row(game, parcel + 1, job, leg.asked_rapidity()))
   }
 
   fuel: List<Run> = [

@@ -219,6 +219,14 @@ pub fn Flight.has_fuel_to_spare(self) -> Bool {
 // Whether plain thrust would do anything, with the nose as it is.
 pub fn Flight.can_thrust(self) -> Bool { @fuel > 0.0 and @has_fuel_to_spare() }
 
+// The rapidity that's wanted, or if it's less, the one at which plain thrust would cut out with the
+// nose as it is. This runs the engine's own steps, since on a low tank one step is a large share.
+pub fn Flight.within_reach(self, wanted: F64) -> F64 {
+  var trial = copy self
+  while trial.momentum.rapidity() < wanted and trial.can_thrust() { trial.thrust() }
+  min(wanted, trial.momentum.rapidity())
+}
+
 // Whether the engine will push toward the nose in the next step, and isn't held back by the limit.
 pub fn Flight.is_thrusting(self) -> Bool {
   @fuel > 0.0 and (@throttle is :override or (@throttle is :thrust and @has_fuel_to_spare()))

@@ -83,7 +83,7 @@ fn launch_keys(trip: Flight) -> List<Run> {
 
 fn advice_text(advice: Advice, current: Mission) -> Run {
   name = current.job.customer.title
-  job_speed = words.speed_text(current.cruise.tanh())
+  asked_speed = words.speed_text(current.asked_rapidity().tanh())
   match advice {
     :take_aim(_) if current.job.customer.speed == 0.0 =>
       styled("{name} never moves, so fly straight at it.", good)
@@ -91,10 +91,10 @@ fn advice_text(advice: Advice, current: Mission) -> Run {
       way = if current.job.customer.speed < 0.0 { "clockwise" } else { "counterclockwise" }
       styled("Lead the target: {name} will go {travel.to_fixed(1)} ly {way} while you fly.", good)
     }
-    :speed_up => styled("Thrust up to {job_speed} or more, then coast.", good)
+    :speed_up => styled("Thrust up to {asked_speed} or more, then coast.", good)
     :correct_course(miss, needs_speed) => {
       side = if miss > 0.0 { "left (←)" } else { "right (→)" }
-      thrust = if needs_speed { "thrust to {job_speed}" } else { "thrust" }
+      thrust = if needs_speed { "thrust to {asked_speed}" } else { "thrust" }
       styled(
         "You'll miss by {miss.abs().to_fixed(1)} ly. Turn {side} of your course, and {thrust}.",
         notice,

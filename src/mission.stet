@@ -16,7 +16,7 @@ const warning_distance = 0.75
 
 pub type Mission {
   pub readonly job: Job,
-  // The rapidity that the pilot is asked for. It's zero on a leg that starts with an empty tank.
+  // The rapidity that the job or leg calls for. The screen goes by `asked_rapidity`.
   pub readonly cruise: F64,
   pub readonly trip: Flight,
   // The clocks wait for the first thrust, so a job can't slip away while the pilot takes aim.
@@ -39,6 +39,9 @@ pub fn Mission.new(offer: Offer, berth: Berth, gear: Gear) -> Mission {
 pub fn Mission.with_fuel(job: Job, cruise: F64, berth: Berth, gear: Gear, fuel: F64) -> Mission {
   Mission { job, cruise, trip: Flight.with_fuel(berth, gear, job.customer, fuel) }
 }
+
+// The rapidity that the pilot is asked for now. It's zero for a ship at rest that ↑ can't move.
+pub fn Mission.asked_rapidity(self) -> F64 { @trip.within_reach(@cruise) }
 
 pub fn Mission.turn(edit self, by: Int) { @trip.turn(by) }
 
