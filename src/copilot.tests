@@ -181,7 +181,9 @@ fn coast_and_brake(edit current: Mission) {
   for _ in 0..100 * 100 {
     trip = current.trip
     if trip.stage is :docked or (trip.stage is :flying and trip.momentum.speed() == 0.0) { return }
-    if trip.fuel > 0.0 and advise(current, false) is :brake_now | :turn_back {
+
+    // A ship that's adrift is told to wait or be towed, which is too slow to work out at each step.
+    if not is_adrift(trip) and advise(current, false) is :brake_now | :turn_back {
       current.set_throttle(:brake)
     }
 
@@ -205,15 +207,14 @@ fn margins_on_receipt(job: Job, berth: Berth, trip: Flight) -> Outlook? {
   }
 }
 
-// Plays on with the thrust left on while the advice asks for the job's speed. Without the
+// Plays on with the thrust left on while the advice asks for more speed. Without the
 // estimates, no warning hides that advice.
 fn thrust_as_asked(edit current: Mission) {
   while advise(current, false) is :speed_up { current.tick() }
   if advise(current, false) is :brake_now | :turn_back { current.set_throttle(:brake) }
 }
 
-test "a miss is warned of just if the ship wouldn't be caught" (gear: Gear, seed: u16) {
-  var current = some_flight(berth_for(seed), gear, seed)
+fn expect_true_warning(take current: Mission) {
   (advice, unwarned) = (advise(current, true), advise(current, false))
   if unwarned is not :speed_up | :brake_in(_) | :hold_course {
     expect advice == unwarned  // It's more pressing than a warning.
@@ -222,9 +223,19 @@ test "a miss is warned of just if the ship wouldn't be caught" (gear: Gear, seed
 
   thrust_as_asked(edit current)
   coast_and_brake(edit current)
-  if current.trip.stage is :flying {
+  if current.trip.stage is not :flying {
+    expect advice == unwarned
+  } else if current.trip.momentum.speed() == 0.0 {
     expect advice is :correct_course(_, needs_speed) and needs_speed == (unwarned is :speed_up)
   } else {
-    expect advice == unwarned
+    expect advice is not :correct_course(_, _) and advice != unwarned
   }
+}
+
+test "a miss is warned of just if the ship would come to rest uncaught" (gear: Gear, seed: u16) {
+  expect_true_warning(some_flight(berth_for(seed), gear, seed))
+}
+
+test "a warning is true with any fuel, and on a second try" (gear: Gear, seed: u16) {
+  expect_true_warning(mishaps.second_try(gear, seed))
 }
