@@ -28,6 +28,7 @@
 14. A sale takes one level off one part, and pays exactly half of that level's price.
 15. No buying and selling that ends with the ship I had leaves me richer.
 16. I'm never asked for a speed that ↑ can't reach, or told to thrust from a stop when ↑ can't.
+17. "You'll miss" shows only if the forecast's ship would come to rest uncaught.
 
 ## Other rules that a player would notice
 - The map, its speeds and "map time" are in the frame where Orchard is at rest. The other stations fly
@@ -77,7 +78,8 @@
   need be.
 - Braking pushes against the ship's course wherever the nose points, and ends at rest on the map.
 - Whenever the fuel limit would stop ↑ in flight, the row of keys says so and names o, unless the tank is dry.
-- At ×1, a year on the map takes four seconds. Time drops to ×1 by itself 0.75 ly before the place to brake.
+- At ×1, a year on the map takes four seconds. Time drops to ×1 by itself 0.75 ly before the place to brake,
+  but not for a ship that's slow enough to be caught, even before "… is behind you".
 - Only the customer catches the ship, by its true position and the ship's speed on the map. Its beam
   uses no fuel, and pulls at the hook's catching speed. With the estimates hidden, the ring is around
   the image and a little smaller, so that all of it is within reach.
@@ -93,11 +95,12 @@
 - Below 0.05c, the ship counts as stopped. If ↑ is then at its limit, or would be after f, the advice
   says that there's too little fuel, and names t. If the ship would dock within 100 years with no more
   keys, even from rest, it also says when. Hiding the estimates hides none of this.
-- "You'll miss" shows exactly when the forecast's ship wouldn't be caught, unless there's more pressing
-  advice. For this alone, a ship that's thrusting along its course below the speed that's asked for is
-  taken to thrust on until it has that speed, and the warning names that speed too. The distance and the
-  side are those of the present course.
-- Hiding the estimates hides the warning of a miss, and the forecast unless the tank is empty or the
+- "You'll miss" shows exactly when the forecast's ship would come to rest uncaught, unless there's more
+  pressing advice. If after 100 years that ship is still uncaught and under way, I'm told instead that I
+  won't dock within 100 years at this speed, and the advice names t. For these two alone, a ship that's
+  thrusting along its course below the speed that's asked for is taken to thrust on until it has that
+  speed, which "You'll miss" names too. Its distance and its side are those of the present course.
+- Hiding the estimates hides both of those warnings, and the forecast unless the tank is empty or the
   ship is caught. It leaves the cue to brake and the lead computer's mark.
 - With an empty tank, the advice and the forecast say how the ship's drift will really end, even with
   the estimates hidden. A tow is called for only if it wouldn't dock within 100 years, which is

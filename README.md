@@ -36,6 +36,9 @@ aren't saved.
 | Esc | Put a job or a round back before launch, leave the list of a round that isn't loaded, or close a box |
 | ?, q | Help, quit |
 
+The forecast and the advice look 100 years ahead at most. If you'd still be under way and uncaught by
+then, you're told that you won't dock within 100 years at this speed, even if you're dead on course.
+
 To try it with `--seed 7`: press Enter, 1, f, → four times and ↑. Press Space at 0.85c, and ↓ at
 "BRAKE NOW".
 

@@ -17,6 +17,7 @@ pub type Advice =
   | take_aim(target_travel: F64)
   | speed_up
   | correct_course(miss: F64, needs_speed: Bool)
+  | too_slow
   | brake_in(distance: F64)
   | brake_now
   | keep_braking
@@ -149,7 +150,8 @@ fn look_ahead(take trip: Flight, cruise: F64) -> Flight {
 
 fn steer(trip: Flight, cruise: F64, uses_estimates: Bool) -> Advice {
   needs_speed = is_getting_up_to_speed(trip, cruise)
-  if uses_estimates and would_miss(trip, cruise) {
+  if uses_estimates and end_if_uncaught(trip, cruise) is some(end) {
+    if end.momentum != at_rest { return :too_slow }
     to_meeting = expected(trip, cruise).meeting - trip.position
     return :correct_course(course_or_nose(trip).cross(to_meeting), needs_speed)
   }
@@ -159,13 +161,15 @@ fn steer(trip: Flight, cruise: F64, uses_estimates: Bool) -> Advice {
   :brake_in(distance)
 }
 
-// Here, a ship that's getting up to speed is taken to thrust on until it has what's asked for.
-fn would_miss(take trip: Flight, cruise: F64) -> Bool {
+// Where looking ahead leaves the ship, or none if it's caught. Here, a ship that's getting up to
+// speed is taken to thrust on until it has what's asked for.
+fn end_if_uncaught(take trip: Flight, cruise: F64) -> Flight? {
   while is_getting_up_to_speed(trip, cruise) {
     if is_told_to_brake(trip, cruise) { trip.set_throttle(:brake) } else { trip.advance() }
   }
 
-  look_ahead(trip, cruise).stage is :flying
+  end = look_ahead(trip, cruise)
+  if end.stage is :flying { end } else { none }
 }
 
 // What would be left of each limit on arrival, each by its own clock. It's negative past the limit.

@@ -41,7 +41,7 @@ fn obey(edit current: Mission) {
         current.face(aim_point(current, true))
         current.set_throttle(:thrust)
       }
-      :call_a_tow | :stranded(_) => current.tow()
+      :call_a_tow | :stranded(_) | :too_slow => current.tow()
       :take_aim(_) | :keep_braking | :wait_to_dock(_) | :sit_back => {}
     }
   }
@@ -228,7 +228,7 @@ fn expect_true_warning(take current: Mission) {
   } else if current.trip.momentum.speed() == 0.0 {
     expect advice is :correct_course(_, needs_speed) and needs_speed == (unwarned is :speed_up)
   } else {
-    expect advice is not :correct_course(_, _) and advice != unwarned
+    expect advice is :too_slow
   }
 }
 

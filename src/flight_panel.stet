@@ -100,6 +100,7 @@ fn advice_text(advice: Advice, current: Mission) -> Run {
         notice,
       )
     }
+    :too_slow => styled("You won't dock within 100 years at this speed. Press t for a tow.", notice)
     :brake_in(distance) => styled("Brake in {distance.to_fixed(1)} ly.", good)
     :brake_now => styled(" BRAKE NOW (↓) ", Style { ..notice, reverse: true })
     :keep_braking => styled(
