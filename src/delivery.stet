@@ -25,6 +25,11 @@ pub data Job {
   pays_if_towed: Bool = true,
 }
 
+// The same job with half a year off each limit. A pilot who could finish that has time to spare.
+pub fn Job.tightened(self) -> Job {
+  Job { ..self, due: @due - 50, shelf_life: ShelfLife(@shelf_life - 50) }
+}
+
 // One clock's readings at the start of a flight and at the end, or so far.
 pub data Span { start: Reading, end: Reading }
 

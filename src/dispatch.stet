@@ -14,6 +14,8 @@ pub data Plan { heading: Heading, coast_at: Step, brake_at: Step }
 // A job, a rapidity that's fast enough for it, and a plan that cruises at that rapidity.
 pub data Offer { job: Job, cruise: F64, plan: Plan }
 
+fn Offer.tightened(self) -> Offer { Offer { ..self, job: @job.tightened() } }
+
 // How hard a job is. Its cruise is a share of the tank, which has to pay for braking too.
 table Urgency | least_cruise: F64 | most_cruise: F64 {
   easy        | 0.2               | 0.25
@@ -63,11 +65,22 @@ pub fn replan(offers: [Offer], berth: Berth, gear: Gear) -> List<Offer> {
 // and finish it. Any other is posted again for this ship, from the draws that made the board.
 pub fn revise(offers: [Offer], berth: Berth, gear: Gear, board_rng: Rng) -> List<Offer> {
   claim every offer in result { is_finishable(offer, berth, gear) }
+  claim every offer in result { is_fair_after_sale(offer, berth, gear, board_rng) }
 
-  var rng = copy board_rng
   kept = replan(offers.filter(offer => 2.0 * offer.cruise <= gear.capacity()), berth, gear)
-  choices = kept + post_offers(berth, gear, edit rng)
+  choices = kept + post_again(berth, gear, board_rng)
   offers.filter_map(was => choices.first_where(offer => offer.job.customer == was.job.customer))
+}
+
+fn post_again(berth: Berth, gear: Gear, board_rng: Rng) -> List<Offer> {
+  var rng = copy board_rng
+  post_offers(berth, gear, edit rng)
+}
+
+// The job leaves the trial pilot time to spare, or else it's one that was posted for this ship.
+pub spec fn is_fair_after_sale(offer: Offer, berth: Berth, gear: Gear, board_rng: Rng) -> Bool {
+  is_finishable(offer.tightened(), berth, gear)
+    or any posted in post_again(berth, gear, board_rng) { posted.job == offer.job }
 }
 
 // Flies the offer's plan, and says whether the parcel arrives on time and fresh, at a profit.

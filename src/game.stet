@@ -235,6 +235,16 @@ pub fn Game.sell(edit self, part: Part) {
     identical(self, old self)
   }
 
+  // Work that's kept through a sale has half a year to spare on every limit.
+  claim if @gear != old @gear {
+    every offer in @offers {
+      dispatch.is_fair_after_sale(offer, @berth, @gear, @board_rng)
+    }
+      and if @round_offer is some(round) {
+        round_dispatch.is_fair_after_sale(round, @offers, @berth, @gear)
+      }
+  }
+
   sale = part.sale(@gear) else return
   if not @is_at_board() { return }
   @offers = dispatch.revise(@offers, @berth, sale.gear, @board_rng)

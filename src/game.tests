@@ -1,5 +1,8 @@
 import extra/tui { Run }
+import ./delivery { Job }
 import ./dock_panel
+import ./flight { Flight }
+import ./sky
 import ./words
 
 fn Game.receipt(self) -> Receipt {
@@ -371,4 +374,42 @@ test "a single job is listed at a speed that ↑ reaches, whatever its terms" {
   row = copy dock_panel.rows(game)[3]
   game.take_job(2)
   expect_listed_speed(row, game)
+}
+
+// What's left of the tighter of a job's two limits, for a ship that has docked with it.
+fn margin(job: Job, loaded: Berth, end: Flight) -> Int {
+  expect end.stage is :docked
+  age = sky.ship_clock(end.ship_years) - sky.ship_clock(loaded.ship_years)
+  min(job.due - sky.true_clock(job.customer, end.step), job.shelf_life - age)
+}
+
+fn expect_time_to_spare(game: Game) {
+  expect game.offers.size == 3
+  for offer in game.offers {
+    end = dispatch.fly(Flight.new(game.berth, game.gear, offer.job.customer), offer.plan)
+    expect margin(offer.job, game.berth, end) >= 50
+  }
+
+  round = game.round_offer else panic("the round was lost")
+  var berth = game.berth, supply = rounds.Supply.full(game.gear)
+  for stop, parcel in round.order {
+    job = round.terms.jobs[parcel]
+    start = Flight.with_fuel(berth, game.gear, job.customer, supply.tank)
+    end = dispatch.fly(start, round.plans[stop])
+    expect margin(job, game.berth, end) >= 50
+    berth = end.arrival()
+    supply = supply.after(end)
+  }
+}
+
+test "any sales leave the trial pilot half a year to spare on every limit" (
+  seed: u16,
+  sales: [Part; 4],
+) {
+  set_time_limit(120s)
+  var game = game_with(best_gear, seed)
+  for part in sales[..] + [Part.engine, :engine, :engine] {
+    game.sell(part)
+    expect_time_to_spare(game)
+  }
 }

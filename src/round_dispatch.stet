@@ -14,6 +14,12 @@ type Order = [Parcel; parcel_count] where it[0] != it[1] and it[1] != it[2] and 
 // A round's terms, and a way to earn its bonus, with a plan for each leg. Only the terms are shown.
 pub data RoundOffer { terms: Terms, order: Order, plans: List<Plan> }
 
+fn RoundOffer.tightened(self) -> RoundOffer {
+  [first, second, third] = @terms.jobs
+  jobs = [first.tightened(), second.tightened(), third.tightened()]
+  RoundOffer { ..self, terms: Terms { ..@terms, jobs } }
+}
+
 // Each parcel, and how much its limits allow beyond the trial pilot's readings.
 table Cargo | title: Str     | time_to_spare: Reading | freshness: Reading {
   peaches   | "Peaches"      | 2000                   | 150
@@ -63,6 +69,7 @@ pub fn replan(offer: RoundOffer, berth: Berth, gear: Gear) -> RoundOffer? {
 // again for this ship and board.
 pub fn revise(offer: RoundOffer, board: [Offer], berth: Berth, gear: Gear) -> RoundOffer? {
   claim if result is some(revised) { is_winnable(revised, berth, gear) }
+  claim if result is some(revised) { is_fair_after_sale(revised, board, berth, gear) }
 
   // With a smaller tank than the round was posted for, a better engine can leave too little fuel
   // for the last leg. Buying one mustn't lose the round, so those are tried too.
@@ -71,6 +78,12 @@ pub fn revise(offer: RoundOffer, board: [Offer], berth: Berth, gear: Gear) -> Ro
     .all(engine => replan(offer, berth, Gear { ..gear, engine }) is not none)
   revised = if will_last { offer } else { try draft(board, offer.order, berth, gear) }
   replan(revised, berth, gear)
+}
+
+// The round leaves the trial pilot time to spare, or else its terms were set for this ship.
+pub spec fn is_fair_after_sale(offer: RoundOffer, board: [Offer], berth: Berth, gear: Gear) -> Bool {
+  is_winnable(offer.tightened(), berth, gear)
+    or draft(board, offer.order, berth, gear)?.terms == offer.terms
 }
 
 // Flies the offer's plans, and says whether every parcel arrives on time and fresh, with no tow.
