@@ -4,9 +4,6 @@
 - Is "the most that ↑ can reach from here" with the nose as it is, or with the best steering? It's taken
   to be with the nose as it is, so that ↑ alone always gets there. So on a low tank, the speed that I'm
   asked for drops while I point off my course, and comes back in part when I straighten up.
-- What should a sale do to work on the board that my ship could no longer finish? Rules 5 and 11 forbid
-  leaving it, and dropping it could empty the board, against rule 7. So the sale goes through, and just
-  that work is posted again for the ship I now have. Buying the level again doesn't bring the old terms back.
 
 ## Rules that must always hold
 1. My ship never reaches light speed, however long I thrust, and the screen never says that it has.
@@ -29,6 +26,7 @@
 15. No buying and selling that ends with the ship I had leaves me richer.
 16. I'm never asked for a speed that ↑ can't reach, or told to thrust from a stop when ↑ can't.
 17. "You'll miss" shows only if the forecast's ship would come to rest uncaught.
+18. Work that's kept through a sale has at least 0.50 yr to spare on every limit, for the trial pilot.
 
 ## Other rules that a player would notice
 - The map, its speeds and "map time" are in the frame where Orchard is at rest. The other stations fly
@@ -63,11 +61,11 @@
 - The upgrades box always opens on buying, and s switches to selling and back. I can sell wherever I can
   buy, even in debt, and it takes no time. A part that's as I started with it can't be sold.
 - A sale leaves a job as it is if the tank can still reach its speed and stop, and the trial pilot still
-  finishes it. Any other becomes the job that this board would have had for my present ship, with the
-  same number, cargo and customer.
-- A sale leaves the round as it is if the trial pilot still earns its bonus, and would with any better
-  engine. Otherwise its terms are set again for my present ship and board, in the same order. A sale
-  draws nothing from the seed.
+  finishes it with 0.50 yr to spare on both limits. Any other becomes the job that this board would have
+  had for my present ship, with the same number, cargo and customer.
+- A sale leaves the round as it is if the trial pilot still earns its bonus with 0.50 yr to spare on every
+  limit, and would earn it with any better engine. Otherwise its terms are set again for my present ship
+  and board, in the same order. A sale draws nothing from the seed, and its box doesn't say what will change.
 - Esc before a round's first launch puts it back, and shows its list. A tow counts as a launch.
 - At a round's first two stops, the spare tops up the tank as far as it goes. What's left of it after
   the last is neither kept nor billed. The tank and the spare are shown as percentages, rounded down.

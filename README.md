@@ -64,9 +64,10 @@ what it would do one level down, and what you'd get, which is half of what its p
 part's number sells that one level. You can sell wherever you can buy, even in debt, and it takes no
 time. The parts you started with can't be sold, and buying a level again costs its usual price.
 
-The board only offers work that your ship can do. If a job or the round needs what you've sold, it's
-posted again for the same customers on terms that suit your ship, which may pay less. The rest stays as
-it was. Buying the level again doesn't bring the old terms back.
+The board only offers work that your ship can do. If a job or the round needs what you've sold, or a good
+flight would now have less than 0.50 yr to spare on any of its limits, it's posted again for the same
+customers on terms that suit your ship, which may pay less. The rest stays as it was. Buying the level
+again doesn't bring the old terms back.
 
 ## What's proved
 No proof rules out a crash or a hang, and none is about what the screen shows. So the advice, the lists
@@ -120,8 +121,9 @@ trial pilot's proofs below.
   pilot with perfect timing, and starts from keys that the terminal has already decoded.
 - Every round on offer has been flown in the same way, on its own fuel, and again after each upgrade
   or sale. It's proved that none skips this check, and that the trial pilot's keys then earn the bonus.
-- Neither proof says that following the screen's advice is enough. Work that you keep through a sale can
-  have almost no time to spare, and then you may have to fly faster than you're asked to.
+- Work that's kept through a sale has been flown with half a year off every deadline and shelf life. It's
+  proved that none skips this check.
+- None of these proofs says that following the screen's advice is enough.
 - The proof about a round's fuel needs a rapidity that isn't negative, which is checked as you brake.
 - The proof about speed holds for a gamma up to 100,000, which is checked at each step. The largest
   tank, burned dry in a test, reaches about 4,000.

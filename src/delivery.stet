@@ -25,9 +25,10 @@ pub data Job {
   pays_if_towed: Bool = true,
 }
 
-// The same job with half a year off each limit. A pilot who could finish that has time to spare.
-pub fn Job.tightened(self) -> Job {
-  Job { ..self, due: @due - 50, shelf_life: ShelfLife(@shelf_life - 50) }
+// The same job with half a year off each limit, unless a limit has no room for that. A pilot who
+// could finish it has time to spare.
+pub fn Job.tightened(self) -> Job? {
+  Job { ..self, due: try @due.checked_sub(50), shelf_life: try ShelfLife.of(@shelf_life - 50) }
 }
 
 // One clock's readings at the start of a flight and at the end, or so far.

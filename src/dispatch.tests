@@ -85,6 +85,11 @@ test "a plan that misses the station doesn't finish the job" {
   expect not can_finish(Offer { ..offer, plan }, start, Gear {})
 }
 
+fn trial_receipt(offer: Offer, berth: Berth, gear: Gear) -> delivery.Receipt? {
+  trip = Flight.new(berth, gear, offer.job.customer)
+  delivery.judge(offer.job, berth, fly(trip, plan_for(trip, offer.cruise)))
+}
+
 test "a lesser ship keeps each job that suits it, and gets its own version of any other" (
   station: Station,
   step: u32,
@@ -104,7 +109,10 @@ test "a lesser ship keeps each job that suits it, and gets its own version of an
   expect revised.size == 3
   for index, offer in revised {
     was = board[index]
-    suits = was.cruise <= lesser.capacity() / 2.0 and replan([was], berth, lesser).size == 1
+    suits = was.cruise <= lesser.capacity() / 2.0
+      and trial_receipt(was, berth, lesser) is some(receipt)
+      and was.job.due - receipt.clocks.customer.end >= 50
+      and was.job.shelf_life - receipt.clocks.ship.elapsed() >= 50
     expected = if suits { was } else { own[index] }
     expect offer.job == expected.job and offer.cruise == expected.cruise
     expect offer.job.cargo == was.job.cargo and offer.job.customer == was.job.customer
@@ -116,4 +124,18 @@ test "a board isn't emptied when none of its jobs could be finished" {
   var board = offers_at(start, Gear { engine: 3, tank: 3 }, 1)
   for edit offer in board { offer.job.shelf_life = 8 }
   expect revise(board, start, Gear {}, random.new(1)) == offers_at(start, Gear {}, 1)
+}
+
+test "a job is kept through a sale with 0.50 yr to spare on either limit, and not with 0.49" {
+  own = offers_at(start, Gear {}, 1)[0]
+  clocks = (trial_receipt(own, start, Gear {}) else panic("the trial failed")).clocks
+  spare = each(49, 50)
+  var offer = copy own
+  if each(true, false) {
+    offer.job.due = clocks.customer.end + spare
+  } else {
+    offer.job.shelf_life = ShelfLife(clocks.ship.elapsed() + spare)
+  }
+
+  expect revise([offer], start, Gear {}, random.new(1)) == [if spare == 50 { offer } else { own }]
 }

@@ -14,9 +14,15 @@ type Order = [Parcel; parcel_count] where it[0] != it[1] and it[1] != it[2] and 
 // A round's terms, and a way to earn its bonus, with a plan for each leg. Only the terms are shown.
 pub data RoundOffer { terms: Terms, order: Order, plans: List<Plan> }
 
-fn RoundOffer.tightened(self) -> RoundOffer {
+fn RoundOffer.tightened(self) -> RoundOffer? {
+  claim if result is some(tight) {
+    every parcel, job in @terms.jobs {
+      tight.terms.jobs[parcel] == Job { ..job, due: job.due - 50, shelf_life: job.shelf_life - 50 }
+    }
+  }
+
   [first, second, third] = @terms.jobs
-  jobs = [first.tightened(), second.tightened(), third.tightened()]
+  jobs = [try first.tightened(), try second.tightened(), try third.tightened()]
   RoundOffer { ..self, terms: Terms { ..@terms, jobs } }
 }
 
@@ -65,8 +71,8 @@ pub fn replan(offer: RoundOffer, berth: Berth, gear: Gear) -> RoundOffer? {
   if can_earn_bonus(planned, berth, gear) { planned } else { none }
 }
 
-// Fits a round to a ship that has lost a part. If that couldn't earn the bonus, the terms are set
-// again for this ship and board.
+// Fits a round to a ship that has lost a part. Unless that could earn the bonus with time to spare,
+// the terms are set again for this ship and board.
 pub fn revise(offer: RoundOffer, board: [Offer], berth: Berth, gear: Gear) -> RoundOffer? {
   claim if result is some(revised) { is_winnable(revised, berth, gear) }
   claim if result is some(revised) { is_fair_after_sale(revised, board, berth, gear) }
@@ -74,15 +80,26 @@ pub fn revise(offer: RoundOffer, board: [Offer], berth: Berth, gear: Gear) -> Ro
   // With a smaller tank than the round was posted for, a better engine can leave too little fuel
   // for the last leg. Buying one mustn't lose the round, so those are tried too.
   will_last = levels
-    .filter(engine => engine >= gear.engine)
+    .filter(engine => engine > gear.engine)
     .all(engine => replan(offer, berth, Gear { ..gear, engine }) is not none)
-  revised = if will_last { offer } else { try draft(board, offer.order, berth, gear) }
-  replan(revised, berth, gear)
+  if will_last
+      and replan(offer, berth, gear) is some(kept)
+      and kept.tightened() is some(tight)
+      and can_earn_bonus(tight, berth, gear) {
+    return kept
+  }
+
+  replan(try draft(board, offer.order, berth, gear), berth, gear)
 }
 
 // The round leaves the trial pilot time to spare, or else its terms were set for this ship.
-pub spec fn is_fair_after_sale(offer: RoundOffer, board: [Offer], berth: Berth, gear: Gear) -> Bool {
-  is_winnable(offer.tightened(), berth, gear)
+pub spec fn is_fair_after_sale(
+  offer: RoundOffer,
+  board: [Offer],
+  berth: Berth,
+  gear: Gear,
+) -> Bool {
+  (offer.tightened() is some(tight) and is_winnable(tight, berth, gear))
     or draft(board, offer.order, berth, gear)?.terms == offer.terms
 }
 

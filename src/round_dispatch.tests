@@ -124,3 +124,18 @@ test "a lesser ship doesn't keep a round that a better engine would then lose" {
   revised = revise(offer, board, berth, lesser) else panic("the round was lost")
   expect replan(revised, berth, better)?.terms == revised.terms
 }
+
+test "a round is kept through a sale with 0.50 yr to spare on any limit, and not with 0.49" {
+  own = first_round([2, 0, 1])
+  (parcel, spare) = (each(0..3), each(49, 50))
+  var offer = copy own
+  edit job = offer.terms.jobs[parcel]
+  if each(true, false) {
+    job.due -= [2000, 200, 200][parcel] - spare
+  } else {
+    job.shelf_life -= [150, 2000, 150][parcel] - spare
+  }
+
+  expected = if spare == 50 { offer } else { own }
+  expect revise(offer, board_at(start, Gear {}, 7), start, Gear {}) == expected
+}
