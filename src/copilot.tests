@@ -216,6 +216,14 @@ fn thrust_as_asked(edit current: Mission) {
 
 fn expect_true_warning(take current: Mission) {
   (advice, unwarned) = (advise(current, true), advise(current, false))
+
+  // The estimates change where f points, and so whether a crawling ship can then thrust.
+  can_go = [true, false].map(estimates => can_thrust_after_facing(current, estimates))
+  if can_go[0] != can_go[1] and [advice, unwarned].has(:set_off_again) {
+    expect (if can_go[0] { unwarned } else { advice }) is :stranded(_)
+    return
+  }
+
   if unwarned is not :speed_up | :brake_in(_) | :hold_course {
     expect advice == unwarned  // It's more pressing than a warning.
     return
@@ -238,4 +246,16 @@ test "a miss is warned of just if the ship would come to rest uncaught" (gear: G
 
 test "a warning is true with any fuel, and on a second try" (gear: Gear, seed: u16) {
   expect_true_warning(mishaps.second_try(gear, seed))
+}
+
+test "a crawling ship may have the fuel to thrust at the image, and not at the estimate" {
+  current = mishaps.second_try(Gear { engine: 1, tank: 3 }, 1485)
+  expect advise(current, true) is :stranded(_) and advise(current, false) is :set_off_again
+  expect_true_warning(current)
+  for uses_estimates in [true, false] {
+    var faced = copy current
+    faced.face(aim_point(current, uses_estimates))
+    thrust_for(edit faced, 1)
+    expect (faced.trip.fuel == current.trip.fuel) == uses_estimates
+  }
 }
