@@ -144,12 +144,16 @@ trial pilot's proofs below.
   engine, tank and hook at every station.
 - That there's always a round, and that an upgrade doesn't lose it, for those same ships and stations.
   Also a round's terms and speed, its list, and that drawing its order changes no single job.
-- That a sale leaves three jobs and a round, which of them keep their terms, and that no later upgrade
-  loses one.
-- That a leg with a low tank asks for less, and that the list, the advice and the ◆ go by that speed.
+- That a sale leaves three jobs and a round, which of them keep their terms, that those it posts again
+  have half a year to spare too, and that no later upgrade loses one.
+- That a leg with a low tank asks for less. With any ship and any fuel, that the speed that's asked for is
+  one that ↑ reaches, and that the lists, the advice and the ◆ go by it.
+- That you're offered a launch, or told to thrust from a stop, only if ↑ would work, and that a stranded
+  ship is told just when waiting would dock it.
 - That a tow pulls at 0.6c with any hook, that it ends, and that steering has the same effect at any
   speed of time.
 - That the forecast has exactly the margins of the receipt that a pilot gets by coasting and braking on
   cue, and that looking ahead never changes a flight.
-- That a miss is warned of just when that pilot wouldn't be caught.
+- That a miss is warned of just when that pilot would come to rest uncaught, and that one who'd still be
+  under way after 100 years is told so instead.
 - The rest of the advice, and all else that's drawn.
