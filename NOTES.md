@@ -65,7 +65,8 @@
   had for my present ship, with the same number, cargo and customer.
 - A sale leaves the round as it is if the trial pilot still earns its bonus with 0.50 yr to spare on every
   limit, and would earn it with any better engine. Otherwise its terms are set again for my present ship
-  and board, in the same order. A sale draws nothing from the seed, and its box doesn't say what will change.
+  and board, in the same order. A sale draws nothing from the seed, and its box doesn't say what will
+  change.
 - Esc before a round's first launch puts it back, and shows its list. A tow counts as a launch.
 - At a round's first two stops, the spare tops up the tank as far as it goes. What's left of it after
   the last is neither kept nor billed. The tank and the spare are shown as percentages, rounded down.
@@ -75,7 +76,8 @@
 - The fuel that a flight burned is billed on arrival, at 20 cr for each unit of rapidity, on credit if
   need be.
 - Braking pushes against the ship's course wherever the nose points, and ends at rest on the map.
-- Whenever the fuel limit would stop ↑ in flight, the row of keys says so and names o, unless the tank is dry.
+- Whenever the fuel limit would stop ↑ in flight, the row of keys says so and names o, unless the tank
+  is dry.
 - At ×1, a year on the map takes four seconds. Time drops to ×1 by itself 0.75 ly before the place to brake,
   but not for a ship that's slow enough to be caught, even before "… is behind you".
 - Only the customer catches the ship, by its true position and the ship's speed on the map. Its beam

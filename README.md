@@ -122,7 +122,8 @@ trial pilot's proofs below.
 - Every round on offer has been flown in the same way, on its own fuel, and again after each upgrade
   or sale. It's proved that none skips this check, and that the trial pilot's keys then earn the bonus.
 - Work that's kept through a sale has been flown with half a year off every deadline and shelf life. It's
-  proved that none skips this check.
+  proved that after a sale, each job and the round either passes this check or has the terms that would
+  be posted for the ship you now have.
 - None of these proofs says that following the screen's advice is enough.
 - The proof about a round's fuel needs a rapidity that isn't negative, which is checked as you brake.
 - The proof about speed holds for a gamma up to 100,000, which is checked at each step. The largest
