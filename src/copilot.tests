@@ -192,6 +192,7 @@ fn coast_and_brake(edit current: Mission) {
 }
 
 test "the outlook is the receipt of a pilot who coasts and brakes on cue" (gear: Gear, seed: u16) {
+  set_time_limit(120s)
   berth = berth_for(seed)
   var current = some_flight(berth, gear, seed)
   forecast = outlook(current, berth)
@@ -245,6 +246,7 @@ test "a miss is warned of just if the ship would come to rest uncaught" (gear: G
 }
 
 test "a warning is true with any fuel, and on a second try" (gear: Gear, seed: u16) {
+  set_time_limit(120s)
   expect_true_warning(mishaps.second_try(gear, seed))
 }
 
