@@ -1,10 +1,5 @@
 # Notes
 
-## Open questions
-- Is "the most that ↑ can reach from here" with the nose as it is, or with the best steering? It's taken
-  to be with the nose as it is, so that ↑ alone always gets there. So on a low tank, the speed that I'm
-  asked for drops while I point off my course, and comes back in part when I straighten up.
-
 ## Rules that must always hold
 1. My ship never reaches light speed, however long I thrust, and the screen never says that it has.
 2. My clock slows by the amount that special relativity calls for.
@@ -49,9 +44,9 @@
   for, both for the ship that it was posted for.
 - A leg's speed is that rapidity, but at most 0.45 of the fuel in its tank at launch. The trial pilot goes
   by that.
-- At any moment, I'm asked for the job's or the leg's speed, or for the speed at which ↑ would cut out if
-  that's less. The list's Cruise, the advice, the ◆ and the warning of a miss all go by it. Pressing o
-  doesn't raise it.
+- At any moment, I'm asked for the job's or the leg's speed, or if it's less, for the speed at which ↑
+  would cut out with the nose as it is. The list's Cruise, the advice, the ◆ and the warning of a miss all
+  go by it. Pressing o doesn't raise it.
 - If ↑ can't move the ship on a leg, Cruise says "tow" and the advice calls for one. Until the launch, the
   row of keys names t in place of ↑, and o too unless the tank is dry. A tank that only rounds down to
   0% may still have a speed.
