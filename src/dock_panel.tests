@@ -99,6 +99,13 @@ test "a round's list and map have just the parcels aboard, with what's left of e
   }
 }
 
+test "after a tow to a round's first stop, the list has what's left, and the keys for it" {
+  var player = Player.new()
+  _ = player.press("r2ty\r")
+  expect player.sees("in 16.68 yr spoiled") and player.sees("in 18.13 yr 5.20 yr")
+  expect player.sees("1 or 3 next stop")
+}
+
 test "a limit that has just been reached isn't listed as passed" {
   var player = Player.new()
   _ = player.press("r2ty\r")

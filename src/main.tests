@@ -35,3 +35,9 @@ test "it says so if there's no terminal" {
   Terminal.attached = false
   expect main() == 1 and Log.lines.any(line => line.contains("can't use the terminal"))
 }
+
+test "a seed that isn't an integer is refused" {
+  Env.arguments = ["--seed", "x"]
+  expect main() == 2 and Stdout.out.is_empty()
+  expect Log.lines == ["courier: --seed has to be an integer (see --help)"]
+}

@@ -90,6 +90,15 @@ test "a pilot can deliver by doing what the screen says" {
   expect receipt.contains("ON TIME") and receipt.contains("FRESH")
 }
 
+test "the advice before a launch says which way the customer goes, or that it never moves" {
+  var player = Player.new()
+  _ = player.press("3")
+  expect player.sees("Lead the target: Kiln will go 0.5 ly counterclockwise while you fly.")
+  _ = player.press("\x1b")
+  _ = player.press("1ty\r3")
+  expect player.sees("Orchard never moves, so fly straight at it.")
+}
+
 test "a pilot who aims at the old image is warned of a miss" {
   var player = Player.new()
   _ = player.press("1w")
@@ -114,11 +123,31 @@ test "a pilot who runs dry in the customer's path isn't sent for a tow" {
   expect stranded.contains("you'll dock in {wait.to_fixed(1)} yr if you wait")
 }
 
+test "a drifting ship is told when it'll dock, and has a forecast once its tank is dry" {
+  var player = Player.new()
+  _ = player.press("1fddddddw")
+  player.press_at([(533, "s"), (853, "fo")])
+  wait = "but you'll dock in 1.5 yr if you wait. Or press t for a tow."
+  expect player.sees("Too little fuel, {wait}") and not has_forecast(player.screen())
+  player.fly_until(860)
+  expect player.sees("No fuel left, {wait}")
+  expect player.sees("→ fresh by 3.0 yr") and player.sees("→ early by 2.6 yr")
+  player.fly_with([])
+  expect player.sees("Map time 0.00 10.07") and player.sees("Total 61 cr")
+}
+
 test "+ speeds up time, - slows it and p stops it" {
   var player = Player.new()
   expect player.press("1w+++-").contains("time ×4")
   expect player.wait(10).contains("map 0.40 yr")
   expect player.press("p").contains("PAUSED") and player.wait(10).contains("map 0.40 yr")
+}
+
+test "a job that's put back and taken again starts at ×1, and isn't paused" {
+  var player = Player.new()
+  expect player.press("1==").contains("time ×4") and player.press("p").contains("PAUSED (p)")
+  _ = player.press("\x1b")
+  expect player.press("1").contains("time ×1")
 }
 
 test "the customer's clock is seen years behind its estimate" {
@@ -177,6 +206,15 @@ test "a tow and a quit wait for a yes, and time waits too" {
   expect player.session.has_quit()
 }
 
+test "q asks to quit from the upgrades box, and n goes back to the board" {
+  var player = Player.new()
+  board = player.screen()
+  _ = player.press("u")
+  expect player.sees("3 Tank cruise at 0.986c → cruise at 0.9950c 250 cr")
+  expect player.press("q").contains("Quit?") and player.sees("The game isn't saved.")
+  expect player.press("n") == board
+}
+
 test "a ship that's already caught isn't quoted a price for a tow" {
   var player = Player.new()
   _ = player.press("1fddddw")
@@ -189,6 +227,17 @@ test "a ship that's already caught isn't quoted a price for a tow" {
   box = player.press("t")
   expect not player.press("y").contains("Tow") and player.sees("Delivered")
   expect not box.contains("100 cr")
+}
+
+test "a pilot who brakes on cue and skips to the meeting is paid in full" {
+  var player = Player.new()
+  _ = player.press("1fddddw")
+  player.press_at([(80, " ")])
+  expect player.sees("Brake in 6.8 ly.") and player.sees("▒▒▒▒▒███████···· -26 cr")
+  player.press_at([(887, "s"), (940, "t")])
+  expect player.sees("Skip to the meeting?")
+  _ = player.press("y")
+  expect player.sees("Map time 0.00 9.58") and player.sees("Total 109 cr")
 }
 
 test "at any point of a flight, a tow is billed just if its box names the price" {
@@ -222,6 +271,14 @@ test "the game opens with the whole of its help, and ? brings that back and stop
   expect screen.contains("r lists a round") and screen.contains("bonus of one more fee")
   _ = player.press("\r1w?")
   expect player.wait(5).contains("wants fresh peaches") and player.trip().step == 0
+}
+
+test "Space closes the opening page too, and ? opens and closes it" {
+  var player = Player { app: App.new(7), session: ui.Session.new((80, 24)) }
+  opening = player.screen()
+  board = player.press(" ")
+  expect board == Player.new().screen() and board != opening
+  expect player.press("?") == opening and player.press("?") == board
 }
 
 test "earnings buy a lead computer, which marks the map" {
