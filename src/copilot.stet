@@ -9,31 +9,96 @@ import ./relativity { Vector, at_rest }
 // Below this speed, the ship counts as stopped.
 const crawl = 0.05
 
+// Thrust counts as speeding up while the nose is within about 45° of the course, and this is that
+// angle's cosine. Further off, it does more to turn the ship than to speed it up.
+const least_alignment = 0.7
+
 // How far ahead a flight is followed. Every station goes around its orbit in less.
-const longest_look = 100 * calendar.steps_per_year
+const longest_look_years = 100
+const longest_look = longest_look_years * calendar.steps_per_year
 
 // The distances are in light-years. A miss is positive if the meeting place is to the left.
 pub type Advice =
-  | take_aim(target_travel: F64)
+  | aim_straight
+  | lead_target(target_travel: F64)
   | speed_up
   | correct_course(miss: F64, needs_speed: Bool)
-  | too_slow
+  | too_slow(years_looked_ahead: Int)
   | brake_in(distance: F64)
   | brake_now
   | keep_braking
   | hold_course
-  | turn_back
+  | turn_back(can_return: Bool)
   | set_off_again
-  | stranded(years_to_dock: F64?)
-  | wait_to_dock(years: F64)
-  | call_a_tow
+  | stranded(Shortage, years_to_dock: F64?)  // Call a tow, or wait if that would dock the ship.
   | sit_back
+
+// What the fuel is too low for.
+pub type Shortage = cannot_launch | cannot_slow_down | empty_tank | at_fuel_limit
+
+// What a ship that has launched needs advice about.
+type Situation =
+  | caught
+  | cannot_slow_down
+  | dry
+  | stopped_at_limit
+  | braking
+  | stopped
+  | past_the_meeting
+  | time_to_brake
+  | under_way
+
+// Course corrections rest on the target's estimated path, so they need `uses_estimates`.
+pub fn advise(current: Mission, uses_estimates: Bool) -> Advice {
+  (trip, cruise) = (current.trip, current.asked_rapidity())
+  if not current.has_launched { return before_launch(trip, cruise) }
+  match situation(trip, cruise) {
+    :caught => :sit_back
+    :cannot_slow_down => :stranded(:cannot_slow_down, none)
+    :dry => :stranded(:empty_tank, years_to_dock(trip))
+    :braking => :keep_braking
+    :stopped if can_thrust_after_facing(current, uses_estimates) => :set_off_again
+    :stopped | :stopped_at_limit => :stranded(:at_fuel_limit, years_to_dock(trip))
+    :past_the_meeting => :turn_back(can_thrust_after_braking(trip))
+    :time_to_brake => :brake_now
+    :under_way => steer(trip, cruise, uses_estimates)
+  }
+}
+
+// The first that fits wins. Looking ahead asks this at every step, so it flies no steps itself.
+fn situation(trip: Flight, cruise: F64) -> Situation {
+  if trip.stage is not :flying { return :caught }
+  if not can_slow_to_be_caught(trip) { return :cannot_slow_down }
+  if trip.fuel <= 0.0 { return :dry }
+  if is_stopped(trip) and not trip.can_thrust() { return :stopped_at_limit }
+  if trip.throttle is :brake { return :braking }
+  if is_stopped(trip) and not trip.is_thrusting() { return :stopped }
+  if is_past_the_meeting(trip, cruise) { return :past_the_meeting }
+  if navigation.is_time_to_brake(trip) { :time_to_brake } else { :under_way }
+}
+
+fn before_launch(trip: Flight, cruise: F64) -> Advice {
+  if not trip.can_thrust() { return :stranded(:cannot_launch, none) }
+  if trip.target.speed == 0.0 { return :aim_straight }
+  :lead_target(trip.target.speed.abs() * expected(trip, cruise).run.years)
+}
+
+fn is_stopped(trip: Flight) -> Bool { trip.momentum.speed() < crawl }
+
+fn can_slow_to_be_caught(trip: Flight) -> Bool {
+  trip.fuel >= trip.momentum.rapidity() - trip.gear.catch_speed().atanh()
+}
+
+fn is_past_the_meeting(trip: Flight, cruise: F64) -> Bool {
+  trip.momentum.course() is not none
+    and not navigation.is_meeting_beyond(trip, expected_rapidity(trip, cruise), 0.0)
+}
 
 // The rapidity for the rest of the flight: the `cruise` that's asked for if the ship is getting up
 // to that, and otherwise the one it has.
 fn expected_rapidity(trip: Flight, cruise: F64) -> F64 {
   rapidity = trip.momentum.rapidity()
-  is_starting = trip.momentum.speed() < crawl or is_speeding_up(trip)
+  is_starting = is_stopped(trip) or is_speeding_up(trip)
   if is_starting { max(rapidity, cruise) } else { rapidity }
 }
 
@@ -60,33 +125,12 @@ fn course_or_nose(trip: Flight) -> Vector {
 }
 
 fn is_speeding_up(trip: Flight) -> Bool {
-  trip.is_thrusting() and course_or_nose(trip).dot(flight.direction_of(trip.heading)) > 0.7
+  trip.is_thrusting()
+    and course_or_nose(trip).dot(flight.direction_of(trip.heading)) > least_alignment
 }
 
 fn is_getting_up_to_speed(trip: Flight, cruise: F64) -> Bool {
   is_speeding_up(trip) and trip.momentum.rapidity() < cruise
-}
-
-// Course corrections rest on the target's estimated path, so they need `uses_estimates`.
-pub fn advise(current: Mission, uses_estimates: Bool) -> Advice {
-  (trip, cruise) = (current.trip, current.asked_rapidity())
-  if not current.has_launched {
-    if not trip.can_thrust() { return :call_a_tow }
-    return :take_aim(trip.target.speed.abs() * expected(trip, cruise).run.years)
-  }
-
-  match pressing_advice(trip, cruise) {
-    some(:set_off_again) if not can_thrust_after_facing(current, uses_estimates) =>
-      wait_or_tow(trip)
-    some(advice) => advice
-    none if is_adrift(trip) => wait_or_tow(trip)
-    none => steer(trip, cruise, uses_estimates)
-  }
-}
-
-// The tank is empty, or the ship has stopped with ↑ at its limit.
-fn is_adrift(trip: Flight) -> Bool {
-  trip.fuel <= 0.0 or (trip.momentum.speed() < crawl and not trip.can_thrust())
 }
 
 // A crawling ship may have the fuel to thrust against its course, and not toward the customer.
@@ -95,17 +139,11 @@ fn can_thrust_after_facing(take current: Mission, uses_estimates: Bool) -> Bool 
   current.trip.can_thrust()
 }
 
-pub fn can_thrust_after_braking(trip: Flight) -> Bool {
+fn can_thrust_after_braking(trip: Flight) -> Bool {
   var end = copy trip
   end.set_throttle(:brake)
   while end.throttle is :brake { end.advance() }
   end.can_thrust()
-}
-
-fn wait_or_tow(trip: Flight) -> Advice {
-  years = years_to_dock(trip)
-  if trip.fuel > 0.0 { return :stranded(years) }
-  :wait_to_dock(years else return :call_a_tow)
 }
 
 // How long the ship takes to dock if the pilot does nothing, or none if that's beyond the longest
@@ -116,23 +154,8 @@ fn years_to_dock(trip: Flight) -> F64? {
   if end.stage is :docked { end.year() - trip.year() } else { none }
 }
 
-// The advice that comes before any other, and takes no looking ahead.
-fn pressing_advice(trip: Flight, cruise: F64) -> Advice? {
-  if trip.stage is not :flying { return :sit_back }
-  if trip.fuel < trip.momentum.rapidity() - trip.gear.catch_speed().atanh() { return :call_a_tow }
-  if is_adrift(trip) { return none }
-  if trip.throttle is :brake { return :keep_braking }
-  if trip.momentum.speed() < crawl and not trip.is_thrusting() { return :set_off_again }
-  if trip.momentum.course() is none { return none }
-  if not navigation.is_meeting_beyond(trip, expected_rapidity(trip, cruise), 0.0) {
-    return :turn_back
-  }
-
-  if navigation.is_time_to_brake(trip) { :brake_now } else { none }
-}
-
 fn is_told_to_brake(trip: Flight, cruise: F64) -> Bool {
-  pressing_advice(trip, cruise) is :brake_now | :turn_back
+  situation(trip, cruise) is :past_the_meeting | :time_to_brake
 }
 
 // How this flight ends if the pilot turns and thrusts no more, and brakes at the first step that
@@ -151,7 +174,7 @@ fn look_ahead(take trip: Flight, cruise: F64) -> Flight {
 fn steer(trip: Flight, cruise: F64, uses_estimates: Bool) -> Advice {
   needs_speed = is_getting_up_to_speed(trip, cruise)
   if uses_estimates and end_if_uncaught(trip, cruise) is some(end) {
-    if end.momentum != at_rest { return :too_slow }
+    if end.momentum != at_rest { return :too_slow(longest_look_years) }
     to_meeting = expected(trip, cruise).meeting - trip.position
     return :correct_course(course_or_nose(trip).cross(to_meeting), needs_speed)
   }

@@ -36,13 +36,14 @@ fn obey(edit current: Mission) {
         current.set_throttle(:thrust)
       }
       :brake_in(_) | :hold_course => current.set_throttle(:coast)
-      :brake_now | :turn_back => current.set_throttle(:brake)
+      :brake_now | :turn_back(_) => current.set_throttle(:brake)
       :set_off_again => {
         current.face(aim_point(current, true))
         current.set_throttle(:thrust)
       }
-      :call_a_tow | :stranded(_) | :too_slow => current.tow()
-      :take_aim(_) | :keep_braking | :wait_to_dock(_) | :sit_back => {}
+      :stranded(:empty_tank, some(_)) => {}
+      :stranded(_, _) | :too_slow(_) => current.tow()
+      :aim_straight | :lead_target(_) | :keep_braking | :sit_back => {}
     }
   }
 }
@@ -71,10 +72,11 @@ test "a ship that flies the wrong way is told to turn back, and then to call a t
   var current = mission_from(start, 0, 7)
   current.turn(90)
   thrust_for(edit current, 400)
-  expect advise(current, true) is :turn_back and outlook(current, start) is none
+  expect advise(current, true) is :turn_back(_) and outlook(current, start) is none
   current.set_throttle(:override)
   for _ in 0..400 { current.tick() }
-  expect advise(current, true) is :call_a_tow and outlook(current, start) is none
+  expect advise(current, true) is :stranded(:cannot_slow_down, none)
+    and outlook(current, start) is none
 }
 
 test "the outlook improves with speed, and is just what the receipt says" {
@@ -142,7 +144,9 @@ test "a dry ship is sent for a tow just if it wouldn't dock" (seed: u8, aim: i8,
   var left_alone = copy current.trip
   for _ in 0..100 * 100 { left_alone.advance() }
   for uses_estimates in [true, false] {
-    expect (advise(current, uses_estimates) is :call_a_tow) == (left_alone.stage is not :docked)
+    advice = advise(current, uses_estimates)
+    is_sent_for_a_tow = advice is :stranded(:empty_tank | :cannot_slow_down, none)
+    expect is_sent_for_a_tow == (left_alone.stage is not :docked)
   }
 
   // The pilot chooses whether to wait by the forecast, so that's just what the receipt would say.
@@ -183,7 +187,8 @@ fn coast_and_brake(edit current: Mission) {
     if trip.stage is :docked or (trip.stage is :flying and trip.momentum.speed() == 0.0) { return }
 
     // A ship that's adrift is told to wait or be towed, which is too slow to work out at each step.
-    if not is_adrift(trip) and advise(current, false) is :brake_now | :turn_back {
+    is_adrift = trip.fuel <= 0.0 or (trip.momentum.speed() < 0.05 and not trip.can_thrust())
+    if not is_adrift and advise(current, false) is :brake_now | :turn_back(_) {
       current.set_throttle(:brake)
     }
 
@@ -212,7 +217,7 @@ fn margins_on_receipt(job: Job, berth: Berth, trip: Flight) -> Outlook? {
 // estimates, no warning hides that advice.
 fn thrust_as_asked(edit current: Mission) {
   while advise(current, false) is :speed_up { current.tick() }
-  if advise(current, false) is :brake_now | :turn_back { current.set_throttle(:brake) }
+  if advise(current, false) is :brake_now | :turn_back(_) { current.set_throttle(:brake) }
 }
 
 fn expect_true_warning(take current: Mission) {
@@ -221,7 +226,7 @@ fn expect_true_warning(take current: Mission) {
   // The estimates change where f points, and so whether a crawling ship can then thrust.
   can_go = [true, false].map(estimates => can_thrust_after_facing(current, estimates))
   if can_go[0] != can_go[1] and [advice, unwarned].has(:set_off_again) {
-    expect (if can_go[0] { unwarned } else { advice }) is :stranded(_)
+    expect (if can_go[0] { unwarned } else { advice }) is :stranded(:at_fuel_limit, _)
     return
   }
 
@@ -237,7 +242,7 @@ fn expect_true_warning(take current: Mission) {
   } else if current.trip.momentum.speed() == 0.0 {
     expect advice is :correct_course(_, needs_speed) and needs_speed == (unwarned is :speed_up)
   } else {
-    expect advice is :too_slow
+    expect advice is :too_slow(100)
   }
 }
 
@@ -252,7 +257,8 @@ test "a warning is true with any fuel, and on a second try" (gear: Gear, seed: u
 
 test "a crawling ship may have the fuel to thrust at the image, and not at the estimate" {
   current = mishaps.second_try(Gear { engine: 1, tank: 3 }, 1485)
-  expect advise(current, true) is :stranded(_) and advise(current, false) is :set_off_again
+  expect advise(current, true) is :stranded(:at_fuel_limit, _)
+    and advise(current, false) is :set_off_again
   expect_true_warning(current)
   for uses_estimates in [true, false] {
     var faced = copy current

@@ -2,7 +2,7 @@
 import extra/tui { Run, Style }
 import ./calendar { Reading, years_text }
 import ./chart
-import ./copilot { Advice }
+import ./copilot { Advice, Shortage }
 import ./delivery { Clocks, Job }
 import ./flight { Berth, Flight }
 import ./mission { Mission }
@@ -85,9 +85,8 @@ fn advice_text(advice: Advice, current: Mission) -> Run {
   name = current.job.customer.title
   asked_speed = words.speed_text(current.asked_rapidity().tanh())
   match advice {
-    :take_aim(_) if current.job.customer.speed == 0.0 =>
-      styled("{name} never moves, so fly straight at it.", good)
-    :take_aim(travel) => {
+    :aim_straight => styled("{name} never moves, so fly straight at it.", good)
+    :lead_target(travel) => {
       way = if current.job.customer.speed < 0.0 { "clockwise" } else { "counterclockwise" }
       styled("Lead the target: {name} will go {travel.to_fixed(1)} ly {way} while you fly.", good)
     }
@@ -100,7 +99,8 @@ fn advice_text(advice: Advice, current: Mission) -> Run {
         notice,
       )
     }
-    :too_slow => styled("You won't dock within 100 years at this speed. Press t for a tow.", notice)
+    :too_slow(years) =>
+      styled("You won't dock within {years} years at this speed. Press t for a tow.", notice)
     :brake_in(distance) => styled("Brake in {distance.to_fixed(1)} ly.", good)
     :brake_now => styled(" BRAKE NOW (↓) ", Style { ..notice, reverse: true })
     :keep_braking => styled(
@@ -108,21 +108,24 @@ fn advice_text(advice: Advice, current: Mission) -> Run {
       good,
     )
     :hold_course => styled("You're slow enough to be caught. Coast into {name}'s ring.", good)
-    :turn_back if not copilot.can_thrust_after_braking(current.trip) =>
-      styled("{name} is behind you. Brake (↓).", notice)
-    :turn_back => styled("{name} is behind you. Brake (↓), face it (f) and thrust.", notice)
+    :turn_back(false) => styled("{name} is behind you. Brake (↓).", notice)
+    :turn_back(true) => styled("{name} is behind you. Brake (↓), face it (f) and thrust.", notice)
     :set_off_again => styled("You've stopped. Face {name} (f) and thrust.", notice)
-    :stranded(none) => styled("There's too little fuel to thrust. Press t for a tow.", bad)
-    :stranded(some(years)) => styled(
-      "Too little fuel, but you'll dock in {years.to_fixed(1)} yr if you wait. Or press t for a tow.",
-      notice,
-    )
-    :wait_to_dock(years) => styled(
-      "No fuel left, but you'll dock in {years.to_fixed(1)} yr if you wait. Or press t for a tow.",
-      notice,
-    )
-    :call_a_tow => styled("There isn't enough fuel left to dock. Press t for a tow.", bad)
+    :stranded(shortage, years_to_dock) => stranded_text(shortage, years_to_dock)
     :sit_back => styled("Caught! {name} is reeling you in. The clocks run until you touch.", good)
+  }
+}
+
+fn stranded_text(shortage: Shortage, years_to_dock: F64?) -> Run {
+  match (shortage, years_to_dock) {
+    (_, some(years)) => {
+      lack = if shortage is :empty_tank { "No fuel left" } else { "Too little fuel" }
+      wait = "you'll dock in {years.to_fixed(1)} yr if you wait"
+      styled("{lack}, but {wait}. Or press t for a tow.", notice)
+    }
+    (:at_fuel_limit, none) => styled("There's too little fuel to thrust. Press t for a tow.", bad)
+    (:cannot_launch | :cannot_slow_down | :empty_tank, none) =>
+      styled("There isn't enough fuel left to dock. Press t for a tow.", bad)
   }
 }
 
