@@ -2,18 +2,12 @@ import random
 import vectors
 import ./delivery { Job }
 import ./dispatch
-import ./flight { Throttle }
+import ./fixtures { berth_for, mission_at, offers_at }
+import ./flight { Throttle, first_berth }
 import ./game { Game }
 import ./gear { Gear }
-import ./mishaps { berth_for }
+import ./mishaps
 import ./stations { Station }
-
-const start = Berth { station: :orchard, step: 0, ship_years: 0.0 }
-
-fn mission_from(berth: Berth, index: Size, seed: Int) -> Mission {
-  var rng = random.new(seed)
-  Mission.new(dispatch.post_offers(berth, Gear {}, edit rng)[index], berth, Gear {})
-}
 
 fn thrust_for(edit current: Mission, ticks: Int) {
   current.set_throttle(:thrust)
@@ -52,7 +46,7 @@ test "a beginner who aims at the estimate and follows the advice delivers" {
   set_time_limit(120s)
   seed = each(0..105)
   berth = Berth { station: Station.all[seed % 7], step: seed * 777, ship_years: 0.0 }
-  var current = mission_from(berth, seed % 3, seed)
+  var current = mission_at(berth, Gear {}, seed, seed % 3)
   obey(edit current)
   receipt = delivery.judge(current.job, berth, current.trip) else panic("it didn't dock")
   expect not receipt.is_late and not receipt.is_spoiled and not current.trip.was_towed
@@ -60,7 +54,7 @@ test "a beginner who aims at the estimate and follows the advice delivers" {
 
 test "a miss is reported toward the side where the target will be, but only with estimates" {
   side = each(1, -1)
-  var current = mission_from(start, 0, 7)
+  var current = mission_at(first_berth, Gear {}, 7, 0)
   current.face(aim_point(current, true))
   current.turn(-20 * side)
   thrust_for(edit current, 20)
@@ -69,19 +63,19 @@ test "a miss is reported toward the side where the target will be, but only with
 }
 
 test "a ship that flies the wrong way is told to turn back, and then to call a tow" {
-  var current = mission_from(start, 0, 7)
+  var current = mission_at(first_berth, Gear {}, 7, 0)
   current.turn(90)
   thrust_for(edit current, 400)
-  expect advise(current, true) is :turn_back(_) and outlook(current, start) is none
+  expect advise(current, true) is :turn_back(_) and outlook(current, first_berth) is none
   current.set_throttle(:override)
   for _ in 0..400 { current.tick() }
   expect advise(current, true) is :stranded(:cannot_slow_down, none)
-    and outlook(current, start) is none
+    and outlook(current, first_berth) is none
 }
 
 test "the outlook improves with speed, and is just what the receipt says" {
-  berth = each(start, Berth { station: :orchard, step: 5000, ship_years: 20.0 })
-  var current = mission_from(berth, 0, 7)
+  berth = each(first_berth, Berth { station: :orchard, step: 5000, ship_years: 20.0 })
+  var current = mission_at(berth, Gear {}, 7, 0)
   expect outlook(current, berth) is none
   (steps, is_fast) = each((20, false), (80, true))
   current.face(navigation.forecast(current.trip, (0.02 * F64(steps)).asinh()).meeting)
@@ -110,11 +104,10 @@ test "a ship that wouldn't dock within 100 years has no outlook until it would" 
 }
 
 test "only a lead computer shows the meeting place, which is the plan's aim" (seed: u16) {
-  var rng = random.new(seed)
   gear = Gear { has_computer: true }
-  for offer in dispatch.post_offers(start, gear, edit rng) {
-    expect lead_point(Mission.new(offer, start, Gear {})) is none
-    var current = Mission.new(offer, start, gear)
+  for offer in offers_at(first_berth, gear, seed) {
+    expect lead_point(Mission.new(offer, first_berth, Gear {})) is none
+    var current = Mission.new(offer, first_berth, gear)
     current.face(aim_point(current, false))
     expect current.trip.heading == offer.plan.heading
   }
@@ -138,7 +131,7 @@ fn run_dry(edit current: Mission, aim: i8, early: u8) {
 
 test "a dry ship is sent for a tow just if it wouldn't dock" (seed: u8, aim: i8, early: u8) {
   berth = Berth { station: Station.all[seed % 7], step: Int(seed) * 777, ship_years: 0.0 }
-  var current = mission_from(berth, seed % 3, seed)
+  var current = mission_at(berth, Gear {}, seed, seed % 3)
   run_dry(edit current, aim, early)
 
   var left_alone = copy current.trip

@@ -1,15 +1,6 @@
+import ./fixtures { berth_at, better_of, gear_for, offers_at }
+import ./flight { first_berth }
 import ./shop { Part }
-
-const start = Berth { station: :orchard, step: 0, ship_years: 0.0 }
-
-fn offers_at(berth: Berth, gear: Gear, seed: Int) -> List<Offer> {
-  var rng = random.new(seed)
-  post_offers(berth, gear, edit rng)
-}
-
-fn berth_at(station: Station, step: Step) -> Berth {
-  Berth { station, step, ship_years: F64(step) / 237.0 }
-}
 
 test "there are always three jobs" (station: Station, step: u32, gear: Gear, seed: u16) {
   offers = offers_at(berth_at(station, step), gear, seed)
@@ -21,7 +12,7 @@ test "there are always three jobs" (station: Station, step: u32, gear: Gear, see
 test "every ship has three jobs at every station, and keeps them through its next upgrade" {
   station = each(Station.all)
   for code in 0..64 {
-    gear = Gear { engine: code % 4, tank: code / 4 % 4, hook: code / 16 }
+    gear = gear_for(code)
     berth = berth_at(station, 997 * code)
     offers = offers_at(berth, gear, 64 * Int(station) + code)
     expect offers.size == 3
@@ -55,34 +46,28 @@ test "a pilot may be a fifth of a second off" (station: Station, step: u32, gear
 
 test "an upgrade loses no job" (station: Station, step: u32, gear: Gear, extra: Gear, seed: u16) {
   berth = berth_at(station, step)
-  better = Gear {
-    engine: max(gear.engine, extra.engine),
-    tank: max(gear.tank, extra.tank),
-    hook: max(gear.hook, extra.hook),
-  }
-
-  expect replan(offers_at(berth, gear, seed), berth, better).size == 3
+  expect replan(offers_at(berth, gear, seed), berth, better_of(gear, extra)).size == 3
 }
 
 test "a job that no ship could finish isn't offered" {
-  offer = offers_at(start, Gear {}, 1)[0]
+  offer = offers_at(first_berth, Gear {}, 1)[0]
   customer = offer.job.customer
   due_before_light = Job { ..offer.job, due: customer.clock(300) }
   spoils_in_a_month = Job { ..offer.job, shelf_life: 8 }
   costs_more_than_it_pays = Job { ..offer.job, fee: 1 }
   job = each(due_before_light, spoils_in_a_month, costs_more_than_it_pays)
-  expect replan([Offer { ..offer, job }, offer], start, Gear {}) == [offer]
+  expect replan([Offer { ..offer, job }, offer], first_berth, Gear {}) == [offer]
 }
 
 test "a job that needs a better ship isn't offered" {
-  rush = offers_at(start, Gear { engine: 3, tank: 3 }, 1).last() else panic("no jobs")
-  expect replan([Offer { ..rush, cruise: 3.5 }], start, Gear {}).is_empty()
+  rush = offers_at(first_berth, Gear { engine: 3, tank: 3 }, 1).last() else panic("no jobs")
+  expect replan([Offer { ..rush, cruise: 3.5 }], first_berth, Gear {}).is_empty()
 }
 
 test "a plan that misses the station doesn't finish the job" {
-  offer = offers_at(start, Gear {}, 1)[0]
+  offer = offers_at(first_berth, Gear {}, 1)[0]
   plan = Plan { ..offer.plan, heading: (offer.plan.heading + 45) % 180 }
-  expect not can_finish(Offer { ..offer, plan }, start, Gear {})
+  expect not can_finish(Offer { ..offer, plan }, first_berth, Gear {})
 }
 
 fn trial_receipt(offer: Offer, berth: Berth, gear: Gear) -> delivery.Receipt? {
@@ -121,14 +106,14 @@ test "a lesser ship keeps each job that suits it, and gets its own version of an
 }
 
 test "a board isn't emptied when none of its jobs could be finished" {
-  var board = offers_at(start, Gear { engine: 3, tank: 3 }, 1)
+  var board = offers_at(first_berth, Gear { engine: 3, tank: 3 }, 1)
   for edit offer in board { offer.job.shelf_life = 8 }
-  expect revise(board, start, Gear {}, random.new(1)) == offers_at(start, Gear {}, 1)
+  expect revise(board, first_berth, Gear {}, random.new(1)) == offers_at(first_berth, Gear {}, 1)
 }
 
 test "a job is kept through a sale with 0.50 yr to spare on either limit, and not with 0.49" {
-  own = offers_at(start, Gear {}, 1)[0]
-  clocks = (trial_receipt(own, start, Gear {}) else panic("the trial failed")).clocks
+  own = offers_at(first_berth, Gear {}, 1)[0]
+  clocks = (trial_receipt(own, first_berth, Gear {}) else panic("the trial failed")).clocks
   spare = each(49, 50)
   var offer = copy own
   if each(true, false) {
@@ -137,5 +122,6 @@ test "a job is kept through a sale with 0.50 yr to spare on either limit, and no
     offer.job.shelf_life = ShelfLife(clocks.ship.elapsed() + spare)
   }
 
-  expect revise([offer], start, Gear {}, random.new(1)) == [if spare == 50 { offer } else { own }]
+  expect revise([offer], first_berth, Gear {}, random.new(1))
+    == [if spare == 50 { offer } else { own }]
 }

@@ -35,6 +35,9 @@ pub type Stage = flying | reeling | docked
 // Where and when a flight begins, and what the ship's clock has counted by then, in years.
 pub data Berth { station: Station, step: Step, ship_years: F64 }
 
+// Where and when a game begins.
+pub const first_berth = Berth { station: :orchard, step: 0, ship_years: 0.0 }
+
 pub type Flight {
   pub readonly gear: Gear,
   pub readonly target: Station,

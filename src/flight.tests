@@ -1,8 +1,8 @@
-const best_gear = Gear { has_computer: true, engine: 3, tank: 3, hook: 2 }
+import ./fixtures { best_gear }
 
 // A ship at the middle of the map, facing right.
 fn leaving_orchard(gear: Gear = Gear {}) -> Flight {
-  var flight = Flight.new(Berth { station: :orchard, step: 0, ship_years: 0.0 }, gear, :farthing)
+  var flight = Flight.new(first_berth, gear, :farthing)
   flight.turn(-flight.heading)
   flight
 }

@@ -1,6 +1,7 @@
-import random
 import extra/tui { Frame }
 import ./dispatch
+import ./fixtures { best_gear, mission_at, offers_at }
+import ./flight { first_berth }
 import ./gear { Gear }
 import ./mishaps
 import ./navigation
@@ -8,24 +9,22 @@ import ./player { Player }
 import ./sky { written }
 
 test "the instruments never show light speed, however long the best ship thrusts" {
-  gear = Gear { has_computer: true, engine: 3, tank: 3, hook: 3 }
-  berth = Berth { station: :orchard, step: 0, ship_years: 0.0 }
-  var rng = random.new(1)
-  var current = Mission.new(dispatch.post_offers(berth, gear, edit rng)[0], berth, gear)
+  var current = mission_at(first_berth, best_gear, 1, 0)
   var frame = Frame.new((80, 24))
   while current.trip.fuel > 0.0 {
     current.set_throttle(:override)
     for _ in 0..500 { current.tick() }
     frame = Frame.new((80, 24))
     chart.draw_from_ship(edit frame, current, true, false)
-    words.put_rows(edit frame, rows(current, berth, true))
+    words.put_rows(edit frame, rows(current, first_berth, true))
     expect frame.text().contains("Ship         0.99")
   }
 
   // tanh(9) is 0.9999999695.
   expect frame.text().contains("0.999999969c") and frame.text().contains("Press t for a tow")
   current.tow()
-  expect delivery.judge(current.job, berth, current.trip) is some(receipt) and receipt.is_spoiled
+  expect delivery.judge(current.job, first_berth, current.trip) is some(receipt)
+    and receipt.is_spoiled
 }
 
 test "the customer's clock is seen by the light that reaches the ship" {
@@ -99,10 +98,8 @@ test "the speed holds steady at 0.60c while the first hook reels the ship in" {
 
 test "every hook's beam reads as its own speed, all the way in" (seed: u16) {
   gear = Gear { hook: seed % 4 }
-  berth = Berth { station: :orchard, step: 0, ship_years: 0.0 }
-  var rng = random.new(seed)
-  offer = dispatch.post_offers(berth, gear, edit rng)[seed % 3]
-  var trip = Flight.new(berth, gear, offer.job.customer)
+  offer = offers_at(first_berth, gear, seed)[seed % 3]
+  var trip = Flight.new(first_berth, gear, offer.job.customer)
   trip.turn(offer.plan.heading - trip.heading)
   trip.set_throttle(:thrust)
   while trip.stage is :flying {
@@ -120,20 +117,18 @@ test "every hook's beam reads as its own speed, all the way in" (seed: u16) {
 
 test "the longest warning of a miss fits the screen, with the speed to reach" {
   gear = Gear { engine: 3, tank: 3 }
-  berth = Berth { station: :orchard, step: 0, ship_years: 0.0 }
-  var rng = random.new(1)
-  offer = dispatch.post_offers(berth, gear, edit rng)[2]
-  current = Mission.new(dispatch.Offer { ..offer, cruise: 0.43 * gear.capacity() }, berth, gear)
+  offer = offers_at(first_berth, gear, 1)[2]
+  current =
+    Mission.new(dispatch.Offer { ..offer, cruise: 0.43 * gear.capacity() }, first_berth, gear)
   warning = advice_text(:correct_course(-24.0, true), current).text
   expect warning.ends_with("thrust to 0.99913c.") and tui.display_width(warning) < 80
 }
 
 test "a ship that starts with an empty tank is sent for a tow, and never seems to thrust" {
-  berth = Berth { station: :orchard, step: 0, ship_years: 0.0 }
   job = Job { cargo: "Wine", customer: :kiln, due: 9999, shelf_life: 999, fee: 100 }
-  var current = Mission.with_fuel(job, 1.5, berth, Gear {}, 0.0)
+  var current = Mission.with_fuel(job, 1.5, first_berth, Gear {}, 0.0)
   current.set_throttle(each(flight.Throttle.all))
-  expect rows(current, berth, each(true, false))[0][0].text.contains("Press t for a tow")
+  expect rows(current, first_berth, each(true, false))[0][0].text.contains("Press t for a tow")
   expect engine_light(current.trip).text == ""
 }
 

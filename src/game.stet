@@ -3,7 +3,7 @@ import random { Rng }
 import ./calendar
 import ./delivery { Credits, Receipt }
 import ./dispatch { Offer }
-import ./flight { Berth }
+import ./flight { Berth, first_berth }
 import ./gear { Gear }
 import ./mission { Mission }
 import ./round_dispatch { RoundOffer }
@@ -141,7 +141,7 @@ pub spec fn Game.worth(self) -> Int { @credits + shop.resale_value(@gear) }
 
 pub fn Game.new(seed: Int) -> Game {
   var rng = random.new(seed), round_rng = random.stream(seed, 1)
-  berth = Berth { station: :orchard, step: 0, ship_years: 0.0 }
+  berth = first_berth
   board_rng = copy rng
   offers = dispatch.post_offers(berth, Gear {}, edit rng)
   round_offer = round_dispatch.post(offers, berth, Gear {}, edit round_rng)

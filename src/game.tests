@@ -1,6 +1,7 @@
 import extra/tui { Run }
 import ./delivery { Job }
 import ./dock_panel
+import ./fixtures { best_gear }
 import ./flight { Flight }
 import ./sky
 import ./words
@@ -102,7 +103,7 @@ test "thirty good deliveries pay for every upgrade" {
     for part in Part.all { game.buy(part) }
   }
 
-  expect game.gear == Gear { has_computer: true, engine: 3, tank: 3, hook: 3 }
+  expect game.gear == best_gear
 }
 
 test "a tow before launch has the same receipt with every hook" {
@@ -235,8 +236,6 @@ fn game_with(gear: Gear, seed: Int = 7) -> Game {
   game.credits = 0
   game
 }
-
-const best_gear = Gear { has_computer: true, engine: 3, tank: 3, hook: 3 }
 
 test "each level sells for half its price, until the part is as it started" {
   (part, refunds, left) = each(

@@ -2,15 +2,11 @@
 import random { Rng }
 import ./copilot
 import ./dispatch
-import ./flight { Berth, Throttle }
+import ./fixtures { berth_for }
+import ./flight { Throttle }
 import ./gear { Gear }
 import ./mission { Mission }
 import ./navigation
-import ./stations { Station }
-
-pub fn berth_for(seed: Int) -> Berth {
-  Berth { station: Station.all[seed % 7], step: seed * 777, ship_years: F64(seed) / 3.0 }
-}
 
 // A job that's ready to launch, with anything from a few drops of fuel to a full tank.
 pub fn unlaunched(gear: Gear, seed: Int) -> Mission {

@@ -1,12 +1,10 @@
-import random
-
-const start = Berth { station: :orchard, step: 0, ship_years: 0.0 }
+import ./fixtures { offers_at }
+import ./flight { first_berth }
 
 // The easiest job from Orchard, with the nose on its planned heading.
 fn aimed_mission(seed: Int) -> Mission {
-  var rng = random.new(seed)
-  offer = dispatch.post_offers(start, Gear {}, edit rng)[0]
-  var mission = Mission.new(offer, start, Gear {})
+  offer = offers_at(first_berth, Gear {}, seed)[0]
+  var mission = Mission.new(offer, first_berth, Gear {})
   mission.turn(offer.plan.heading - mission.trip.heading)
   mission
 }

@@ -1,11 +1,9 @@
 import random
-import ./flight { Berth }
+import ./flight { first_berth }
 import ./gear { Gear }
 import ./stations { Station }
 
-fn from_orchard(target: Station) -> Flight {
-  Flight.new(Berth { station: :orchard, step: 0, ship_years: 0.0 }, Gear {}, target)
-}
+fn from_orchard(target: Station) -> Flight { Flight.new(first_berth, Gear {}, target) }
 
 test "4.3 light-years at 1 g take 5.9 years, and 3.6 on board" {
   run = straight_run(4.3, 0.0, 9.0, 1.03)

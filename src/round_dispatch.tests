@@ -1,14 +1,10 @@
+import ./fixtures { berth_at, better_of, gear_for, offers_at }
+import ./flight { first_berth }
 import ./shop { Part }
 
-const start = Berth { station: :orchard, step: 0, ship_years: 0.0 }
-
-fn board_at(berth: Berth, gear: Gear, seed: Int) -> List<Offer> {
-  var rng = random.new(seed)
-  dispatch.post_offers(berth, gear, edit rng)
-}
-
 fn first_round(order: Order) -> RoundOffer {
-  draft(board_at(start, Gear {}, 7), order, start, Gear {}) else panic("the trial failed")
+  draft(offers_at(first_berth, Gear {}, 7), order, first_berth, Gear {})
+    else panic("the trial failed")
 }
 
 test "each order sets its own terms for the first board of seed 7" {
@@ -31,14 +27,14 @@ test "each order sets its own terms for the first board of seed 7" {
 fn expect_lasting_round(berth: Berth, gear: Gear, seed: Int, upgraded: [Gear]) {
   var rng = random.new(seed)
   offer =
-    post(board_at(berth, gear, seed + 1), berth, gear, edit rng) else panic("there's no round")
+    post(offers_at(berth, gear, seed + 1), berth, gear, edit rng) else panic("there's no round")
   for better in upgraded { expect replan(offer, berth, better)?.terms == offer.terms }
 }
 
 test "every ship has a round at every station, and keeps it through its next upgrade" {
   station = each(Station.all)
   for code in 0..64 {
-    gear = Gear { engine: code % 4, tank: code / 4 % 4, hook: code / 16 }
+    gear = gear_for(code)
     berth = Berth { station, step: 997 * code, ship_years: F64(code) / 0.3 }
     upgraded = Part.all.filter_map(part => part.upgrade(gear)?.gear)
     expect_lasting_round(berth, gear, 64 * Int(station) + code, upgraded)
@@ -52,40 +48,36 @@ test "no upgrades lose the round" (
   extra: Gear,
   seed: u16,
 ) {
-  better = Gear {
-    engine: max(gear.engine, extra.engine),
-    tank: max(gear.tank, extra.tank),
-    hook: max(gear.hook, extra.hook),
-  }
-
-  expect_lasting_round(Berth { station, step, ship_years: F64(step) / 237.0 }, gear, seed, [better])
+  expect_lasting_round(berth_at(station, step), gear, seed, [better_of(gear, extra)])
 }
 
 test "a board that lacks a job has no round" {
   var rng = random.new(7)
-  expect post(board_at(start, Gear {}, 7)[..each(0..3)], start, Gear {}, edit rng) is none
+  expect post(offers_at(first_berth, Gear {}, 7)[..each(0..3)], first_berth, Gear {}, edit rng)
+    is none
 }
 
 test "a round isn't offered if any of its parcels would be late or spoiled" {
   var offer = first_round([2, 0, 1])
-  expect replan(offer, start, Gear {}) == offer
+  expect replan(offer, first_berth, Gear {}) == offer
   edit job = offer.terms.jobs[each(0..3)]
   if each(true, false) { job.due = job.customer.clock(300) } else { job.shelf_life = 8 }
-  expect replan(offer, start, Gear {}) is none
+  expect replan(offer, first_berth, Gear {}) is none
 }
 
 test "a round that needs more than two tankfuls isn't offered" {
   // A leg at this ship's speed burns three quarters of the first tank.
   gear = Gear { tank: 2 }
-  offer = draft(board_at(start, gear, 7), [2, 1, 0], start, gear) else panic("the trial failed")
-  expect replan(offer, start, Gear {}) is none
-  expect replan(offer, start, gear) is not none
+  offer = draft(offers_at(first_berth, gear, 7), [2, 1, 0], first_berth, gear)
+    else panic("the trial failed")
+  expect replan(offer, first_berth, Gear {}) is none
+  expect replan(offer, first_berth, gear) is not none
 }
 
 test "the trial pilot slows down for a low tank, and earns the bonus if the last parcel can wait" {
   var offer = first_round([0, 2, 1])
   offer.terms.posted_for.tank = 2
-  planned = replan(offer, start, Gear {}) else panic("the trial failed")
+  planned = replan(offer, first_berth, Gear {}) else panic("the trial failed")
   thrust_steps = planned.plans.map(plan => plan.coast_at)
   expect thrust_steps == [235, 235, 64]  // Those reach rapidities of 2.25, 2.25 and 1.07.
 }
@@ -102,19 +94,21 @@ test "a leg asks for 0.3 of a full tank, or what it has room for" {
 
 test "a leg asks for at most 0.45 of the fuel in its tank" {
   (fuel, cruise) = each((0.0, 0.0), (1.0, 0.45), (3.3, 1.485), (3.4, 1.5), (9.0, 1.5))
-  expect cruise_for(start, Gear {}, :kiln, fuel).is_near(cruise, 1e-9)
+  expect cruise_for(first_berth, Gear {}, :kiln, fuel).is_near(cruise, 1e-9)
 }
 
 test "a lesser ship keeps the round if it could earn the bonus, and otherwise gets new terms" {
   (gear, is_kept) = each((Gear { hook: 1 }, true), (Gear { tank: 2 }, false))
-  offer = draft(board_at(start, gear, 7), [2, 1, 0], start, gear) else panic("the trial failed")
+  offer = draft(offers_at(first_berth, gear, 7), [2, 1, 0], first_berth, gear)
+    else panic("the trial failed")
   expected = if is_kept { offer } else { first_round([2, 1, 0]) }
-  expect revise(offer, board_at(start, Gear {}, 7), start, Gear {})?.terms == expected.terms
+  expect revise(offer, offers_at(first_berth, Gear {}, 7), first_berth, Gear {})?.terms
+    == expected.terms
 }
 
 test "a lesser ship doesn't keep a round that a better engine would then lose" {
   var rng = random.new(1549)
-  berth = Berth { station: :kiln, step: 150_253, ship_years: 150_253.0 / 237.0 }
+  berth = berth_at(:kiln, 150_253)
   (posted_for, lesser, better) =
     (Gear { engine: 1, tank: 3 }, Gear { tank: 1 }, Gear { engine: 1, tank: 1 })
   board = dispatch.post_offers(berth, posted_for, edit rng)
@@ -137,5 +131,5 @@ test "a round is kept through a sale with 0.50 yr to spare on any limit, and not
   }
 
   expected = if spare == 50 { offer } else { own }
-  expect revise(offer, board_at(start, Gear {}, 7), start, Gear {}) == expected
+  expect revise(offer, offers_at(first_berth, Gear {}, 7), first_berth, Gear {}) == expected
 }
