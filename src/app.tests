@@ -5,6 +5,9 @@ import ./player { Player }
 import ./sky { written }
 import ./words
 
+// An app with no box open, for a game that a test has set up.
+pub fn app_playing(game: Game) -> App { App { game, dialog: none } }
+
 fn expect_lines(edit player: Player, lines: [Str]) {
   shown = player.screen().lines().map(line => " {line.words().list().join(" ")} ").join("\n")
   for line in lines { expect shown.contains(" {line} ") }

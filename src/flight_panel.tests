@@ -1,7 +1,9 @@
 import extra/tui { Frame }
+import ./app { app_playing }
 import ./dispatch
 import ./fixtures { best_gear, mission_at, offers_at }
 import ./flight { first_berth }
+import ./game { first_board_with }
 import ./gear { Gear }
 import ./mishaps
 import ./navigation
@@ -98,21 +100,17 @@ test "the speed holds steady at 0.60c while the first hook reels the ship in" {
 
 test "every hook's beam reads as its own speed, all the way in" (seed: u16) {
   gear = Gear { hook: seed % 4 }
-  offer = offers_at(first_berth, gear, seed)[seed % 3]
-  var trip = Flight.new(first_berth, gear, offer.job.customer)
-  trip.turn(offer.plan.heading - trip.heading)
-  trip.set_throttle(:thrust)
-  while trip.stage is :flying {
-    if trip.step == offer.plan.coast_at { trip.set_throttle(:coast) }
-    if trip.step == offer.plan.brake_at { trip.set_throttle(:brake) }
-    trip.advance()
-  }
+  var player = Player.of(app_playing(first_board_with(gear, seed))), was_caught = false
+  player.fly_and_look(seed % 3, 1, (edit looker) => {
+    trip = looker.trip()
+    if was_caught {
+      expect ship_row(trip)[1].text.trim() == ["0.60c", "0.70c", "0.80c", "0.900c"][gear.hook]
+    }
 
-  trip.advance()
-  while trip.stage is :reeling {
-    expect ship_row(trip)[1].text.trim() == ["0.60c", "0.70c", "0.80c", "0.900c"][gear.hook]
-    trip.advance()
-  }
+    was_caught = trip.stage is :reeling
+  })
+
+  expect was_caught
 }
 
 test "the longest warning of a miss fits the screen, with the speed to reach" {

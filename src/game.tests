@@ -1,8 +1,10 @@
 import extra/tui { Run }
+import ./app { app_playing }
 import ./delivery { Job }
 import ./dock_panel
 import ./fixtures { best_gear }
 import ./flight { Flight }
+import ./player { Player }
 import ./sky
 import ./words
 
@@ -11,28 +13,17 @@ fn Game.receipt(self) -> Receipt {
   receipt
 }
 
-// Takes a job, and flies it by the dispatcher's plan.
-fn Game.fly_by_plan(edit self, index: Size) {
-  plan = @offers[index].plan
-  @take_job(index)
-  @pilot((edit current) => {
-    current.turn(plan.heading - current.trip.heading)
-    current.set_throttle(:thrust)
-  })
-
-  for step in 0..5000 {
-    @pilot((edit current) => {
-      if step == plan.coast_at { current.set_throttle(:coast) }
-      if step == plan.brake_at { current.set_throttle(:brake) }
-      current.tick()
-    })
-  }
+// Has a player take this job, and fly it to its receipt.
+fn Game.deliver(edit self, index: Size) {
+  var player = Player.of(app_playing(self))
+  _ = player.fly_by_plan(index)
+  self = player.app.game
 }
 
 test "a delivery pays, and the next jobs start from the customer" {
   var game = Game.new(7)
   customer = game.offers[0].job.customer
-  game.fly_by_plan(0)
+  game.deliver(0)
   receipt = game.receipt()
   expect not receipt.is_late and not receipt.is_spoiled and receipt.job.cargo == "Peaches"
   expect game.credits == receipt.profit() and game.deliveries == 1
@@ -70,7 +61,7 @@ test "a courier who is deep in debt can still fly every job, and earn" {
   }
 
   expect game.credits == -500
-  game.fly_by_plan(each(0..3))
+  game.deliver(each(0..3))
   expect game.credits > -500
 }
 
@@ -97,7 +88,7 @@ test "nothing is sold once a job is taken" {
 test "thirty good deliveries pay for every upgrade" {
   var game = Game.new(each(1..=3))
   for round in 0..30 {
-    game.fly_by_plan(round % 3)
+    game.deliver(round % 3)
     expect not game.receipt().is_late and not game.receipt().is_spoiled
     game.show_offers()
     for part in Part.all { game.buy(part) }
@@ -222,14 +213,21 @@ test "a board with no round says so, and its jobs can still be taken" {
   expect game.phase is :flying(_)
 }
 
-// A game with no money, at a board that was posted for this gear.
-fn game_with(gear: Gear, seed: Int = 7) -> Game {
+// A game with no money, at the first board, whose ship has just been fitted with this gear.
+pub fn first_board_with(gear: Gear, seed: Int = 7) -> Game {
   var game = Game.new(seed)
   game.credits = 10_000
   if gear.has_computer { game.buy(:computer) }
   for _ in 0..gear.engine { game.buy(:engine) }
   for _ in 0..gear.tank { game.buy(:tank) }
   for _ in 0..gear.hook { game.buy(:hook) }
+  game.credits = 0
+  game
+}
+
+// A game with no money, at a board that was posted for this gear.
+fn game_with(gear: Gear, seed: Int = 7) -> Game {
+  var game = first_board_with(gear, seed)
   game.take_job(seed % 3)
   game.pilot((edit current) => current.tow())
   game.show_offers()
@@ -279,7 +277,7 @@ test "a courier in debt who sells the best ship's parts still has three jobs to 
   expect game.gear == Gear {} and game.offers[2].job.fee < before[2].fee
   for index, was in before {
     var flown = copy game
-    flown.fly_by_plan(index)
+    flown.deliver(index)
     receipt = flown.receipt()
     expect receipt.is_perfect() and receipt.profit() > 0 and receipt.job.cargo == was.cargo
     expect receipt.job.customer == was.customer and round.terms.jobs[index].customer == was.customer

@@ -10,13 +10,21 @@ import ./view
 
 const tick_period = 40ms
 
+// No job that's flown by its plan takes this many steps.
+const longest_flight = 5000
+
 pub data Player { app: App, session: ui.Session }
 
 // A player who has just closed the opening page.
 pub fn Player.new(seed: Int = 7, size: (Int, Int) = (80, 24)) -> Player {
-  var player = Player { app: App.new(seed), session: ui.Session.new(size) }
+  var player = Player.of(App.new(seed), size)
   _ = player.press("\r")
   player
+}
+
+// A player who takes over this app as it stands.
+pub fn Player.of(app: App, size: (Int, Int) = (80, 24)) -> Player {
+  Player { app, session: ui.Session.new(size) }
 }
 
 pub fn Player.frame(edit self) -> Frame {
@@ -55,22 +63,25 @@ pub fn Player.trip(self) -> Flight {
 // Takes a job and flies it by the dispatcher's plan, with nothing but keys. Returns the last
 // screen.
 pub fn Player.fly_by_plan(edit self, index: Size) -> Text {
-  @fly_and_look(index, (edit _) => {})
+  @fly_and_look(index, longest_flight, (edit _) => {})
   @screen()
 }
 
-// Calls `look` before the launch, and then every few years until the ship docks.
-fn Player.fly_and_look(edit self, index: Size, look: fn(edit Player)) {
+// Does the same, and calls `look` before the launch and then every so many steps until it docks.
+pub fn Player.fly_and_look(edit self, index: Size, steps_apart: Int, look: fn(edit Player)) {
   plan = @app.game.offers[index].plan
   _ = @press("{index + 1}")
   while @trip().heading != plan.heading { _ = @app.press(:left) }
-  for step in 0..5000 {
-    if step % 233 == 0 and @app.game.phase is :flying(_) { look(edit self) }
+  for step in 0..longest_flight {
+    if @app.game.phase is not :flying(_) { return }
+    if step % steps_apart == 0 { look(edit self) }
     if step == 0 { _ = @press("w") }
     if step == plan.coast_at { _ = @press(" ") }
     if step == plan.brake_at { _ = @press("s") }
     @app.tick()
   }
+
+  panic("the plan didn't dock the ship")
 }
 
 // Makes a good delivery, one that goes astray and is towed, and another good one. It calls `look`
@@ -79,7 +90,7 @@ fn Player.fly_and_look(edit self, index: Size, look: fn(edit Player)) {
 pub fn Player.tour(edit self, look: fn(edit Player)) {
   for index in 0..3 {
     look(edit self)
-    if index == 1 { @stray_and_look(index, look) } else { @fly_and_look(index, look) }
+    if index == 1 { @stray_and_look(index, look) } else { @fly_and_look(index, 233, look) }
     expect @app.game.phase is :paid(_)
     look(edit self)
     _ = @press("\r")

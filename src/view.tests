@@ -242,29 +242,16 @@ test "a pilot who brakes on cue and skips to the meeting is paid in full" {
 
 test "at any point of a flight, a tow is billed just if its box names the price" {
   var player = Player.new()
-  index = each(0..3)
-  plan = player.app.game.offers[index].plan
-  _ = player.press("{index + 1}")
-  while player.trip().heading != plan.heading { _ = player.app.press(:left) }
-  var step = 0
-  while player.app.game.phase is :flying(_) {
-    if step % 10 == 0 {
-      var caller = Player { app: player.app, session: ui.Session.new((80, 24)) }
-      is_quoted = caller.press("t").contains("for 100 cr")
-      _ = caller.press("y")
-      expect caller.sees("Delivered") and caller.sees("Tow -100 cr") == is_quoted
-    }
-
-    if step == 0 { _ = player.press("w") }
-    if step == plan.coast_at { _ = player.press(" ") }
-    if step == plan.brake_at { _ = player.press("s") }
-    player.app.tick()
-    step += 1
-  }
+  player.fly_and_look(each(0..3), 10, (edit looker) => {
+    var caller = Player.of(looker.app)
+    is_quoted = caller.press("t").contains("for 100 cr")
+    _ = caller.press("y")
+    expect caller.sees("Delivered") and caller.sees("Tow -100 cr") == is_quoted
+  })
 }
 
 test "the game opens with the whole of its help, and ? brings that back and stops time" {
-  var player = Player { app: App.new(7), session: ui.Session.new((80, 24)) }
+  var player = Player.of(App.new(7))
   screen = player.screen()
   expect screen.contains("wants fresh peaches") and screen.contains("enter play")
   expect player.sees("o thrust past the limit, and burn the fuel to stop with")
@@ -274,7 +261,7 @@ test "the game opens with the whole of its help, and ? brings that back and stop
 }
 
 test "Space closes the opening page too, and ? opens and closes it" {
-  var player = Player { app: App.new(7), session: ui.Session.new((80, 24)) }
+  var player = Player.of(App.new(7))
   opening = player.screen()
   board = player.press(" ")
   expect board == Player.new().screen() and board != opening
@@ -513,7 +500,7 @@ test "the forecast takes \"is behind you\" as a cue to brake, even if coasting o
   screen = player.press(" ")
   expect screen.contains("You'll miss") and not has_forecast(screen)
 
-  var obedient = Player { app: player.app, session: ui.Session.new((80, 24)) }
+  var obedient = Player.of(player.app)
   while player.app.game.phase is :flying(_) { player.app.tick() }
   expect player.sees("Map time 0.00 19.82") and player.sees("Aged 18.52 yr")
 
