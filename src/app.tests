@@ -8,11 +8,6 @@ import ./words
 // An app with no box open, for a game that a test has set up.
 pub fn app_playing(game: Game) -> App { App { game, dialog: none } }
 
-fn expect_lines(edit player: Player, lines: [Str]) {
-  shown = player.screen().lines().map(line => " {line.words().list().join(" ")} ").join("\n")
-  for line in lines { expect shown.contains(" {line} ") }
-}
-
 fn after_the_cake() -> Player {
   var player = Player.new()
   _ = player.press("r3fddddw")
@@ -22,7 +17,7 @@ fn after_the_cake() -> Player {
 
 test "after a round's first stop, there's nothing to do but choose the next" {
   var player = after_the_cake()
-  expect_lines(edit player, [
+  player.expect_to_see([
     "Map time 0.00 5.14",
     "Aged 2.67",
     "Kiln's clock 87.00 92.11",
@@ -37,7 +32,7 @@ test "after a round's first stop, there's nothing to do but choose the next" {
   }
 
   expect player.sees("tank 100% spare 53%") and not list.contains("Wedding cake")
-  for key in ["3", "u", "r", "\x1b"] { expect player.press(key) == list }
+  for key in ["3", "u", "s", "r", "\x1b"] { expect player.press(key) == list }
   expect player.wait(10) == list
   expect player.press("2").contains("To Halcyon") and player.press("\x1b") == list
 }
@@ -50,7 +45,7 @@ test "a round at the speed that's asked for is forecast exactly, and ends with i
   player.fly_until(1463)
   braking = player.press("s")
   player.fly_with([])
-  expect_lines(edit player, [
+  player.expect_to_see([
     "Map time 0.00 15.57",
     "Aged 7.61",
     "Bellwether's clock 56.00 71.41",
@@ -67,7 +62,7 @@ test "a round at the speed that's asked for is forecast exactly, and ends with i
   expect player.press("\r").contains("spare 7%")
   _ = player.press("2fddddddw")
   player.fly_with([(1663, " "), (1962, "s")])
-  expect_lines(edit player, [
+  player.expect_to_see([
     "Map time 0.00 20.55",
     "Aged 10.22",
     "Halcyon's clock 204.00 224.28",
@@ -77,7 +72,7 @@ test "a round at the speed that's asked for is forecast exactly, and ends with i
   expect player.sees("Round's total {player.app.game.credits} cr")
 
   _ = player.press("\r")
-  expect_lines(edit player, ["Docked at Halcyon", "1-3 take a job r round"])
+  player.expect_to_see(["Docked at Halcyon", "1-3 take a job r round"])
   expect player.press("1").contains("aged 0.00") and player.trip().fuel == 5.0
 }
 
@@ -90,12 +85,12 @@ test "two legs flat out leave a slow third, and the wine is late but fresh" {
   var player = Player.new()
   _ = player.press("r1fddddw")
   player.fly_with([(578, "s")])
-  expect_lines(edit player, ["Map time 0.00 8.64", "Aged 2.77", "Fuel -87 cr"])
+  player.expect_to_see(["Map time 0.00 8.64", "Aged 2.77", "Fuel -87 cr"])
   expect player.press("\r").contains("spare 13%")
 
   _ = player.press("3fdddw")
   player.fly_with([(1590, "s")])
-  expect_lines(edit player, ["Map time 0.00 18.81", "Aged 5.82", "Fuel -87 cr"])
+  player.expect_to_see(["Map time 0.00 18.81", "Aged 5.82", "Fuel -87 cr"])
   expect player.press("\r").contains("tank 27%  spare 0%")
   expect player.sees("0.54c 175")
 
@@ -104,51 +99,47 @@ test "two legs flat out leave a slow third, and the wine is late but fresh" {
   player.fly_until(2000)
   expect player.trip().throttle is :coast and player.trip().momentum.speed() < 0.6
   player.fly_with([])
-  expect_lines(edit player, [
-    "Map time 0.00 35.01",
-    "FRESH Aged 18.98",
-    "LATE Their clock read 238.55,",
-  ])
-  expect_lines(edit player, ["Fee (half if late) 87 cr", "Tip for freshness 0 cr", "Fuel -14 cr"])
+  player.expect_to_see(["Map time 0.00 35.01", "FRESH Aged 18.98", "LATE Their clock read 238.55,"])
+  player.expect_to_see(["Fee (half if late) 87 cr", "Tip for freshness 0 cr", "Fuel -14 cr"])
   expect not player.sees("Bonus")
 }
 
 test "a round that's towed all the way earns nothing, even for a fresh parcel" {
   var player = Player.new()
   _ = player.press("r2ty")
-  expect_lines(edit player, ["Map time 0.00 12.47", "FRESH Aged 9.97", "Total -100 cr"])
+  player.expect_to_see(["Map time 0.00 12.47", "FRESH Aged 9.97", "Total -100 cr"])
   expect player.sees("Fee (none if towed) 0 cr")
   _ = player.press("\r1ty")
-  expect_lines(edit player, ["Map time 0.00 20.33", "Aged 16.26", "Total -100 cr"])
+  player.expect_to_see(["Map time 0.00 20.33", "Aged 16.26", "Total -100 cr"])
 
   _ = player.press("\r")
   offer = Game.new(7).round_offer else panic("there's no round")
   expect player.sees("spoiled") and player.sees("late") == (offer.order[0] == 2)
   _ = player.press("3ty")
-  expect_lines(edit player, ["Map time 0.00 36.73", "Aged 29.38", "Total -100 cr"])
-  expect_lines(edit player, ["Round's total -300 cr", "enter see new jobs"])
+  player.expect_to_see(["Map time 0.00 36.73", "Aged 29.38", "Total -100 cr"])
+  player.expect_to_see(["Round's total -300 cr", "enter see new jobs"])
 }
 
 test "a pilot who burns both tankfuls is sent for a tow before the last launch" {
   var player = Player.new()
   _ = player.press("r1fddddo")
   player.fly_with([(3800, "ty")])
-  expect_lines(edit player, ["Map time 0.00 91.59", "Fuel -100 cr"])
+  player.expect_to_see(["Map time 0.00 91.59", "Fuel -100 cr"])
   _ = player.press("\r2fddddo")
   player.fly_with([(12868, "ty")])
-  expect_lines(edit player, ["Map time 0.00 180.82", "Fuel -100 cr"])
+  player.expect_to_see(["Map time 0.00 180.82", "Fuel -100 cr"])
 
   expect player.press("\r").contains("tank 0%  spare 0%") and player.sees("tow 175")
   expect player.press("3").contains("Press t for a tow")
   _ = player.press("ty")
-  expect_lines(edit player, [
+  player.expect_to_see([
     "Map time 0.00 200.08",
     "Aged 104.98",
     "Fuel 0 cr",
     "Round's total -500 cr",
   ])
   _ = player.press("\r")
-  expect_lines(edit player, ["Docked at Kiln", "1-3 take a job"])
+  player.expect_to_see(["Docked at Kiln", "1-3 take a job"])
 }
 
 // Buys a lead computer, and lists a round's last parcel once all but this much fuel is burned.

@@ -1,4 +1,4 @@
-import ./player { Player }
+import ./player { Player, collapsed, text_of }
 import ./sky { written }
 
 fn expect_true_terms(edit player: Player) {
@@ -50,7 +50,7 @@ test "the widest terms keep apart, and fit 80 columns" {
 
   // That's the rapidity of a rush job for the largest tank.
   row = job_row(game, 1, job, 3.87)
-  text = row.map(run => run.text).join("")
+  text = text_of(row)
   expect text.contains("Wedding cake Bellwether 1") and text.ends_with(" yr 0.99913c 600")
   expect tui.row_width(row) < 80
 }
@@ -112,6 +112,5 @@ test "a limit that has just been reached isn't listed as passed" {
   (over, expected) = each((0, "ly in 0.00 yr 0.00 yr"), (1, "ly late spoiled"))
   due = sky.true_clock(:kiln, 1247) - over
   job = Job { cargo: "Wedding cake", customer: :kiln, due, shelf_life: 997 - over, fee: 175 }
-  text = job_row(player.app.game, 3, job, 1.5).map(run => run.text).join("")
-  expect text.words().list().join(" ").contains(expected)
+  expect collapsed(text_of(job_row(player.app.game, 3, job, 1.5))).contains(expected)
 }

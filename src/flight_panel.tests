@@ -7,7 +7,7 @@ import ./game { first_board_with }
 import ./gear { Gear }
 import ./mishaps
 import ./navigation
-import ./player { Player }
+import ./player { Player, text_of }
 import ./sky { written }
 
 test "the instruments never show light speed, however long the best ship thrusts" {
@@ -56,7 +56,7 @@ test "the parcel ages by the ship's clock, from when it was loaded" {
 test "the speed and the clock's rate on the screen are those of the step just flown" {
   var player = Player.new()
   _ = player.press("1w")
-  for _ in 0..each(0, 30, 100, 250) { player.app.tick() }
+  player.fly_until(each(0, 30, 100, 250))
   before = player.trip()
   player.app.tick()
   after = player.trip()
@@ -70,8 +70,8 @@ test "each reading of the customer's clock turns red when it passes the deadline
   var player = Player.new()
   _ = player.press("1ws")  // The clocks run, and the ship stays where it is.
   var verdicts = Set<(Bool, Bool)>()
-  for _ in 0..30 {
-    for _ in 0..100 { player.app.tick() }
+  for year in 1..=30 {
+    player.fly_until(100 * year)
     :flying(current) = player.app.game.phase else panic("the ship is in dock")
     (job, trip) = (current.job, current.trip)
     seen = sky.clock_seen(job.customer, trip.position, trip.step)
@@ -89,11 +89,8 @@ test "each reading of the customer's clock turns red when it passes the deadline
 
 test "the speed holds steady at 0.60c while the first hook reels the ship in" {
   var player = Player.new()
-  for (keys, ticks) in [("1fddddw", 80), (" ", 790), ("s", 0)] {
-    _ = player.press(keys)
-    for _ in 0..ticks { player.app.tick() }
-  }
-
+  _ = player.press("1fddddw")
+  player.press_at([(80, " "), (870, "s")])
   while player.trip().stage is :flying { player.app.tick() }
   for _ in 0..10 { expect player.wait(1).contains("Ship         0.60c") }
 }
@@ -151,7 +148,7 @@ test "a leg shows its stop and the spare, and its parcel's age from the round's 
 
 // A row's text, which has to fit in 80 columns, inside the margin.
 fn fitted(row: [Run]) -> Text {
-  text = row.map(run => run.text).join("")
+  text = text_of(row)
   expect tui.display_width(text.trim_end()) < 80
   text
 }

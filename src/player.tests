@@ -1,7 +1,7 @@
 // A player for tests, who types keys and reads the screen. A Session runs the view with no
 // terminal.
 import extra/term_ui as ui
-import extra/tui { Frame }
+import extra/tui { Frame, Run }
 import ./app { App }
 import ./flight { Flight }
 import ./relativity { Vector }
@@ -12,6 +12,12 @@ const tick_period = 40ms
 
 // No job that's flown by its plan takes this many steps.
 const longest_flight = 5000
+
+// A row's text, without its styles.
+pub fn text_of(row: [Run]) -> Text { row.map(run => run.text).join("") }
+
+// The line's words, with one space between each two.
+pub fn collapsed(line: Str) -> Text { line.words().list().join(" ") }
 
 pub data Player { app: App, session: ui.Session }
 
@@ -34,9 +40,15 @@ pub fn Player.frame(edit self) -> Frame {
 
 pub fn Player.screen(edit self) -> Text { @frame().text() }
 
+pub fn Player.lines(edit self) -> List<Text> { @screen().lines().map(line => collapsed(line)) }
+
 // Whether some line of the screen has these words, however they're spaced.
 pub fn Player.sees(edit self, words: Str) -> Bool {
-  @screen().lines().any(line => " {line.words().list().join(" ")} ".contains(" {words} "))
+  @lines().any(line => " {line} ".contains(" {words} "))
+}
+
+pub fn Player.expect_to_see(edit self, phrases: [Str]) {
+  for words in phrases { expect @sees(words) }
 }
 
 // Returns the screen once these keys have been typed.
@@ -148,6 +160,6 @@ pub fn Player.with_better_engine() -> Player {
     _ = player.press("\r")
   }
 
-  expect player.press("u22u").contains(" 147 cr")
+  expect player.sees("747 cr") and player.press("u22u").contains(" 147 cr")
   player
 }

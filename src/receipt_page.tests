@@ -1,7 +1,7 @@
 import ./delivery { Job }
 import ./flight { Berth, Flight }
 import ./gear { Gear }
-import ./player { Player }
+import ./player { Player, collapsed, text_of }
 import ./sky { written }
 import ./walkthrough
 
@@ -69,7 +69,7 @@ test "a receipt explains each verdict and fee, up to the last hundredth of each 
   }
 
   receipt = delivery.judge(job, loaded, trip) else panic("the tow didn't dock")
-  shown = rows(receipt).map(row => row.map(run => run.text).join("").words().list().join(" "))
+  shown = rows(receipt).map(row => collapsed(text_of(row)))
   for line in lines_for(job, loaded, met) + [fee_line] { expect shown.has(line) }
 }
 

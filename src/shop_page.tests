@@ -43,19 +43,9 @@ test "selling the lead computer from the round's list clears a debt, and takes t
   expect not player.press(each("1", "r1")).contains("◆") and player.sees("↑ launch")
 }
 
-test "an engine is sold a level at a time, but not mid-round, and costs its usual price again" {
-  var player = Player.new()
-  _ = player.press("r1fddddw")
-  player.fly_with([(106, " "), (818, "s")])
-  list = player.press("\r")
-  expect player.press("u") == list and player.press("s") == list
-  _ = player.press("2fddddw")
-  player.fly_with([(1017, " "), (1420, "s")])
-  _ = player.press("\r3fdw")
-  player.fly_with([(1621, " "), (2779, "s")])
-  expect player.press("\r").contains(" 747 cr")
-
-  expect player.press("u22").contains("You have 147 cr.") and player.sees("4.5 g → 7 g 800 cr")
+test "an engine is sold a level at a time, and costs its usual price again" {
+  var player = Player.with_better_engine()
+  expect player.press("u").contains("You have 147 cr.") and player.sees("4.5 g → 7 g 800 cr")
   expect player.press("s").contains("You have 147 cr.") and player.sees("4.5 g → 3 g 200 cr")
   expect player.press("2").contains("You have 347 cr.") and player.sees("3 g → 2 g 100 cr")
   expect player.press("2").contains("You have 447 cr.") and player.sees("2 g nothing to sell")
@@ -70,9 +60,7 @@ test "every row keeps its amount apart, and is 64 columns wide" {
 }
 
 // The panel's rows, which list the jobs or the round.
-fn listing(edit player: Player) -> List<Text> {
-  player.screen().lines().last_items(5).map(line => line.words().list().join(" "))
-}
+fn listing(edit player: Player) -> List<Text> { player.lines().last_items(5) }
 
 test "a sale that would leave a round little time to spare posts it again, and keeps the jobs" {
   var player = Player.with_better_engine()

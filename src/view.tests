@@ -108,15 +108,13 @@ test "a pilot who aims at the old image is warned of a miss" {
 
 test "a pilot who runs dry in the customer's path isn't sent for a tow" {
   var player = Player.new()
-  for (keys, ticks) in [("1fddddddw", 533), ("s", 320), ("fo", 5)] {
-    _ = player.press(keys)
-    for _ in 0..ticks { player.app.tick() }
-  }
-
+  _ = player.press("1fddddddw")
+  player.press_at([(533, "s"), (853, "fo")])
+  player.fly_until(858)
   expect player.trip().fuel == 0.0 and player.trip().stage is :flying
   (stranded, dry_at) = (player.screen(), player.trip().step)
   expect has_forecast(stranded) and has_forecast(player.press("e"))
-  for _ in 0..250 { player.app.tick() }
+  player.fly_with([])
   expect player.sees("ON TIME") and player.sees("FRESH")
   expect not stranded.contains("enough fuel left to dock")
   wait = F64(player.app.game.berth.step - dry_at) / 100.0
@@ -218,10 +216,7 @@ test "q asks to quit from the upgrades box, and n goes back to the board" {
 test "a ship that's already caught isn't quoted a price for a tow" {
   var player = Player.new()
   _ = player.press("1fddddw")
-  for _ in 0..80 { player.app.tick() }
-  _ = player.press(" ")
-  for _ in 0..790 { player.app.tick() }
-  _ = player.press("s")
+  player.press_at([(80, " "), (870, "s")])
   while player.trip().stage is :flying { player.app.tick() }
 
   box = player.press("t")
@@ -324,8 +319,7 @@ test "holding ↑ until the cue to brake delivers as one press does" {
   }
 
   expect player.sees("BRAKE NOW") and player.sees("map 5.77 yr") and player.sees(limit_notice)
-  _ = player.press("s")
-  for _ in 0..500 { player.app.tick() }
+  player.fly_with([(577, "s")])
   expect player.sees("Aged 2.78 yr") and player.sees("Their clock read 64.56,")
   expect player.sees("Fee 115 cr") and player.sees("freshness 71 cr") and player.sees("Fuel -87 cr")
 }
@@ -367,7 +361,7 @@ test "o launches the ship, and thrusts without a break until the tank is dry" {
 test "any other engine key ends the override" {
   var player = Player.new()
   _ = player.press("1fddddo")
-  for _ in 0..320 { player.app.tick() }
+  player.fly_until(320)
   expect player.sees("THRUST") and player.sees(limit_notice)
   speed = player.trip().momentum.speed()
   _ = player.press(each("w", " ", "s", " w"))
@@ -394,22 +388,18 @@ test "the screen names o just when ↑ would do nothing with fuel left" (seed: u
 
 test "a held ↑ doesn't make the screen flicker at the limit" {
   var player = Player.new()
+  _ = player.press("3fw")
 
   // These waste fuel, so the limit comes below the job's speed, and then at rest.
-  moves = [("3fw", 40), ("s", 50), ("w", 200), ("s", 200)]
-  for (keys, ticks) in moves.first_items(each(3, 4)) {
-    _ = player.press(keys)
-    for _ in 0..ticks { player.app.tick() }
-  }
-
+  player.press_at([(40, "s"), (90, "w"), (290, "")])
+  if each(false, true) { player.press_at([(290, "s"), (490, "")]) }
   expect player.screen() == player.press("w") and player.sees(limit_notice)
 }
 
 test "a wide aim that will spoil the parcel is forecast to, all the way to the receipt" {
   var player = Player.new()
   _ = player.press("2faaaaw")
-  player.fly_until(77)
-  _ = player.press(" ")
+  player.press_at([(77, " ")])
   while player.app.game.phase is :flying(current) {
     step = current.trip.step
     if step == 888 {
@@ -433,13 +423,12 @@ test "hiding the estimates hides the forecast until the ship is caught" {
   shown = player.press(" ")
   expect shown.contains("→ fresh by 2.0 yr") and shown.contains("→ early by 3.1 yr")
   expect not has_forecast(player.press("e"))
-  player.fly_until(887)
-  _ = player.press("s")
+  player.press_at([(887, "s")])
   player.fly_until(930)
   expect not has_forecast(player.screen())
   caught = player.wait(1)
   expect caught.contains("→ fresh by 2.0 yr") and caught.contains("→ early by 3.1 yr")
-  for _ in 0..100 { player.app.tick() }
+  player.fly_with([])
   expect player.sees("7.42: 2.03 yr to spare.") and player.sees("68.54: 3.06 yr to spare.")
 }
 
