@@ -1,7 +1,7 @@
 // Whole rounds, played with the keys and read off a screen of 80 by 24.
 import ./delivery { Job }
 import ./flight { Berth, Flight }
-import ./player { Player }
+import ./player { Input, Player }
 import ./sky { written }
 import ./words
 
@@ -249,8 +249,6 @@ fn Tally.play(edit self, edit app: App, keys: Str, ticks: Int = 0) {
     @watch(was.trip, was.trip.advanced() else panic("the step failed"), app.game)
   }
 }
-
-type Input { key: u8, ticks: u8 }
 
 test "whatever the keys, each parcel gets one receipt, on two tankfuls at most" (
   seed: u8,

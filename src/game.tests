@@ -97,21 +97,6 @@ test "thirty good deliveries pay for every upgrade" {
   expect game.gear == best_gear
 }
 
-test "a tow before launch has the same receipt with every hook" {
-  var game = Game.new(7)
-  game.credits = 2000
-  hook = each(0..4)
-  for _ in 0..hook { game.buy(:hook) }
-  expect game.gear.hook == hook
-  game.take_job(0)
-  game.pilot((edit current) => current.tow())
-
-  receipt = game.receipt()
-  clocks = receipt.clocks
-  expect (clocks.map.end, clocks.ship.elapsed(), clocks.customer.end) == (1250, 1000, 6837)
-  expect not receipt.is_late and receipt.is_spoiled and receipt.profit() == -100
-}
-
 fn Game.tow_to(edit self, parcel: Parcel) {
   @choose_stop(parcel)
   @pilot((edit current) => current.tow())

@@ -19,6 +19,9 @@ pub fn text_of(row: [Run]) -> Text { row.map(run => run.text).join("") }
 // The line's words, with one space between each two.
 pub fn collapsed(line: Str) -> Text { line.words().list().join(" ") }
 
+// For drawn inputs: which key to press, and how long to wait after it.
+pub data Input { key: u8, ticks: u8 }
+
 pub data Player { app: App, session: ui.Session }
 
 // A player who has just closed the opening page.

@@ -1,6 +1,7 @@
 import ./copilot
 import ./flight
-import ./player { Player }
+import ./fuel_limit { limit_notice }
+import ./player { Input, Player }
 import ./sky
 
 test "the first screen has every station, and three jobs with their terms" {
@@ -213,38 +214,6 @@ test "q asks to quit from the upgrades box, and n goes back to the board" {
   expect player.press("n") == board
 }
 
-test "a ship that's already caught isn't quoted a price for a tow" {
-  var player = Player.new()
-  _ = player.press("1fddddw")
-  player.press_at([(80, " "), (870, "s")])
-  while player.trip().stage is :flying { player.app.tick() }
-
-  box = player.press("t")
-  expect not player.press("y").contains("Tow") and player.sees("Delivered")
-  expect not box.contains("100 cr")
-}
-
-test "a pilot who brakes on cue and skips to the meeting is paid in full" {
-  var player = Player.new()
-  _ = player.press("1fddddw")
-  player.press_at([(80, " ")])
-  expect player.sees("Brake in 6.8 ly.") and player.sees("▒▒▒▒▒███████···· -26 cr")
-  player.press_at([(887, "s"), (940, "t")])
-  expect player.sees("Skip to the meeting?")
-  _ = player.press("y")
-  expect player.sees("Map time 0.00 9.58") and player.sees("Total 109 cr")
-}
-
-test "at any point of a flight, a tow is billed just if its box names the price" {
-  var player = Player.new()
-  player.fly_and_look(each(0..3), 10, (edit looker) => {
-    var caller = Player.of(looker.app)
-    is_quoted = caller.press("t").contains("for 100 cr")
-    _ = caller.press("y")
-    expect caller.sees("Delivered") and caller.sees("Tow -100 cr") == is_quoted
-  })
-}
-
 test "the game opens with the whole of its help, and ? brings that back and stops time" {
   var player = Player.of(App.new(7))
   screen = player.screen()
@@ -274,8 +243,6 @@ test "earnings buy a lead computer, which marks the map" {
   expect player.press("u1").contains("◆")
 }
 
-type Input { key: u8, ticks: u8 }
-
 test "no keys leave the player stuck" (seed: u8, inputs: [Input]) {
   keys = "123ruwosadADf +-pzetyn?\r\x1b"
   var player = Player.new(seed)
@@ -303,97 +270,6 @@ test "a screen of any size can be drawn" (columns: u8, rows: u8) {
   _ = player.press("ty")
   _ = player.press("\ru")
   _ = player.press("s")
-}
-
-const limit_notice = "↑ at fuel limit o override space coast ↓ brake +- time ? help"
-
-test "holding ↑ until the cue to brake delivers as one press does" {
-  var player = Player.new()
-  _ = player.press("1fdddd")
-  is_held = each(true, false)
-  for step in 0..577 {
-    if is_held or step == 0 { _ = player.app.press(:up) }
-    player.app.tick()
-    expect player.trip().momentum.speed() < 0.987
-    if player.trip().step == 400 { expect player.sees(limit_notice) }
-  }
-
-  expect player.sees("BRAKE NOW") and player.sees("map 5.77 yr") and player.sees(limit_notice)
-  player.fly_with([(577, "s")])
-  expect player.sees("Aged 2.78 yr") and player.sees("Their clock read 64.56,")
-  expect player.sees("Fee 115 cr") and player.sees("freshness 71 cr") and player.sees("Fuel -87 cr")
-}
-
-test "however long keys are held, the ship has the fuel to stop" (seed: u8, inputs: [Input]) {
-  keys = "wwwws adADf"
-  var app = App.new(seed)
-  for key in "?{seed % 3 + 1}w".chars { _ = app.press(:char(key)) }
-  for input in inputs.first_items(12) {
-    for _ in 0..=input.ticks {
-      _ = app.press(:char(Char(keys[input.key % keys.size])))
-      app.tick()
-      :flying(current) = app.game.phase else return
-      if current.trip.stage is not :flying { return }
-      expect current.trip.fuel >= current.trip.momentum.rapidity()
-    }
-  }
-
-  _ = app.press(:down)
-  for _ in 0..400 { app.tick() }
-  if app.game.phase is :flying(current) and current.trip.stage is :flying {
-    expect current.trip.momentum.speed() == 0.0
-  }
-}
-
-test "o launches the ship, and thrusts without a break until the tank is dry" {
-  var player = Player.new()
-  _ = player.press("1fddddo")
-  while player.trip().fuel > 0.0 {
-    before = player.trip().fuel
-    player.app.tick()
-    expect player.trip().fuel < before
-  }
-
-  expect player.sees("map 37.09 yr") and player.sees("-100 cr") and player.sees("Ship 0.999909c")
-  expect not player.sees("THRUST") and not player.sees(limit_notice)
-}
-
-test "any other engine key ends the override" {
-  var player = Player.new()
-  _ = player.press("1fddddo")
-  player.fly_until(320)
-  expect player.sees("THRUST") and player.sees(limit_notice)
-  speed = player.trip().momentum.speed()
-  _ = player.press(each("w", " ", "s", " w"))
-  expect not player.wait(5).contains("THRUST") and player.trip().momentum.speed() <= speed
-}
-
-test "the screen names o just when ↑ would do nothing with fuel left" (seed: u8, inputs: [Input]) {
-  keys = "wwos AD"
-  var player = Player.new(seed)
-  _ = player.press("{seed % 3 + 1}w")
-  for input in inputs.first_items(10) {
-    _ = player.app.press(:char(Char(keys[input.key % keys.size])))
-    for _ in 0..input.ticks { player.app.tick() }
-    if player.app.game.phase is not :flying(_) { return }
-
-    trip = player.trip()
-    var tried = copy trip
-    tried.set_throttle(:thrust)
-    tried.advance()
-    is_stopped = trip.stage is :flying and trip.fuel > 0.0 and tried.fuel == trip.fuel
-    expect player.sees(limit_notice) == is_stopped
-  }
-}
-
-test "a held ↑ doesn't make the screen flicker at the limit" {
-  var player = Player.new()
-  _ = player.press("3fw")
-
-  // These waste fuel, so the limit comes below the job's speed, and then at rest.
-  player.press_at([(40, "s"), (90, "w"), (290, "")])
-  if each(false, true) { player.press_at([(290, "s"), (490, "")]) }
-  expect player.screen() == player.press("w") and player.sees(limit_notice)
 }
 
 test "a wide aim that will spoil the parcel is forecast to, all the way to the receipt" {
