@@ -1,18 +1,10 @@
-import random
 import vectors
-import ./delivery { Job }
-import ./dispatch
 import ./fixtures { berth_for, mission_at, offers_at }
-import ./flight { Throttle, first_berth }
-import ./game { Game }
+import ./flight { first_berth }
+import ./forecast { margins_on_receipt }
 import ./gear { Gear }
-import ./mishaps
+import ./mishaps { hold, run_dry, some_flight }
 import ./stations { Station }
-
-fn thrust_for(edit current: Mission, ticks: Int) {
-  current.set_throttle(:thrust)
-  for _ in 0..ticks { current.tick() }
-}
 
 // Does as the advice says, five times a second, starting with the nose on the estimate.
 fn obey(edit current: Mission) {
@@ -57,7 +49,7 @@ test "a miss is reported toward the side where the target will be, but only with
   var current = mission_at(first_berth, Gear {}, 7, 0)
   current.face(aim_point(current, true))
   current.turn(-20 * side)
-  thrust_for(edit current, 20)
+  hold(edit current, :thrust, 20)
   expect advise(current, true) is :correct_course(miss, _) and miss * F64(side) > 3.0
   expect advise(current, false) is :speed_up
 }
@@ -65,42 +57,12 @@ test "a miss is reported toward the side where the target will be, but only with
 test "a ship that flies the wrong way is told to turn back, and then to call a tow" {
   var current = mission_at(first_berth, Gear {}, 7, 0)
   current.turn(90)
-  thrust_for(edit current, 400)
+  hold(edit current, :thrust, 400)
   expect advise(current, true) is :turn_back(_) and outlook(current, first_berth) is none
   current.set_throttle(:override)
   for _ in 0..400 { current.tick() }
   expect advise(current, true) is :stranded(:cannot_slow_down, none)
     and outlook(current, first_berth) is none
-}
-
-test "the outlook improves with speed, and is just what the receipt says" {
-  berth = each(first_berth, Berth { station: :orchard, step: 5000, ship_years: 20.0 })
-  var current = mission_at(berth, Gear {}, 7, 0)
-  expect outlook(current, berth) is none
-  (steps, is_fast) = each((20, false), (80, true))
-  current.face(navigation.forecast(current.trip, (0.02 * F64(steps)).asinh()).meeting)
-  thrust_for(edit current, steps)
-  forecast = outlook(current, berth) else panic("the ship is well aimed")
-  expect (forecast.freshness >= 0) == is_fast and (forecast.time_to_spare >= 0) == is_fast
-
-  coast_and_brake(edit current)
-  expect margins_on_receipt(current.job, berth, current.trip) == forecast
-}
-
-test "a ship that wouldn't dock within 100 years has no outlook until it would" {
-  berth = Berth { station: :kiln, step: 0, ship_years: 0.0 }
-  var offer = copy Game.new(7).offers[0]
-  offer.job.customer = :orchard
-  var current = Mission.new(offer, berth, Gear {})
-  thrust_for(edit current, 1)
-  current.set_throttle(:coast)
-  var drifting = copy current.trip
-  while drifting.stage is not :docked { drifting.advance() }
-
-  while current.trip.step < drifting.step - 10_001 { current.tick() }
-  expect outlook(current, berth) is none
-  current.tick()
-  expect outlook(current, berth) == margins_on_receipt(current.job, berth, drifting)
 }
 
 test "only a lead computer shows the meeting place, which is the plan's aim" (seed: u16) {
@@ -111,22 +73,6 @@ test "only a lead computer shows the meeting place, which is the plan's aim" (se
     current.face(aim_point(current, false))
     expect current.trip.heading == offer.plan.heading
   }
-}
-
-// Flies a job flat out, a little off the estimate, and brakes somewhat early. Then it burns what's
-// left, so the ship drifts somewhere near the customer's orbit, unless it has been caught.
-fn run_dry(edit current: Mission, aim: i8, early: u8) {
-  current.face(aim_point(current, true))
-  current.turn(aim % 8)
-  thrust_for(edit current, 50)
-  while navigation.distance_to_brake(current.trip) is some(left) and left > F64(early) / 100.0 {
-    current.tick()
-  }
-
-  current.set_throttle(:brake)
-  while current.trip.throttle is :brake { current.tick() }
-  current.set_throttle(:override)
-  while current.trip.fuel > 0.0 and current.trip.stage is :flying { current.tick() }
 }
 
 test "a dry ship is sent for a tow just if it wouldn't dock" (seed: u8, aim: i8, early: u8) {
@@ -148,32 +94,9 @@ test "a dry ship is sent for a tow just if it wouldn't dock" (seed: u8, aim: i8,
   }
 }
 
-// A flight at any stage: aimed a little wide or a lot, slow or fast, and perhaps just as the pilot
-// has turned, braked or overridden the limit.
-fn some_flight(berth: Berth, gear: Gear, seed: Int) -> Mission {
-  var rng = random.new(seed)
-  var current = Mission.new(dispatch.post_offers(berth, gear, edit rng)[rng.below(3)], berth, gear)
-  steps = 1 + rng.below([12, 60, 250][rng.below(3)])
-  rapidity = (gear.acceleration() * F64(steps) / 100.0).asinh()
-  current.face(navigation.forecast(current.trip, rapidity).meeting)
-  spread = [2, 6, 6, 90][rng.below(4)]
-  current.turn(rng.below(2 * spread + 1) - spread)
-  thrust_for(edit current, steps)
-
-  for _ in 0..rng.below(3) {
-    current.set_throttle(:coast)
-    for _ in 0..rng.below(700) { current.tick() }
-    current.turn(rng.below(61) - 30)
-    current.set_throttle(Throttle.all[rng.below(4)])
-    for _ in 0..rng.below(60) { current.tick() }
-  }
-
-  current
-}
-
 // Plays the game on for a century, with no turning or thrust, and brakes when the advice has "↓".
 // It gives up if the ship stops uncaught.
-fn coast_and_brake(edit current: Mission) {
+pub fn coast_and_brake(edit current: Mission) {
   if current.trip.throttle is not :brake { current.set_throttle(:coast) }
   for _ in 0..100 * 100 {
     trip = current.trip
@@ -186,23 +109,6 @@ fn coast_and_brake(edit current: Mission) {
     }
 
     current.tick()
-  }
-}
-
-test "the outlook is the receipt of a pilot who coasts and brakes on cue" (gear: Gear, seed: u16) {
-  set_time_limit(120s)
-  berth = berth_for(seed)
-  var current = some_flight(berth, gear, seed)
-  forecast = outlook(current, berth)
-  coast_and_brake(edit current)
-  expect forecast == margins_on_receipt(current.job, berth, current.trip)
-}
-
-fn margins_on_receipt(job: Job, berth: Berth, trip: Flight) -> Outlook? {
-  clocks = (try delivery.judge(job, berth, trip)).clocks
-  Outlook {
-    freshness: job.shelf_life - clocks.ship.elapsed(),
-    time_to_spare: job.due - clocks.customer.end,
   }
 }
 
@@ -256,7 +162,7 @@ test "a crawling ship may have the fuel to thrust at the image, and not at the e
   for uses_estimates in [true, false] {
     var faced = copy current
     faced.face(aim_point(current, uses_estimates))
-    thrust_for(edit faced, 1)
+    hold(edit faced, :thrust, 1)
     expect (faced.trip.fuel == current.trip.fuel) == uses_estimates
   }
 }

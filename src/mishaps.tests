@@ -1,9 +1,9 @@
-// Flights that have gone wrong, for tests of the advice.
+// Flights that have gone wrong, for tests of the advice and the forecast.
 import random { Rng }
 import ./copilot
 import ./dispatch
 import ./fixtures { berth_for }
-import ./flight { Throttle }
+import ./flight { Berth, Throttle }
 import ./gear { Gear }
 import ./mission { Mission }
 import ./navigation
@@ -56,6 +56,45 @@ pub fn second_try(gear: Gear, seed: Int) -> Mission {
   current
 }
 
+// A flight at any stage: aimed a little wide or a lot, slow or fast, and perhaps just as the pilot
+// has turned, braked or overridden the limit.
+pub fn some_flight(berth: Berth, gear: Gear, seed: Int) -> Mission {
+  var rng = random.new(seed)
+  var current = Mission.new(dispatch.post_offers(berth, gear, edit rng)[rng.below(3)], berth, gear)
+  steps = 1 + rng.below([12, 60, 250][rng.below(3)])
+  rapidity = (gear.acceleration() * F64(steps) / 100.0).asinh()
+  current.face(navigation.forecast(current.trip, rapidity).meeting)
+  spread = [2, 6, 6, 90][rng.below(4)]
+  current.turn(rng.below(2 * spread + 1) - spread)
+  hold(edit current, :thrust, steps)
+
+  for _ in 0..rng.below(3) {
+    current.set_throttle(:coast)
+    for _ in 0..rng.below(700) { current.tick() }
+    current.turn(rng.below(61) - 30)
+    current.set_throttle(Throttle.all[rng.below(4)])
+    for _ in 0..rng.below(60) { current.tick() }
+  }
+
+  current
+}
+
+// Flies a job flat out, a little off the estimate, and brakes somewhat early. Then it burns what's
+// left, so the ship drifts somewhere near the customer's orbit, unless it has been caught.
+pub fn run_dry(edit current: Mission, aim: i8, early: u8) {
+  current.face(copilot.aim_point(current, true))
+  current.turn(aim % 8)
+  hold(edit current, :thrust, 50)
+  while navigation.distance_to_brake(current.trip) is some(left) and left > F64(early) / 100.0 {
+    current.tick()
+  }
+
+  current.set_throttle(:brake)
+  while current.trip.throttle is :brake { current.tick() }
+  current.set_throttle(:override)
+  while current.trip.fuel > 0.0 and current.trip.stage is :flying { current.tick() }
+}
+
 fn wobble(edit rng: Rng) -> Int {
   spread = [0, 3, 20, 90][rng.below(4)]
   rng.below(2 * spread + 1) - spread
@@ -63,7 +102,7 @@ fn wobble(edit rng: Rng) -> Int {
 
 fn some_steps(edit rng: Rng) -> Int { rng.below([1, 5, 30, 300][rng.below(4)]) }
 
-fn hold(edit current: Mission, throttle: Throttle, steps: Int) {
+pub fn hold(edit current: Mission, throttle: Throttle, steps: Int) {
   current.set_throttle(throttle)
   for _ in 0..steps { current.tick() }
 }

@@ -1,5 +1,6 @@
 import ./copilot
 import ./flight
+import ./forecast { has_forecast }
 import ./fuel_limit { limit_notice }
 import ./player { Input, Player }
 import ./sky
@@ -64,10 +65,6 @@ test "thrust runs until it's switched off, and the instruments follow it" {
   expect player.wait(20).contains("0.89c")
   _ = player.press("s")
   expect player.wait(110).contains("0.00c")
-}
-
-fn has_forecast(screen: Str) -> Bool {
-  ["fresh", "spoiled", "early", "late"].any(verdict => screen.contains("→ {verdict} by"))
 }
 
 test "a pilot can deliver by doing what the screen says" {
@@ -272,61 +269,6 @@ test "a screen of any size can be drawn" (columns: u8, rows: u8) {
   _ = player.press("s")
 }
 
-test "a wide aim that will spoil the parcel is forecast to, all the way to the receipt" {
-  var player = Player.new()
-  _ = player.press("2faaaaw")
-  player.press_at([(77, " ")])
-  while player.app.game.phase is :flying(current) {
-    step = current.trip.step
-    if step == 888 {
-      expect player.sees("BRAKE NOW") and player.press("s").contains("catch you")
-    }
-
-    screen = player.screen()
-    expect screen.contains("→ spoiled by 0.1 yr") and screen.contains("→ early by 1.0 yr")
-    expect screen.contains("Caught!") == (step >= 928)
-    player.app.tick()
-  }
-
-  expect player.sees("Aged 5.84 yr by your clock, limit 5.72:")
-  expect player.sees("Their clock read 213.86,")
-}
-
-test "hiding the estimates hides the forecast until the ship is caught" {
-  var player = Player.new()
-  _ = player.press("1fddddw")
-  player.fly_until(80)
-  shown = player.press(" ")
-  expect shown.contains("→ fresh by 2.0 yr") and shown.contains("→ early by 3.1 yr")
-  expect not has_forecast(player.press("e"))
-  player.press_at([(887, "s")])
-  player.fly_until(930)
-  expect not has_forecast(player.screen())
-  caught = player.wait(1)
-  expect caught.contains("→ fresh by 2.0 yr") and caught.contains("→ early by 3.1 yr")
-  player.fly_with([])
-  expect player.sees("7.42: 2.03 yr to spare.") and player.sees("68.54: 3.06 yr to spare.")
-}
-
-test "looking ahead never changes a flight" (seed: u8, inputs: [Input]) {
-  keys = "wwos adf+"
-  var player = Player.new(seed)
-  _ = player.press("{seed % 3 + 1}f")
-  var unseen = copy player.app
-  for input in inputs.first_items(10) {
-    at = input.key % keys.size
-    _ = player.press(keys[at..at + 1])
-    _ = unseen.press(:char(Char(keys[at])))
-    for _ in 0..input.ticks {
-      player.app.tick()
-      unseen.tick()
-    }
-
-    _ = player.screen()
-    expect player.app.game.phase == unseen.game.phase
-  }
-}
-
 test "a pilot who'll be caught is never warned of a miss, and is told the speed to reach" {
   var player = Player.new()
   _ = player.press("3fw")
@@ -356,26 +298,6 @@ test "a pilot who'll miss is warned, and is still told the speed to reach" {
   coasting = player.press(" ")
   expect coasting.contains("You'll miss by") and not coasting.contains("to 0.84c")
   expect not has_forecast(coasting)
-}
-
-test "the forecast takes \"is behind you\" as a cue to brake, even if coasting on would dock" {
-  var player = Player.new()
-  _ = player.press("1fdddw")
-  player.fly_until(18)
-  screen = player.press(" ")
-  expect screen.contains("You'll miss") and not has_forecast(screen)
-
-  var obedient = Player.of(player.app)
-  while player.app.game.phase is :flying(_) { player.app.tick() }
-  expect player.sees("Map time 0.00 19.82") and player.sees("Aged 18.52 yr")
-
-  _ = obedient.press("e")  // This only saves looking ahead on each of the screens below.
-  while not obedient.sees("Bellwether is behind you.") {
-    obedient.fly_until(obedient.trip().step + 1)
-  }
-
-  _ = obedient.press("s")
-  expect obedient.wait(19).contains("You've stopped.")
 }
 
 test "a pilot who has stopped with too little fuel is sent for a tow, which saves the peaches" {
