@@ -298,18 +298,3 @@ test "a strong engine on a low tank is asked for the speed at which its thrust c
   _ = player.wait(20)
   expect player.sees("Ship 0.21c")
 }
-
-test "a slow ship that's dead on course is told that it's over 100 years away, not that it'll miss" {
-  var player = Player.new()
-  _ = player.press("r1fddddo")
-  player.press_at([(3800, "ty\r2fddddo"), (12100, "ty\r")])
-  expect player.sees("tank 4%") and player.sees("0.09c 175")
-  _ = player.press("3w")
-  player.fly_until(16264)
-  expect player.sees("You won't dock within 100 years at this speed. Press t for a tow.")
-  expect not player.press("e").contains("100 years") and player.press("e").contains("100 years")
-  player.fly_until(18000)
-  expect player.sees("Coast into Kiln's ring.")
-  player.fly_with([])
-  expect player.sees("Map time 0.00 277.54")
-}

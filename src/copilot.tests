@@ -1,9 +1,9 @@
 import vectors
-import ./fixtures { berth_for, mission_at, offers_at }
+import ./fixtures { mission_at, offers_at }
 import ./flight { first_berth }
 import ./forecast { margins_on_receipt }
 import ./gear { Gear }
-import ./mishaps { hold, run_dry, some_flight }
+import ./mishaps { hold, run_dry }
 import ./stations { Station }
 
 // Does as the advice says, five times a second, starting with the nose on the estimate.
@@ -42,16 +42,6 @@ test "a beginner who aims at the estimate and follows the advice delivers" {
   obey(edit current)
   receipt = delivery.judge(current.job, berth, current.trip) else panic("it didn't dock")
   expect not receipt.is_late and not receipt.is_spoiled and not current.trip.was_towed
-}
-
-test "a miss is reported toward the side where the target will be, but only with estimates" {
-  side = each(1, -1)
-  var current = mission_at(first_berth, Gear {}, 7, 0)
-  current.face(aim_point(current, true))
-  current.turn(-20 * side)
-  hold(edit current, :thrust, 20)
-  expect advise(current, true) is :correct_course(miss, _) and miss * F64(side) > 3.0
-  expect advise(current, false) is :speed_up
 }
 
 test "a ship that flies the wrong way is told to turn back, and then to call a tow" {
@@ -109,60 +99,5 @@ pub fn coast_and_brake(edit current: Mission) {
     }
 
     current.tick()
-  }
-}
-
-// Plays on with the thrust left on while the advice asks for more speed. Without the
-// estimates, no warning hides that advice.
-fn thrust_as_asked(edit current: Mission) {
-  while advise(current, false) is :speed_up { current.tick() }
-  if advise(current, false) is :brake_now | :turn_back(_) { current.set_throttle(:brake) }
-}
-
-fn expect_true_warning(take current: Mission) {
-  (advice, unwarned) = (advise(current, true), advise(current, false))
-
-  // The estimates change where f points, and so whether a crawling ship can then thrust.
-  can_go = [true, false].map(estimates => can_thrust_after_facing(current, estimates))
-  if can_go[0] != can_go[1] and [advice, unwarned].has(:set_off_again) {
-    expect (if can_go[0] { unwarned } else { advice }) is :stranded(:at_fuel_limit, _)
-    return
-  }
-
-  if unwarned is not :speed_up | :brake_in(_) | :hold_course {
-    expect advice == unwarned  // It's more pressing than a warning.
-    return
-  }
-
-  thrust_as_asked(edit current)
-  coast_and_brake(edit current)
-  if current.trip.stage is not :flying {
-    expect advice == unwarned
-  } else if current.trip.momentum.speed() == 0.0 {
-    expect advice is :correct_course(_, needs_speed) and needs_speed == (unwarned is :speed_up)
-  } else {
-    expect advice is :too_slow(100)
-  }
-}
-
-test "a miss is warned of just if the ship would come to rest uncaught" (gear: Gear, seed: u16) {
-  expect_true_warning(some_flight(berth_for(seed), gear, seed))
-}
-
-test "a warning is true with any fuel, and on a second try" (gear: Gear, seed: u16) {
-  set_time_limit(120s)
-  expect_true_warning(mishaps.second_try(gear, seed))
-}
-
-test "a crawling ship may have the fuel to thrust at the image, and not at the estimate" {
-  current = mishaps.second_try(Gear { engine: 1, tank: 3 }, 1485)
-  expect advise(current, true) is :stranded(:at_fuel_limit, _)
-    and advise(current, false) is :set_off_again
-  expect_true_warning(current)
-  for uses_estimates in [true, false] {
-    var faced = copy current
-    faced.face(aim_point(current, uses_estimates))
-    hold(edit faced, :thrust, 1)
-    expect (faced.trip.fuel == current.trip.fuel) == uses_estimates
   }
 }

@@ -106,3 +106,9 @@ pub fn hold(edit current: Mission, throttle: Throttle, steps: Int) {
   current.set_throttle(throttle)
   for _ in 0..steps { current.tick() }
 }
+
+// The same flight once the pilot has pressed f.
+pub fn facing_customer(take current: Mission, uses_estimates: Bool) -> Mission {
+  current.face(copilot.aim_point(current, uses_estimates))
+  current
+}

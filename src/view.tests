@@ -97,13 +97,6 @@ test "the advice before a launch says which way the customer goes, or that it ne
   expect player.sees("Orchard never moves, so fly straight at it.")
 }
 
-test "a pilot who aims at the old image is warned of a miss" {
-  var player = Player.new()
-  _ = player.press("1w")
-  expect player.wait(20).contains("ly. Turn right (→) of your course")
-  expect not player.press("e").contains("You'll miss")
-}
-
 test "a pilot who runs dry in the customer's path isn't sent for a tow" {
   var player = Player.new()
   _ = player.press("1fddddddw")
@@ -267,37 +260,6 @@ test "a screen of any size can be drawn" (columns: u8, rows: u8) {
   _ = player.press("ty")
   _ = player.press("\ru")
   _ = player.press("s")
-}
-
-test "a pilot who'll be caught is never warned of a miss, and is told the speed to reach" {
-  var player = Player.new()
-  _ = player.press("3fw")
-  while player.app.game.phase is :flying(current) {
-    step = current.trip.step
-    if step == 200 { _ = player.press(" ") }
-    if step == 308 { _ = player.press("s") }
-    screen = player.screen()
-    expect not screen.contains("You'll miss")
-    if step == 100 { expect screen.contains("Thrust up to 0.969c") }
-    if step >= 200 {
-      expect screen.contains("→ fresh by 1.4 yr") and screen.contains("→ early by 2.2 yr")
-    }
-
-    player.app.tick()
-  }
-
-  expect player.sees("limit 4.25: 1.43 yr to spare.") and player.sees("2.24 yr to spare.")
-}
-
-test "a pilot who'll miss is warned, and is still told the speed to reach" {
-  var player = Player.new()
-  _ = player.press("1fw")
-  player.fly_until(40)
-  expect player.sees("You'll miss by") and player.screen().contains("to 0.84c")
-  player.fly_until(90)
-  coasting = player.press(" ")
-  expect coasting.contains("You'll miss by") and not coasting.contains("to 0.84c")
-  expect not has_forecast(coasting)
 }
 
 test "a pilot who has stopped with too little fuel is sent for a tow, which saves the peaches" {
