@@ -276,19 +276,6 @@ test "whatever the keys, each parcel gets one receipt, on two tankfuls at most" 
   expect app.game.credits == -100 + tally.paid + bonus
 }
 
-test "a leg that ↑ can't fly is one for a tow, though the tank isn't dry" {
-  var player = Player.new()
-  _ = player.press("r1w")
-  player.press_at([(400, "s"), (800, "ty\r2w"), (1700, "s"), (2100, "ty\r")])
-  expect player.sees("Wedding cake") and player.sees("tow 175")
-
-  _ = player.press("3")
-  expect player.trip().fuel > 0.0 and player.sees("Press t for a tow.")
-  expect player.sees("←→ aim t tow o override e estimate esc back to the list ? help")
-  _ = player.press("ty")
-  expect player.sees("Map time 0.00 46.25")
-}
-
 test "a strong engine on a low tank is asked for the speed at which its thrust cuts out" {
   var player = Player.with_better_engine()
   _ = player.press("r1w")

@@ -1,9 +1,8 @@
 import vectors
 import ./fixtures { mission_at, offers_at }
 import ./flight { first_berth }
-import ./forecast { margins_on_receipt }
 import ./gear { Gear }
-import ./mishaps { hold, run_dry }
+import ./mishaps { hold }
 import ./stations { Station }
 
 // Does as the advice says, five times a second, starting with the nose on the estimate.
@@ -62,25 +61,6 @@ test "only a lead computer shows the meeting place, which is the plan's aim" (se
     var current = Mission.new(offer, first_berth, gear)
     current.face(aim_point(current, false))
     expect current.trip.heading == offer.plan.heading
-  }
-}
-
-test "a dry ship is sent for a tow just if it wouldn't dock" (seed: u8, aim: i8, early: u8) {
-  berth = Berth { station: Station.all[seed % 7], step: Int(seed) * 777, ship_years: 0.0 }
-  var current = mission_at(berth, Gear {}, seed, seed % 3)
-  run_dry(edit current, aim, early)
-
-  var left_alone = copy current.trip
-  for _ in 0..100 * 100 { left_alone.advance() }
-  for uses_estimates in [true, false] {
-    advice = advise(current, uses_estimates)
-    is_sent_for_a_tow = advice is :stranded(:empty_tank | :cannot_slow_down, none)
-    expect is_sent_for_a_tow == (left_alone.stage is not :docked)
-  }
-
-  // The pilot chooses whether to wait by the forecast, so that's just what the receipt would say.
-  if current.trip.stage is :flying {
-    expect outlook(current, berth) == margins_on_receipt(current.job, berth, left_alone)
   }
 }
 

@@ -5,7 +5,7 @@ import ./fixtures { best_gear, mission_at, offers_at }
 import ./flight { first_berth }
 import ./game { first_board_with }
 import ./gear { Gear }
-import ./mishaps
+import ./mishaps { would_thrust }
 import ./navigation
 import ./player { Player, text_of }
 import ./sky { written }
@@ -153,66 +153,11 @@ fn fitted(row: [Run]) -> Text {
   text
 }
 
-fn advice_shown(current: Mission, shows_estimates: Bool) -> Text {
+pub fn advice_shown(current: Mission, shows_estimates: Bool) -> Text {
   fitted([advice_text(copilot.advise(current, shows_estimates), current)])
 }
 
-fn would_thrust(take trip: Flight) -> Bool {
-  before = trip.fuel
-  trip.set_throttle(:thrust)
-  trip.advance()
-  trip.fuel < before
-}
-
-test "advice to face the customer and thrust can always be followed" (gear: Gear, seed: u16) {
-  for shows_estimates in [true, false] {
-    for current in [mishaps.stopped(gear, seed), mishaps.second_try(gear, seed)] {
-      advice = advice_shown(current, shows_estimates)
-      if not advice.contains("(f) and thrust") { continue }
-      var obedient = copy current
-      if advice.contains("Brake (↓)") { obedient.set_throttle(:brake) }
-      while obedient.trip.throttle is :brake { obedient.tick() }
-      obedient.face(copilot.aim_point(obedient, shows_estimates))
-      expect obedient.trip.stage is not :flying or would_thrust(obedient.trip)
-    }
-  }
-}
-
-test "a stopped ship is told to thrust if it can, or else how waiting ends" (
-  gear: Gear,
-  seed: u16,
-) {
-  current = mishaps.stopped(gear, seed)
-  if current.trip.stage is not :flying { return }
-  var left_alone = copy current.trip
-  for _ in 0..100 * 100 { left_alone.advance() }
-  years = (left_alone.year() - current.trip.year()).to_fixed(1)
-
-  for shows_estimates in [true, false] {
-    var faced = copy current
-    faced.face(copilot.aim_point(current, shows_estimates))
-    advice = advice_shown(current, shows_estimates)
-    if would_thrust(current.trip) and would_thrust(faced.trip) {
-      expect advice.starts_with("You've stopped.")
-    } else if left_alone.stage is :docked {
-      expect advice.starts_with("Too little fuel, but you'll dock in {years} yr if you wait.")
-        and advice.ends_with("press t for a tow.")
-    } else {
-      expect advice == "There's too little fuel to thrust. Press t for a tow."
-    }
-  }
-}
-
-test "a launch is offered just if ↑ would move the ship, and else a tow" (gear: Gear, seed: u16) {
-  current = mishaps.unlaunched(gear, seed)
-  can_launch = would_thrust(current.trip)
-  row = fitted(keys(current, none))
-  expect row.contains("↑ launch") == can_launch
-  expect row.contains("t tow  o override") == not can_launch
-  for shows_estimates in [true, false] {
-    expect advice_shown(current, shows_estimates).contains("t for a tow") == not can_launch
-  }
-}
+pub fn keys_shown(current: Mission) -> Text { fitted(keys(current, none)) }
 
 test "there's a ◆ just if the ship is moving, or ↑ would move it" (gear: Gear, seed: u16) {
   ship = Gear { ..gear, has_computer: true }

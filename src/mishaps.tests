@@ -3,7 +3,7 @@ import random { Rng }
 import ./copilot
 import ./dispatch
 import ./fixtures { berth_for }
-import ./flight { Berth, Throttle }
+import ./flight { Berth, Flight, Throttle }
 import ./gear { Gear }
 import ./mission { Mission }
 import ./navigation
@@ -111,4 +111,11 @@ pub fn hold(edit current: Mission, throttle: Throttle, steps: Int) {
 pub fn facing_customer(take current: Mission, uses_estimates: Bool) -> Mission {
   current.face(copilot.aim_point(current, uses_estimates))
   current
+}
+
+pub fn would_thrust(take trip: Flight) -> Bool {
+  before = trip.fuel
+  trip.set_throttle(:thrust)
+  trip.advance()
+  trip.fuel < before
 }

@@ -1,7 +1,5 @@
 import ./copilot
 import ./flight
-import ./forecast { has_forecast }
-import ./fuel_limit { limit_notice }
 import ./player { Input, Player }
 import ./sky
 
@@ -95,34 +93,6 @@ test "the advice before a launch says which way the customer goes, or that it ne
   _ = player.press("\x1b")
   _ = player.press("1ty\r3")
   expect player.sees("Orchard never moves, so fly straight at it.")
-}
-
-test "a pilot who runs dry in the customer's path isn't sent for a tow" {
-  var player = Player.new()
-  _ = player.press("1fddddddw")
-  player.press_at([(533, "s"), (853, "fo")])
-  player.fly_until(858)
-  expect player.trip().fuel == 0.0 and player.trip().stage is :flying
-  (stranded, dry_at) = (player.screen(), player.trip().step)
-  expect has_forecast(stranded) and has_forecast(player.press("e"))
-  player.fly_with([])
-  expect player.sees("ON TIME") and player.sees("FRESH")
-  expect not stranded.contains("enough fuel left to dock")
-  wait = F64(player.app.game.berth.step - dry_at) / 100.0
-  expect stranded.contains("you'll dock in {wait.to_fixed(1)} yr if you wait")
-}
-
-test "a drifting ship is told when it'll dock, and has a forecast once its tank is dry" {
-  var player = Player.new()
-  _ = player.press("1fddddddw")
-  player.press_at([(533, "s"), (853, "fo")])
-  wait = "but you'll dock in 1.5 yr if you wait. Or press t for a tow."
-  expect player.sees("Too little fuel, {wait}") and not has_forecast(player.screen())
-  player.fly_until(860)
-  expect player.sees("No fuel left, {wait}")
-  expect player.sees("→ fresh by 3.0 yr") and player.sees("→ early by 2.6 yr")
-  player.fly_with([])
-  expect player.sees("Map time 0.00 10.07") and player.sees("Total 61 cr")
 }
 
 test "+ speeds up time, - slows it and p stops it" {
@@ -260,35 +230,6 @@ test "a screen of any size can be drawn" (columns: u8, rows: u8) {
   _ = player.press("ty")
   _ = player.press("\ru")
   _ = player.press("s")
-}
-
-test "a pilot who has stopped with too little fuel is sent for a tow, which saves the peaches" {
-  var player = Player.new()
-  _ = player.press(each("1w", "1ew"))
-  player.press_at([(400, "s"), (800, each("", "fw"))])
-  expect player.sees(
-    "Too little fuel, but you'll dock in 25.5 yr if you wait. Or press t for a tow."
-  )
-  expect player.sees("Ship 0.00c") and player.sees(limit_notice)
-  _ = player.press("ty")
-  expect player.sees("Map time 0.00 12.00") and player.sees("ON TIME") and player.sees("FRESH")
-}
-
-test "a stranded pilot who waits for the customer to come by docks when the advice said" {
-  var player = Player.new()
-  _ = player.press("1w")
-  player.press_at([(400, "s"), (805, "")])
-  expect player.trip().momentum.speed() == 0.0 and player.sees("you'll dock in 25.4 yr")
-  player.fly_with([])
-  expect player.sees("Map time 0.00 33.45") and not player.sees("Tow")
-}
-
-test "a pilot who has passed the customer is told to come back only with the fuel for it" {
-  (coast_at, advice) = each((50, "Brake (↓), face it (f) and thrust."), (400, "Brake (↓)."))
-  var player = Player.new()
-  _ = player.press("1AAAAAAw")
-  player.press_at([(coast_at, " ")])
-  expect player.sees("Bellwether is behind you. {advice}")
 }
 
 test "a second try is asked for the speed that's still within reach" {
