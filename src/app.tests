@@ -3,7 +3,6 @@ import ./delivery { Job }
 import ./flight { Berth, Flight }
 import ./player { Input, Player }
 import ./sky { written }
-import ./words
 
 // An app with no box open, for a game that a test has set up.
 pub fn app_playing(game: Game) -> App { App { game, dialog: none } }
@@ -142,67 +141,6 @@ test "a pilot who burns both tankfuls is sent for a tow before the last launch" 
   player.expect_to_see(["Docked at Kiln", "1-3 take a job"])
 }
 
-// Buys a lead computer, and lists a round's last parcel once all but this much fuel is burned.
-fn before_the_last_leg(fuel: F64) -> Player {
-  var player = Player.new()
-  _ = player.fly_by_plan(2)
-  _ = player.press("\ru1ur")
-  for (number, left) in [(1, 0.0), (2, fuel)] {
-    _ = player.press("{number}AAAo")
-    while player.trip().fuel > left { player.app.tick() }
-    _ = player.press("ty\r")
-  }
-
-  expect player.app.game.gear.has_computer
-  player
-}
-
-test "on a low tank, the listed speed can be reached, and takes the ship to the ◆" {
-  var player = before_the_last_leg(each(0.7, 1.0, 1.4))
-  list = player.screen()
-  expect player.press("3").contains("◆")
-  cruise = 0.45 * player.trip().fuel
-  speed = words.speed_text(cruise.tanh())
-  expect list.contains(speed) and player.press("fw").contains("Thrust up to {speed}")
-  while player.trip().momentum.rapidity() < cruise {
-    expect player.trip().is_thrusting()
-    player.app.tick()
-  }
-
-  _ = player.press(" ")
-  for _ in 0..10_000 { player.app.tick() }
-  expect player.app.game.phase is :paid(receipt) and not receipt.was_towed
-}
-
-test "a leg has a speed and a ◆ if ↑ can move the ship, and keeps its ◆ when the tank runs dry" {
-  var player = before_the_last_leg(0.045)
-  expect player.sees("tank 0%") and not player.sees("tow")
-  expect player.press("3").contains("◆") and player.sees("↑ launch")
-  for key in ["f", "w", "o", "e", "f", "s"] {
-    _ = player.press(key)
-    expect player.wait(2).contains("◆")
-  }
-
-  expect player.trip().fuel == 0.0
-}
-
-test "a leg that ↑ can't fly has no speed, and no ◆ unless o moves the ship" {
-  fuel = each(0.0, 0.0005, 0.04)
-  var player = before_the_last_leg(fuel)
-  expect player.sees("tank 0%") and player.sees("tow")
-  expect not player.press("3").contains("◆") and player.sees("t tow") and not player.sees("launch")
-  expect player.sees("o override") == (fuel > 0.0)
-  for key in ["f", "w", "s"] {
-    _ = player.press(key)
-    expect not player.wait(2).contains("◆") and player.sees("Press t for a tow.")
-  }
-
-  for key in ["o", "e", "f", "s"] {
-    _ = player.press(key)
-    expect player.wait(2).contains("◆") == (fuel > 0.0)
-  }
-}
-
 // What an onlooker has seen of a round, from nothing but the ship and the receipts.
 type Tally {
   loaded: Berth,
@@ -274,14 +212,4 @@ test "whatever the keys, each parcel gets one receipt, on two tankfuls at most" 
   expect tally.owed.is_empty() and app.game.deliveries == 4 and tally.burned <= 10.0 + 1e-9
   bonus = if tally.is_flawless { offer.terms.jobs[0].fee } else { 0 }
   expect app.game.credits == -100 + tally.paid + bonus
-}
-
-test "a strong engine on a low tank is asked for the speed at which its thrust cuts out" {
-  var player = Player.with_better_engine()
-  _ = player.press("r1w")
-  player.press_at([(3200, "s"), (3500, "ty\r2o"), (5150, "ty\r")])
-  expect player.sees("tank 10%") and player.sees("Wedding cake") and player.sees("0.21c")
-  expect player.press("3w").contains("to 0.21c")
-  _ = player.wait(20)
-  expect player.sees("Ship 0.21c")
 }

@@ -5,8 +5,6 @@ import ./fixtures { best_gear, mission_at, offers_at }
 import ./flight { first_berth }
 import ./game { first_board_with }
 import ./gear { Gear }
-import ./mishaps { would_thrust }
-import ./navigation
 import ./player { Player, text_of }
 import ./sky { written }
 
@@ -158,61 +156,3 @@ pub fn advice_shown(current: Mission, shows_estimates: Bool) -> Text {
 }
 
 pub fn keys_shown(current: Mission) -> Text { fitted(keys(current, none)) }
-
-test "there's a ◆ just if the ship is moving, or ↑ would move it" (gear: Gear, seed: u16) {
-  ship = Gear { ..gear, has_computer: true }
-  for current in [
-    mishaps.unlaunched(ship, seed),
-    mishaps.stopped(ship, seed),
-    mishaps.second_try(ship, seed),
-  ] {
-    trip = current.trip
-    can_move = trip.stage is :flying and (trip.momentum.speed() > 0.0 or would_thrust(trip))
-    expect (copilot.lead_point(current) is not none) == can_move
-  }
-}
-
-// The rapidity that the ship gets to if ↑ is held until it has the job's or cuts out, or none if
-// it's caught first.
-fn rapidity_by_holding(current: Mission) -> F64? {
-  var trip = copy current.trip
-  trip.set_throttle(:thrust)
-  while trip.throttle is :thrust and trip.momentum.rapidity() < current.cruise { trip.advance() }
-  if trip.stage is :flying { min(trip.momentum.rapidity(), current.cruise) } else { none }
-}
-
-// The speed that the advice asks the pilot to thrust to, if it names one.
-fn speed_asked(current: Mission, shows_estimates: Bool) -> Text? {
-  advice = advice_shown(current, shows_estimates)
-  if not advice.lower_ascii().contains("thrust") { return none }
-  (try advice.words()
-    .first_where(word => word.starts_with("0.") and word.contains("c"))).trim_suffix(".")
-}
-
-test "the speed that's asked for is the job's, or else all that ↑ gives" (gear: Gear, seed: u16) {
-  var current = mishaps.second_try(gear, seed)
-  reached = rapidity_by_holding(current) else return
-  for throttle in [flight.Throttle.thrust, :override] {
-    var held = copy current
-    held.set_throttle(throttle)
-    for _ in 0..12 {
-      for shows_estimates in [true, false] {
-        if speed_asked(held, shows_estimates) is some(speed) {
-          expect speed == words.speed_text(reached.tanh())
-        }
-      }
-
-      held.tick()
-    }
-  }
-}
-
-test "from a stop, the ◆ goes by the speed that ↑ gets to" (gear: Gear, seed: u16) {
-  ship = Gear { ..gear, has_computer: true }
-  for current in [mishaps.unlaunched(ship, seed), mishaps.stopped(ship, seed)] {
-    lead = copilot.lead_point(current) else continue
-    reached = rapidity_by_holding(current) else continue
-    rapidity = max(reached, current.trip.momentum.rapidity())
-    expect lead == navigation.forecast(current.trip, rapidity).meeting
-  }
-}

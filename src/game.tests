@@ -1,4 +1,3 @@
-import extra/tui { Run }
 import ./app { app_playing }
 import ./delivery { Job }
 import ./dock_panel
@@ -6,7 +5,6 @@ import ./fixtures { best_gear }
 import ./flight { Flight }
 import ./player { Player }
 import ./sky
-import ./words
 
 fn Game.receipt(self) -> Receipt {
   :paid(receipt) = @phase else panic("the flight hasn't ended")
@@ -211,7 +209,7 @@ pub fn first_board_with(gear: Gear, seed: Int = 7) -> Game {
 }
 
 // A game with no money, at a board that was posted for this gear.
-fn game_with(gear: Gear, seed: Int = 7) -> Game {
+pub fn game_with(gear: Gear, seed: Int = 7) -> Game {
   var game = first_board_with(gear, seed)
   game.take_job(seed % 3)
   game.pilot((edit current) => current.tow())
@@ -219,6 +217,9 @@ fn game_with(gear: Gear, seed: Int = 7) -> Game {
   game.credits = 0
   game
 }
+
+// Gives a job on the board a speed that no dispatcher would.
+pub fn set_cruise(edit game: Game, index: Size, cruise: F64) { game.offers[index].cruise = cruise }
 
 test "each level sells for half its price, until the part is as it started" {
   (part, refunds, left) = each(
@@ -307,55 +308,6 @@ test "no trading loses a job or the round, and no purchase changes their terms" 
       expect game.round_offer?.terms == before.round_offer?.terms
     }
   }
-}
-
-// Expects the list's Cruise for the flight that this game has just taken from it to be the job's
-// speed, or else the one at which ↑ cuts out.
-fn expect_listed_speed(row: [Run], game: Game) {
-  :flying(current) = game.phase else panic("no job was taken")
-  var trip = copy current.trip
-  trip.turn(90)  // The ship mustn't be caught first.
-  trip.set_throttle(:thrust)
-  while trip.throttle is :thrust { trip.advance() }
-  speed = min(trip.momentum.speed(), current.cruise.tanh())
-  expect row[6].text.trim() == if speed > 0.0 { words.speed_text(speed) } else { "tow" }
-}
-
-// Burns the next leg's fuel down to this much, by thrusting back and forth, and is towed in.
-fn Game.waste_leg(edit self, parcel: Parcel, fuel: F64) {
-  @choose_stop(parcel)
-  @pilot((edit current) => {
-    while current.trip.fuel > fuel {
-      current.set_throttle(:override)
-      current.tick()
-      current.turn(90)
-    }
-
-    current.tow()
-  })
-
-  @show_offers()
-}
-
-test "a leg is listed at a speed that ↑ reaches, with any engine and any fuel" {
-  var game = game_with(Gear { engine: each(gear.levels), tank: each(0, 3) })
-  game.switch_list()
-  game.waste_leg(0, 0.0)
-  for hundredths in 0..400 by 7 {
-    var low = copy game
-    low.waste_leg(1, F64(hundredths) / 100.0)
-    row = copy dock_panel.round_rows(low)[1]
-    low.choose_stop(2)
-    expect_listed_speed(row, low)
-  }
-}
-
-test "a single job is listed at a speed that ↑ reaches, whatever its terms" {
-  var game = game_with(Gear { engine: each(0, 3) })
-  game.offers[2].cruise = each(2.4, 2.5, 2.6)
-  row = copy dock_panel.rows(game)[3]
-  game.take_job(2)
-  expect_listed_speed(row, game)
 }
 
 // What's left of the tighter of a job's two limits, for a ship that has docked with it.

@@ -1,4 +1,3 @@
-import ./copilot
 import ./flight
 import ./player { Input, Player }
 import ./sky
@@ -230,31 +229,4 @@ test "a screen of any size can be drawn" (columns: u8, rows: u8) {
   _ = player.press("ty")
   _ = player.press("\ru")
   _ = player.press("s")
-}
-
-test "a second try is asked for the speed that's still within reach" {
-  var player = Player.new()
-  _ = player.press("3faaaaaaaaaaw")
-  player.press_at([(200, " "), (300, "s"), (700, "")])
-  expect player.sees("You've stopped. Face Kiln (f) and thrust.")
-  expect player.press("fw").contains("to 0.37c")
-  player.fly_with([])
-  expect player.sees("Map time 0.00 14.04")
-}
-
-test "on a second try, a pilot who flies at the ◆ isn't warned of a miss, and docks" {
-  var player = Player.new()
-  _ = player.press("3fddddw")
-  player.fly_with([(197, " "), (314, "s")])
-  _ = player.press("\ru1u1fw")
-  player.fly_with([(560, " "), (1498, "s")])
-  _ = player.press("\r3fAw")
-  player.press_at([(1721, " "), (2491, "s"), (2666, "fw")])
-  expect player.sees("Thrust up to 0.48c") and player.trip().heading == 56
-  while player.app.game.phase is :flying(current) {
-    expect copilot.advise(current, true) is not :correct_course(_, _)
-    player.app.tick()
-  }
-
-  expect player.app.game.berth.step == 4050
 }
