@@ -91,7 +91,7 @@ test "on a low tank, the listed speed can be reached, and takes the ship to the 
   }
 
   _ = player.press(" ")
-  player.fly_with([])
+  for _ in 0..100 * 100 { player.app.tick() }
   expect player.app.game.phase is :paid(receipt) and not receipt.was_towed
 }
 
