@@ -1,9 +1,41 @@
+// Following the advice, from launch to dock.
 import vectors
 import ./fixtures { mission_at, offers_at }
 import ./flight { first_berth }
 import ./gear { Gear }
 import ./mishaps { hold }
+import ./player { Player }
 import ./stations { Station }
+
+test "the advice before a launch says which way the customer goes, or that it never moves" {
+  var player = Player.new()
+  _ = player.press("3")
+  expect player.sees("Lead the target: Kiln will go 0.5 ly counterclockwise while you fly.")
+  _ = player.press("\x1b")
+  _ = player.press("1ty\r3")
+  expect player.sees("Orchard never moves, so fly straight at it.")
+}
+
+test "a pilot can deliver by doing what the screen says" {
+  var player = Player.new()
+  expect player.press("1").contains("Lead the target: Bellwether will go 1.4 ly clockwise")
+  expect player.press("fddddw").contains("Thrust up to 0.84c")
+  screen = player.wait(20)
+  expect screen.contains("→ spoiled by") and screen.contains("→ late by")
+
+  _ = player.wait(60)
+  coasting = player.press(" ++++")
+  expect coasting.contains("→ fresh by") and coasting.contains("→ early by")
+  while not player.wait(1).contains("BRAKE NOW") { expect player.screen().contains("Brake in") }
+  _ = player.press("s")
+  while not player.wait(1).contains("Caught!") {
+    expect player.screen().contains("inside its ring")
+  }
+
+  _ = player.press("++++")
+  receipt = player.wait(20)
+  expect receipt.contains("ON TIME") and receipt.contains("FRESH")
+}
 
 // Does as the advice says, five times a second, starting with the nose on the estimate.
 fn obey(edit current: Mission) {

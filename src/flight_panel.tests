@@ -27,6 +27,25 @@ test "the instruments never show light speed, however long the best ship thrusts
     and receipt.is_spoiled
 }
 
+test "thrust runs until it's switched off, and the instruments follow it" {
+  var player = Player.new()
+  _ = player.press("1w")
+  screen = player.wait(100)
+  expect screen.contains("0.89c") and screen.contains("clock ÷2.24") and screen.contains("THRUST")
+  expect screen.contains("aged 0.71 of 7.42 yr") and screen.contains("map 1.00 yr")
+
+  _ = player.press(" ")
+  expect player.wait(20).contains("0.89c")
+  _ = player.press("s")
+  expect player.wait(110).contains("0.00c")
+}
+
+test "the customer's clock is seen years behind its estimate" {
+  var player = Player.new()
+  expect player.press("1").contains("due 68.54  their clock ● 48.03 ○ 56.00")
+  expect not player.press("e").contains("56.00")
+}
+
 test "the customer's clock is seen by the light that reaches the ship" {
   var player = Player.new(each(0..12))
   player.tour((edit looker) => if looker.app.game.phase is :flying(current) {

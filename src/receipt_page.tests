@@ -5,6 +5,30 @@ import ./player { Player, collapsed, text_of }
 import ./sky { written }
 import ./walkthrough
 
+test "a good receipt compares the clocks, and shows what was left of each limit" {
+  var player = Player.new()
+  screen = player.fly_by_plan(0)
+  expect screen.contains("Your ship's clock      0.00        5.38     5.38 yr")
+  expect screen.contains("Bellwether's clock    56.00       65.48     9.48 yr")
+  expect screen.contains("Map time               0.00        9.58     9.58 yr")
+  expect screen.contains("ON TIME  Their clock read 65.48, due by 68.54: 3.06 yr to spare.")
+  expect screen.contains("FRESH    Aged 5.38 yr by your clock, limit 7.42: 2.04 yr to spare.")
+  expect screen.contains("Total                    109 cr")
+}
+
+test "a bad receipt shows which reading broke each limit" {
+  var player = Player.new()
+  screen = player.press("1ty")
+  expect screen.contains("ON TIME  Their clock read 68.37, due by 68.54: 0.17 yr to spare.")
+  expect screen.contains("SPOILED  Aged 10.00 yr by your clock, limit 7.42: 2.58 yr over.")
+  expect screen.contains("Tow                     -100 cr")
+
+  player = Player.new()
+  late_screen = player.press("2ty")
+  late_row = late_screen.lines().first_where(line => line.contains("LATE     Their clock read"))
+  expect late_row is some(row) and row.contains("due by 214.86:") and row.contains("yr over.")
+}
+
 fn clock_line(name: Str, start: Int, end: Int) -> Text {
   "{name} {written(start)} {written(end)} {written(end - start)} yr"
 }

@@ -12,6 +12,17 @@ test "a new ship has nothing to sell, and the box always opens on buying" {
   expect player.press(each("\x1b", "\r", "u")) != buying and player.press("u") == buying
 }
 
+test "earnings buy a lead computer, which marks the map" {
+  var player = Player.new()
+  expect player.press("u1").contains("none → marks where to aim with ◆")
+    and player.app.game.credits == 0
+  _ = player.press("u")
+  _ = player.fly_by_plan(2)
+  before = player.app.game.credits
+  expect player.press("\ru1").contains("best") and player.app.game.credits == before - 150
+  expect player.press("u1").contains("◆")
+}
+
 fn at_kiln() -> Player {
   var player = Player.new()
   _ = player.press("3fddddw")

@@ -1,4 +1,5 @@
 import ./gear { Gear }
+import ./player { Player }
 import ./stations { Station }
 
 // The claim is about the calls that return, so this shows that they do, through a whole career.
@@ -15,6 +16,15 @@ test "the walkthrough finishes each job as the ship is upgraded" {
   }
 
   expect app.game.deliveries == 24 and app.game.gear.engine >= 2 and app.game.gear.tank >= 2
+}
+
+test "every job on offer can be finished from the keyboard" (seed: u16) {
+  var player = Player.new(seed)
+  for index in [2, 0, 1] {
+    screen = player.fly_by_plan((index + seed) % 3)
+    expect screen.contains("ON TIME") and screen.contains("FRESH")
+    _ = player.press("\r")
+  }
 }
 
 test "a courier who is in debt and adrift with an empty tank can get back, and earn" {
