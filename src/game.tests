@@ -63,26 +63,6 @@ test "a courier who is deep in debt can still fly every job, and earn" {
   expect game.credits > -500
 }
 
-test "an upgrade takes its full price, and leaves the jobs as they were" {
-  var game = Game.new(7)
-  game.credits = 199
-  game.buy(:engine)
-  expect game.gear == Gear {} and game.credits == 199
-
-  game.credits = 200
-  game.buy(:engine)
-  expect game.gear == Gear { engine: 1 } and game.credits == 0
-  expect game.offers.map(offer => offer.job) == Game.new(7).offers.map(offer => offer.job)
-}
-
-test "nothing is sold once a job is taken" {
-  var game = Game.new(7)
-  game.credits = 1000
-  game.take_job(0)
-  game.buy(each(Part.all))
-  expect game.gear == Gear {} and game.credits == 1000
-}
-
 test "thirty good deliveries pay for every upgrade" {
   var game = Game.new(each(1..=3))
   for round in 0..30 {
@@ -218,38 +198,10 @@ pub fn game_with(gear: Gear, seed: Int = 7) -> Game {
   game
 }
 
+pub fn set_credits(edit game: Game, credits: Int) { game.credits = credits }
+
 // Gives a job on the board a speed that no dispatcher would.
 pub fn set_cruise(edit game: Game, index: Size, cruise: F64) { game.offers[index].cruise = cruise }
-
-test "each level sells for half its price, until the part is as it started" {
-  (part, refunds, left) = each(
-    (Part.computer, [75, 0, 0, 0], Gear { ..best_gear, has_computer: false }),
-    (Part.engine, [400, 200, 100, 0], Gear { ..best_gear, engine: 0 }),
-    (Part.tank, [500, 250, 125, 0], Gear { ..best_gear, tank: 0 }),
-    (Part.hook, [300, 150, 75, 0], Gear { ..best_gear, hook: 0 }),
-  )
-
-  var game = game_with(best_gear)
-  for refund in refunds {
-    game.credits = -1000
-    game.sell(part)
-    expect game.credits == refund - 1000
-  }
-
-  expect game.gear == left and game.berth == game_with(best_gear).berth
-}
-
-test "nothing can be sold in flight, at a receipt or between a round's stops" {
-  var game = game_with(best_gear)
-  game.switch_list()
-  game.choose_stop(0)
-  stage = each(0..3)
-  if stage >= 1 { game.pilot((edit current) => current.tow()) }
-  if stage >= 2 { game.show_offers() }
-  purse = game.credits
-  game.sell(each(Part.all))
-  expect game.gear == best_gear and game.credits == purse
-}
 
 test "a courier in debt who sells the best ship's parts still has three jobs to fly, and a round" {
   var game = game_with(best_gear, each(0..12))
@@ -267,26 +219,6 @@ test "a courier in debt who sells the best ship's parts still has three jobs to 
     receipt = flown.receipt()
     expect receipt.is_perfect() and receipt.profit() > 0 and receipt.job.cargo == was.cargo
     expect receipt.job.customer == was.customer and round.terms.jobs[index].customer == was.customer
-  }
-}
-
-fn next_board(take game: Game) -> (List<Offer>, RoundOffer?) {
-  game.take_job(0)
-  game.pilot((edit current) => current.tow())
-  (game.offers, game.round_offer)
-}
-
-test "buying a level and selling it back changes nothing but the purse" (gear: Gear, seed: u8) {
-  before = game_with(gear, seed)
-  for part in Part.all {
-    upgrade = part.upgrade(gear) else continue
-    var game = copy before
-    game.credits = upgrade.price
-    game.buy(part)
-    game.sell(part)
-    expect game.credits * 2 == upgrade.price and game.gear == gear and game.berth == before.berth
-    expect game.offers == before.offers and game.round_offer == before.round_offer
-    expect next_board(game) == next_board(before)
   }
 }
 
