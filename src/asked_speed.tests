@@ -5,7 +5,7 @@ import ./copilot
 import ./dock_panel
 import ./flight
 import ./flight_panel { advice_shown }
-import ./game { Game, game_with, set_cruise }
+import ./game { Game, game_with, set_planned_rapidity }
 import ./gear { Gear }
 import ./mishaps { would_thrust }
 import ./mission { Mission }
@@ -22,7 +22,7 @@ fn expect_listed_speed(row: [Run], game: Game) {
   trip.turn(90)  // The ship mustn't be caught first.
   trip.set_throttle(:thrust)
   while trip.throttle is :thrust { trip.advance() }
-  speed = min(trip.momentum.speed(), current.cruise.tanh())
+  speed = min(trip.momentum.speed(), current.planned_rapidity.tanh())
   expect row[6].text.trim() == if speed > 0.0 { words.speed_text(speed) } else { "tow" }
 }
 
@@ -57,7 +57,7 @@ test "a leg is listed at a speed that ↑ reaches, with any engine and any fuel"
 
 test "a single job is listed at a speed that ↑ reaches, whatever its terms" {
   var game = game_with(Gear { engine: each(0, 3) })
-  set_cruise(edit game, 2, each(2.4, 2.5, 2.6))
+  set_planned_rapidity(edit game, 2, each(2.4, 2.5, 2.6))
   row = copy dock_panel.rows(game)[3]
   game.take_job(2)
   expect_listed_speed(row, game)
@@ -82,10 +82,10 @@ test "on a low tank, the listed speed can be reached, and takes the ship to the 
   var player = before_the_last_leg(each(0.7, 1.0, 1.4))
   list = player.screen()
   expect player.press("3").contains("◆")
-  cruise = 0.45 * player.trip().fuel
-  speed = words.speed_text(cruise.tanh())
+  planned = 0.45 * player.trip().fuel
+  speed = words.speed_text(planned.tanh())
   expect list.contains(speed) and player.press("fw").contains("Thrust up to {speed}")
-  while player.trip().momentum.rapidity() < cruise {
+  while player.trip().momentum.rapidity() < planned {
     expect player.trip().is_thrusting()
     player.app.tick()
   }
@@ -166,8 +166,11 @@ test "on a second try, a pilot who flies at the ◆ isn't warned of a miss, and 
 fn rapidity_by_holding(current: Mission) -> F64? {
   var trip = copy current.trip
   trip.set_throttle(:thrust)
-  while trip.throttle is :thrust and trip.momentum.rapidity() < current.cruise { trip.advance() }
-  if trip.stage is :flying { min(trip.momentum.rapidity(), current.cruise) } else { none }
+  while trip.throttle is :thrust and trip.momentum.rapidity() < current.planned_rapidity {
+    trip.advance()
+  }
+
+  if trip.stage is :flying { min(trip.momentum.rapidity(), current.planned_rapidity) } else { none }
 }
 
 // The speed that the advice asks the pilot to thrust to, if it names one.

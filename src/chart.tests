@@ -126,13 +126,13 @@ test "the ship is drawn where it is" {
 fn just_out_of_reach(customer: Station, step: Int, gear: Gear) -> Mission {
   home: Station = if customer is :orchard { :kiln } else { :orchard }
   job = Job { cargo: "Peaches", customer, due: 0, shelf_life: 1, fee: 1 }
-  offer = Offer { job, cruise: 0.6, plan: Plan { heading: 0, coast_at: 0, brake_at: 0 } }
+  offer = Offer { job, planned_rapidity: 0.6, plan: Plan { heading: 0, coast_at: 0, brake_at: 0 } }
   var current = Mission.new(offer, Berth { station: home, step, ship_years: 0.0 }, gear)
-  current.face(navigation.forecast(current.trip, offer.cruise).meeting)
+  current.face(navigation.forecast(current.trip, offer.planned_rapidity).meeting)
   current.set_throttle(:thrust)
   while (current.trip.target_position() - current.trip.position).length()
       > gear.catch_radius() + 0.05 {
-    if current.trip.momentum.rapidity() >= offer.cruise { current.set_throttle(:coast) }
+    if current.trip.momentum.rapidity() >= offer.planned_rapidity { current.set_throttle(:coast) }
     current.tick()
   }
 

@@ -50,9 +50,9 @@ type Situation =
 
 // Course corrections rest on the target's estimated path, so they need `uses_estimates`.
 pub fn advise(current: Mission, uses_estimates: Bool) -> Advice {
-  (trip, cruise) = (current.trip, current.asked_rapidity())
-  if not current.has_launched { return before_launch(trip, cruise) }
-  match situation(trip, cruise) {
+  (trip, asked) = (current.trip, current.asked_rapidity())
+  if not current.has_launched { return before_launch(trip, asked) }
+  match situation(trip, asked) {
     :caught => :sit_back
     :cannot_slow_down => :stranded(:cannot_slow_down, none)
     :dry => :stranded(:empty_tank, years_to_dock(trip))
@@ -61,26 +61,26 @@ pub fn advise(current: Mission, uses_estimates: Bool) -> Advice {
     :stopped | :stopped_at_limit => :stranded(:at_fuel_limit, years_to_dock(trip))
     :past_the_meeting => :turn_back(can_thrust_after_braking(trip))
     :time_to_brake => :brake_now
-    :under_way => steer(trip, cruise, uses_estimates)
+    :under_way => steer(trip, asked, uses_estimates)
   }
 }
 
 // The first that fits wins. Looking ahead asks this at every step, so it flies no steps itself.
-fn situation(trip: Flight, cruise: F64) -> Situation {
+fn situation(trip: Flight, asked: F64) -> Situation {
   if trip.stage is not :flying { return :caught }
   if not can_slow_to_be_caught(trip) { return :cannot_slow_down }
   if trip.fuel <= 0.0 { return :dry }
   if is_stopped(trip) and not trip.can_thrust() { return :stopped_at_limit }
   if trip.throttle is :brake { return :braking }
   if is_stopped(trip) and not trip.is_thrusting() { return :stopped }
-  if is_past_the_meeting(trip, cruise) { return :past_the_meeting }
+  if is_past_the_meeting(trip, asked) { return :past_the_meeting }
   if navigation.is_time_to_brake(trip) { :time_to_brake } else { :under_way }
 }
 
-fn before_launch(trip: Flight, cruise: F64) -> Advice {
+fn before_launch(trip: Flight, asked: F64) -> Advice {
   if not trip.can_thrust() { return :stranded(:cannot_launch, none) }
   if trip.target.speed == 0.0 { return :aim_straight }
-  :lead_target(trip.target.speed.abs() * expected(trip, cruise).run.years)
+  :lead_target(trip.target.speed.abs() * expected(trip, asked).run.years)
 }
 
 fn is_stopped(trip: Flight) -> Bool { trip.momentum.speed() < crawl }
@@ -89,21 +89,21 @@ fn can_slow_to_be_caught(trip: Flight) -> Bool {
   trip.fuel >= trip.momentum.rapidity() - trip.gear.catch_speed().atanh()
 }
 
-fn is_past_the_meeting(trip: Flight, cruise: F64) -> Bool {
+fn is_past_the_meeting(trip: Flight, asked: F64) -> Bool {
   trip.momentum.course() is not none
-    and not navigation.is_meeting_beyond(trip, expected_rapidity(trip, cruise), 0.0)
+    and not navigation.is_meeting_beyond(trip, expected_rapidity(trip, asked), 0.0)
 }
 
-// The rapidity for the rest of the flight: the `cruise` that's asked for if the ship is getting up
-// to that, and otherwise the one it has.
-fn expected_rapidity(trip: Flight, cruise: F64) -> F64 {
+// The rapidity for the rest of the flight: the one that's `asked` for if the ship is getting up to
+// that, and otherwise the one it has.
+fn expected_rapidity(trip: Flight, asked: F64) -> F64 {
   rapidity = trip.momentum.rapidity()
   is_starting = is_stopped(trip) or is_speeding_up(trip)
-  if is_starting { max(rapidity, cruise) } else { rapidity }
+  if is_starting { max(rapidity, asked) } else { rapidity }
 }
 
-fn expected(trip: Flight, cruise: F64) -> Forecast {
-  navigation.forecast(trip, expected_rapidity(trip, cruise))
+fn expected(trip: Flight, asked: F64) -> Forecast {
+  navigation.forecast(trip, expected_rapidity(trip, asked))
 }
 
 // The meeting place, if the ship has a lead computer to work it out, and a speed to go by.
@@ -129,8 +129,8 @@ fn is_speeding_up(trip: Flight) -> Bool {
     and course_or_nose(trip).dot(flight.direction_of(trip.heading)) > least_alignment
 }
 
-fn is_getting_up_to_speed(trip: Flight, cruise: F64) -> Bool {
-  is_speeding_up(trip) and trip.momentum.rapidity() < cruise
+fn is_getting_up_to_speed(trip: Flight, asked: F64) -> Bool {
+  is_speeding_up(trip) and trip.momentum.rapidity() < asked
 }
 
 // A crawling ship may have the fuel to thrust against its course, and not toward the customer.
@@ -154,28 +154,28 @@ fn years_to_dock(trip: Flight) -> F64? {
   if end.stage is :docked { end.year() - trip.year() } else { none }
 }
 
-fn is_told_to_brake(trip: Flight, cruise: F64) -> Bool {
-  situation(trip, cruise) is :past_the_meeting | :time_to_brake
+fn is_told_to_brake(trip: Flight, asked: F64) -> Bool {
+  situation(trip, asked) is :past_the_meeting | :time_to_brake
 }
 
 // How this flight ends if the pilot turns and thrusts no more, and brakes at the first step that
 // the advice says to: docked, stopped uncaught, or still under way after the longest look.
-fn look_ahead(take trip: Flight, cruise: F64) -> Flight {
+fn look_ahead(take trip: Flight, asked: F64) -> Flight {
   if trip.throttle is not :brake { trip.set_throttle(:coast) }
   for _ in 0..longest_look {
     if trip.stage is :docked or (trip.stage is :flying and trip.momentum == at_rest) { break }
-    if is_told_to_brake(trip, cruise) { trip.set_throttle(:brake) }
+    if is_told_to_brake(trip, asked) { trip.set_throttle(:brake) }
     trip.advance()
   }
 
   trip
 }
 
-fn steer(trip: Flight, cruise: F64, uses_estimates: Bool) -> Advice {
-  needs_speed = is_getting_up_to_speed(trip, cruise)
-  if uses_estimates and end_if_uncaught(trip, cruise) is some(end) {
+fn steer(trip: Flight, asked: F64, uses_estimates: Bool) -> Advice {
+  needs_speed = is_getting_up_to_speed(trip, asked)
+  if uses_estimates and end_if_uncaught(trip, asked) is some(end) {
     if end.momentum != at_rest { return :too_slow(longest_look_years) }
-    to_meeting = expected(trip, cruise).meeting - trip.position
+    to_meeting = expected(trip, asked).meeting - trip.position
     return :correct_course(course_or_nose(trip).cross(to_meeting), needs_speed)
   }
 
@@ -186,12 +186,12 @@ fn steer(trip: Flight, cruise: F64, uses_estimates: Bool) -> Advice {
 
 // Where looking ahead leaves the ship, or none if it's caught. Here, a ship that's getting up to
 // speed is taken to thrust on until it has what's asked for.
-fn end_if_uncaught(take trip: Flight, cruise: F64) -> Flight? {
-  while is_getting_up_to_speed(trip, cruise) {
-    if is_told_to_brake(trip, cruise) { trip.set_throttle(:brake) } else { trip.advance() }
+fn end_if_uncaught(take trip: Flight, asked: F64) -> Flight? {
+  while is_getting_up_to_speed(trip, asked) {
+    if is_told_to_brake(trip, asked) { trip.set_throttle(:brake) } else { trip.advance() }
   }
 
-  end = look_ahead(trip, cruise)
+  end = look_ahead(trip, asked)
   if end.stage is :flying { end } else { none }
 }
 

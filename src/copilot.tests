@@ -44,7 +44,7 @@ fn obey(edit current: Mission) {
   while current.trip.stage is not :docked {
     for _ in 0..5 { current.tick() }
     course = flight.heading_along(current.trip.momentum.course() else vectors.vec2(1.0, 0.0))
-    is_slow = current.trip.momentum.rapidity() < current.cruise
+    is_slow = current.trip.momentum.rapidity() < current.planned_rapidity
     match advise(current, true) {
       :speed_up => current.turn(course - current.trip.heading)
       :correct_course(miss, _) => {

@@ -11,16 +11,16 @@ import ./stations { Station }
 // and brake so many steps after leaving.
 pub data Plan { heading: Heading, coast_at: Step, brake_at: Step }
 
-// A job, a rapidity that's fast enough for it, and a plan that cruises at that rapidity.
-pub data Offer { job: Job, cruise: F64, plan: Plan }
+// A job, a rapidity that's fast enough for it, and a plan that flies at that rapidity.
+pub data Offer { job: Job, planned_rapidity: F64, plan: Plan }
 
 fn Offer.tightened(self) -> Offer? { Offer { ..self, job: try @job.tightened() } }
 
-// How hard a job is. Its cruise is a share of the tank, which has to pay for braking too.
-table Urgency | least_cruise: F64 | most_cruise: F64 {
-  easy        | 0.2               | 0.25
-  brisk       | 0.29              | 0.34
-  rush        | 0.38              | 0.43
+// How hard a job is. Its rapidity is a share of the tank, which has to pay for braking too.
+table Urgency | least_share: F64 | most_share: F64 {
+  easy        | 0.2              | 0.25
+  brisk       | 0.29             | 0.34
+  rush        | 0.38             | 0.43
 }
 
 table cargoes(urgency: Urgency) -> List<Text> {
@@ -56,7 +56,7 @@ pub fn replan(offers: [Offer], berth: Berth, gear: Gear) -> List<Offer> {
   offers
     .map(offer => Offer {
       ..offer,
-      plan: plan_for(Flight.new(berth, gear, offer.job.customer), offer.cruise),
+      plan: plan_for(Flight.new(berth, gear, offer.job.customer), offer.planned_rapidity),
     })
     .filter(offer => can_finish(offer, berth, gear))
 }
@@ -77,7 +77,11 @@ fn worth_keeping(offers: [Offer], berth: Berth, gear: Gear) -> List<Offer> {
   claim every offer in result { has_time_to_spare(offer, berth, gear) }
 
   var kept = List<Offer>()
-  for offer in replan(offers.filter(offer => 2.0 * offer.cruise <= gear.capacity()), berth, gear) {
+  for offer in replan(
+    offers.filter(offer => 2.0 * offer.planned_rapidity <= gear.capacity()),
+    berth,
+    gear,
+  ) {
     if offer.tightened() is some(tight) and can_finish(tight, berth, gear) { kept.push(offer) }
   }
 
@@ -169,12 +173,12 @@ pub fn fly(take start: Flight, plan: Plan) -> Flight {
 }
 
 // A short run has no room to reach the rapidity that was wanted.
-pub fn cruise_with_room(start: Flight, wanted: F64) -> F64 {
+pub fn rapidity_with_room(start: Flight, wanted: F64) -> F64 {
   (navigation.forecast(start, wanted).run.thrust_years * start.gear.acceleration()).asinh()
 }
 
-pub fn plan_for(start: Flight, cruise: F64) -> Plan {
-  forecast = navigation.forecast(start, cruise)
+pub fn plan_for(start: Flight, rapidity: F64) -> Plan {
+  forecast = navigation.forecast(start, rapidity)
   Plan {
     heading: flight.heading_along(forecast.meeting - start.position),
     coast_at: steps_in(forecast.run.thrust_years),
@@ -195,10 +199,10 @@ fn nearest_stations(home: Station) -> List<Station> {
 
 // Sets a job's terms by a good pilot's forecast, with slack for one who has to correct their aim.
 fn draft(urgency: Urgency, start: Flight, edit rng: Rng) -> Offer {
-  wanted = start.gear.capacity() * between(edit rng, urgency.least_cruise, urgency.most_cruise)
+  wanted = start.gear.capacity() * between(edit rng, urgency.least_share, urgency.most_share)
   forecast = navigation.forecast(start, wanted)
   run = forecast.run
-  cruise = cruise_with_room(start, wanted)
+  rapidity = rapidity_with_room(start, wanted)
   distance = (forecast.meeting - start.position).length()
   allowed_years = run.years + between(edit rng, 1.0, 3.0)
   shelf_years = run.ship_years + between(edit rng, 1.0, 2.0)
@@ -208,10 +212,10 @@ fn draft(urgency: Urgency, start: Flight, edit rng: Rng) -> Offer {
     customer: start.target,
     due: start.target.clock(start.step + steps_in(allowed_years)),
     shelf_life: ShelfLife(calendar.reading_of(shelf_years)),
-    fee: Fee(5 * rounded(4.0 + 1.2 * distance + 6.0 * cruise * cruise)),
+    fee: Fee(5 * rounded(4.0 + 1.2 * distance + 6.0 * rapidity * rapidity)),
   }
 
-  Offer { job, cruise, plan: plan_for(start, cruise) }
+  Offer { job, planned_rapidity: rapidity, plan: plan_for(start, rapidity) }
 }
 
 fn between(edit rng: Rng, low: F64, high: F64) -> F64 { low + (high - low) * rng.float() }

@@ -61,7 +61,7 @@ test "a job that no ship could finish isn't offered" {
 
 test "a job that needs a better ship isn't offered" {
   rush = offers_at(first_berth, Gear { engine: 3, tank: 3 }, 1).last() else panic("no jobs")
-  expect replan([Offer { ..rush, cruise: 3.5 }], first_berth, Gear {}).is_empty()
+  expect replan([Offer { ..rush, planned_rapidity: 3.5 }], first_berth, Gear {}).is_empty()
 }
 
 test "a plan that misses the station doesn't finish the job" {
@@ -72,7 +72,7 @@ test "a plan that misses the station doesn't finish the job" {
 
 fn trial_receipt(offer: Offer, berth: Berth, gear: Gear) -> delivery.Receipt? {
   trip = Flight.new(berth, gear, offer.job.customer)
-  delivery.judge(offer.job, berth, fly(trip, plan_for(trip, offer.cruise)))
+  delivery.judge(offer.job, berth, fly(trip, plan_for(trip, offer.planned_rapidity)))
 }
 
 test "a lesser ship keeps each job that suits it, and gets its own version of any other" (
@@ -94,12 +94,12 @@ test "a lesser ship keeps each job that suits it, and gets its own version of an
   expect revised.size == 3
   for index, offer in revised {
     was = board[index]
-    suits = was.cruise <= lesser.capacity() / 2.0
+    suits = was.planned_rapidity <= lesser.capacity() / 2.0
       and trial_receipt(was, berth, lesser) is some(receipt)
       and was.job.due - receipt.clocks.customer.end >= 50
       and was.job.shelf_life - receipt.clocks.ship.elapsed() >= 50
     expected = if suits { was } else { own[index] }
-    expect offer.job == expected.job and offer.cruise == expected.cruise
+    expect offer.job == expected.job and offer.planned_rapidity == expected.planned_rapidity
     expect offer.job.cargo == was.job.cargo and offer.job.customer == was.job.customer
     expect can_finish(offer, berth, lesser)
   }

@@ -38,9 +38,10 @@ pub fn round_rows(game: Game) -> List<List<Run>> {
   var lines: List<List<Run>> = [[styled(heading, quiet)]]
   for parcel in round.parcels_aboard() {
     job = round.terms.jobs[parcel]
-    cruise =
-      round_dispatch.cruise_for(game.berth, round.terms.posted_for, job.customer, round.supply.tank)
-    leg = Mission.with_fuel(job, cruise, game.berth, game.gear, round.supply.tank)
+    planned = round_dispatch.leg_rapidity(
+      game.berth, round.terms.posted_for, job.customer, round.supply.tank,
+    )
+    leg = Mission.with_fuel(job, planned, game.berth, game.gear, round.supply.tank)
     lines.push(job_row(game, parcel + 1, job, leg.asked_rapidity()))
   }
 
@@ -65,7 +66,7 @@ fn round_keys(round: Round) -> List<Run> {
 }
 
 // A job, with what's left of each of its limits.
-fn job_row(game: Game, number: Int, job: Job, cruise: F64) -> List<Run> {
+fn job_row(game: Game, number: Int, job: Job, asked_rapidity: F64) -> List<Run> {
   year = calendar.years_at(game.berth.step)
   here = game.berth.station.position(year)
   distance = (job.customer.position_seen(here, year) - here).length()
@@ -86,10 +87,10 @@ fn job_row(game: Game, number: Int, job: Job, cruise: F64) -> List<Run> {
     } else {
       styled("{years_text(job.shelf_life - age)} yr".pad_start(14))
     },
-    if cruise <= 0.0 {
+    if asked_rapidity <= 0.0 {
       styled("tow".pad_start(9), bad)
     } else {
-      styled(words.speed_text(cruise.tanh()).pad_start(9))
+      styled(words.speed_text(asked_rapidity.tanh()).pad_start(9))
     },
     styled("{job.fee}".pad_start(4), strong),
   ]

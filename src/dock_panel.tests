@@ -12,7 +12,7 @@ fn expect_true_terms(edit player: Player) {
     expect player.sees(
       "{index + 1} {job.cargo} {job.customer.title} {away.to_fixed(1)} ly "
         + "in {written(time_left)} yr {written(job.shelf_life)} yr "
-        + "{words.speed_text(offer.cruise.tanh())} {job.fee}"
+        + "{words.speed_text(offer.planned_rapidity.tanh())} {job.fee}"
     )
     expect player.screen().contains("{job.customer.title} [{index + 1}]")
   }

@@ -130,8 +130,11 @@ test "every hook's beam reads as its own speed, all the way in" (seed: u16) {
 test "the longest warning of a miss fits the screen, with the speed to reach" {
   gear = Gear { engine: 3, tank: 3 }
   offer = offers_at(first_berth, gear, 1)[2]
-  current =
-    Mission.new(dispatch.Offer { ..offer, cruise: 0.43 * gear.capacity() }, first_berth, gear)
+  current = Mission.new(
+    dispatch.Offer { ..offer, planned_rapidity: 0.43 * gear.capacity() },
+    first_berth,
+    gear,
+  )
   warning = advice_text(:correct_course(-24.0, true), current).text
   expect warning.ends_with("thrust to 0.99913c.") and tui.display_width(warning) < 80
 }

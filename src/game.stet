@@ -183,9 +183,9 @@ pub fn Game.choose_stop(edit self, parcel: Parcel) {
   if @phase is not :routing or not round.is_aboard(parcel) { return }
   round.choose(parcel)
   job = round.terms.jobs[parcel]
-  cruise =
-    round_dispatch.cruise_for(@berth, round.terms.posted_for, job.customer, round.supply.tank)
-  @phase = :flying(Mission.with_fuel(job, cruise, @berth, @gear, round.supply.tank))
+  planned =
+    round_dispatch.leg_rapidity(@berth, round.terms.posted_for, job.customer, round.supply.tank)
+  @phase = :flying(Mission.with_fuel(job, planned, @berth, @gear, round.supply.tank))
   @round = round
 }
 

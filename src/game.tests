@@ -130,7 +130,7 @@ test "an upgrade leaves the round's terms as they were, and a new tank has a spa
   expect game.gear != Gear {} and Game.new(7).round_offer?.terms == round.terms
   expect round.supply.tank == game.gear.capacity() and round.supply.spare == game.gear.capacity()
   game.choose_stop(0)
-  expect game.phase is :flying(current) and current.cruise.is_near(1.5, 1e-9)
+  expect game.phase is :flying(current) and current.planned_rapidity.is_near(1.5, 1e-9)
 }
 
 test "each of the six orders is drawn on the first boards of seeds 1 to 100" {
@@ -201,7 +201,9 @@ pub fn game_with(gear: Gear, seed: Int = 7) -> Game {
 pub fn set_credits(edit game: Game, credits: Int) { game.credits = credits }
 
 // Gives a job on the board a speed that no dispatcher would.
-pub fn set_cruise(edit game: Game, index: Size, cruise: F64) { game.offers[index].cruise = cruise }
+pub fn set_planned_rapidity(edit game: Game, index: Size, rapidity: F64) {
+  game.offers[index].planned_rapidity = rapidity
+}
 
 test "a courier in debt who sells the best ship's parts still has three jobs to fly, and a round" {
   var game = game_with(best_gear, each(0..12))

@@ -14,7 +14,7 @@ pub fn unlaunched(gear: Gear, seed: Int) -> Mission {
   berth = berth_for(seed)
   offer = dispatch.post_offers(berth, gear, edit rng)[rng.below(3)]
   fuel = [0.2, 0.6, 2.0, gear.capacity()][rng.below(4)] * (1.0 - rng.float())
-  Mission.with_fuel(offer.job, offer.cruise, berth, gear, fuel)
+  Mission.with_fuel(offer.job, offer.planned_rapidity, berth, gear, fuel)
 }
 
 // That job after a first try, which was aimed a little wide, and braked too soon or too late. The

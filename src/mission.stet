@@ -1,4 +1,5 @@
-// A job that has been taken: its flight, the speed of time, and the advice that the pilot gets.
+// A job that has been taken: its flight, the speed that the pilot is asked for, and the speed of
+// time.
 import ./delivery { Job }
 import ./dispatch { Offer }
 import ./flight { Berth, Flight, Throttle }
@@ -16,8 +17,8 @@ const warning_distance = 0.75
 
 pub type Mission {
   pub readonly job: Job,
-  // The rapidity that the job or leg calls for. The screen goes by `asked_rapidity`.
-  pub readonly cruise: F64,
+  // What the job or the leg was planned for. The screen goes by `asked_rapidity` instead.
+  pub readonly planned_rapidity: F64,
   pub readonly trip: Flight,
   // The clocks wait for the first thrust, so a job can't slip away while the pilot takes aim.
   pub readonly has_launched: Bool = false,
@@ -33,15 +34,22 @@ pub type Mission {
   }
 
 pub fn Mission.new(offer: Offer, berth: Berth, gear: Gear) -> Mission {
-  Mission.with_fuel(offer.job, offer.cruise, berth, gear, gear.capacity())
+  Mission.with_fuel(offer.job, offer.planned_rapidity, berth, gear, gear.capacity())
 }
 
-pub fn Mission.with_fuel(job: Job, cruise: F64, berth: Berth, gear: Gear, fuel: F64) -> Mission {
-  Mission { job, cruise, trip: Flight.with_fuel(berth, gear, job.customer, fuel) }
+pub fn Mission.with_fuel(
+  job: Job,
+  planned_rapidity: F64,
+  berth: Berth,
+  gear: Gear,
+  fuel: F64,
+) -> Mission {
+  Mission { job, planned_rapidity, trip: Flight.with_fuel(berth, gear, job.customer, fuel) }
 }
 
-// The rapidity that the pilot is asked for now. It's zero for a ship at rest that ↑ can't move.
-pub fn Mission.asked_rapidity(self) -> F64 { @trip.within_reach(@cruise) }
+// The rapidity that the pilot is asked for now, which the lists call Cruise. It's the planned one
+// unless the fuel is too low for that, and zero for a ship at rest that ↑ can't move.
+pub fn Mission.asked_rapidity(self) -> F64 { @trip.within_reach(@planned_rapidity) }
 
 pub fn Mission.turn(edit self, by: Int) { @trip.turn(by) }
 

@@ -44,11 +44,11 @@ test "a rough answer about the meeting place is the full forecast's" (target: St
   trip.set_throttle(:coast)
   for _ in 0..40 {
     course = trip.momentum.course() else panic("the ship is moving")
-    cruise = 0.05 + rng.float()
-    ahead = (forecast(trip, cruise).meeting - trip.position).dot(course)
+    wanted = 0.05 + rng.float()
+    ahead = (forecast(trip, wanted).meeting - trip.position).dot(course)
     error = 10.0.powi(-rng.below(9))
-    expect is_meeting_beyond(trip, cruise, ahead - error)
-    expect not is_meeting_beyond(trip, cruise, ahead + error)
+    expect is_meeting_beyond(trip, wanted, ahead - error)
+    expect not is_meeting_beyond(trip, wanted, ahead + error)
     expect is_time_to_brake(trip) == (distance_to_brake(trip) is some(left) and left <= 0.0)
 
     for _ in 0..50 { trip.advance() }

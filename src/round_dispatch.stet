@@ -33,18 +33,18 @@ table Cargo | title: Str     | time_to_spare: Reading | freshness: Reading {
   cake      | "Wedding cake" | 200                    | 150
 }
 
-// The rapidity to cruise at, as a share of a full tank.
-const cruise_share = 0.3
+// A round's rapidity, as a share of a full tank.
+const tank_share = 0.3
 
 // The most that a leg asks for, as a share of the fuel that it starts with.
 const most_fuel_share = 0.45
 
-// The rapidity for a leg that starts with this fuel, in a round that was posted for a ship with
-// this gear. It's zero if the tank is empty.
-pub fn cruise_for(berth: Berth, posted_for: Gear, customer: Station, fuel: F64) -> F64 {
-  by_terms = dispatch.cruise_with_room(
+// The rapidity that's planned for a leg that starts with this fuel, in a round that was posted for
+// a ship with this gear. It's zero if the tank is empty.
+pub fn leg_rapidity(berth: Berth, posted_for: Gear, customer: Station, fuel: F64) -> F64 {
+  by_terms = dispatch.rapidity_with_room(
     Flight.new(berth, posted_for, customer),
-    cruise_share * posted_for.capacity(),
+    tank_share * posted_for.capacity(),
   )
 
   min(by_terms, most_fuel_share * fuel)
@@ -179,7 +179,7 @@ fn fly_route(route: [Station], loaded: Berth, gear: Gear, posted_for: Gear) -> L
   var legs = List<TrialLeg>(), berth = loaded, supply = Supply.full(gear)
   for customer in route {
     start = Flight.with_fuel(berth, gear, customer, supply.tank)
-    plan = dispatch.plan_for(start, cruise_for(berth, posted_for, customer, supply.tank))
+    plan = dispatch.plan_for(start, leg_rapidity(berth, posted_for, customer, supply.tank))
     end = dispatch.fly(start, plan)
     if end.stage is not :docked { return none }
     legs.push(TrialLeg { plan, end })

@@ -84,17 +84,17 @@ test "the trial pilot slows down for a low tank, and earns the bonus if the last
 
 test "a leg asks for 0.3 of a full tank, or what it has room for" {
   kiln = Berth { station: :kiln, step: 0, ship_years: 0.0 }
-  expect cruise_for(kiln, Gear {}, :orchard, 5.0).is_near(1.5, 1e-9)
-  expect cruise_for(kiln, Gear { engine: 3, tank: 3 }, :orchard, 9.0).is_near(2.7, 1e-9)
+  expect leg_rapidity(kiln, Gear {}, :orchard, 5.0).is_near(1.5, 1e-9)
+  expect leg_rapidity(kiln, Gear { engine: 3, tank: 3 }, :orchard, 9.0).is_near(2.7, 1e-9)
 
   // The first engine adds 2 to gamma in each light-year, and has half of the way to do it in.
   peak_gamma = 1.0 + Station.kiln.position(0.0).length()
-  expect cruise_for(kiln, Gear { tank: 3 }, :orchard, 9.0).is_near(peak_gamma.acosh(), 1e-9)
+  expect leg_rapidity(kiln, Gear { tank: 3 }, :orchard, 9.0).is_near(peak_gamma.acosh(), 1e-9)
 }
 
 test "a leg asks for at most 0.45 of the fuel in its tank" {
-  (fuel, cruise) = each((0.0, 0.0), (1.0, 0.45), (3.3, 1.485), (3.4, 1.5), (9.0, 1.5))
-  expect cruise_for(first_berth, Gear {}, :kiln, fuel).is_near(cruise, 1e-9)
+  (fuel, rapidity) = each((0.0, 0.0), (1.0, 0.45), (3.3, 1.485), (3.4, 1.5), (9.0, 1.5))
+  expect leg_rapidity(first_berth, Gear {}, :kiln, fuel).is_near(rapidity, 1e-9)
 }
 
 test "a lesser ship keeps the round if it could earn the bonus, and otherwise gets new terms" {
