@@ -5,7 +5,6 @@ import ./chart
 import ./delivery { Job }
 import ./game { Game }
 import ./mission { Mission }
-import ./round_dispatch
 import ./rounds { Round }
 import ./words { bad, fuel_text, key_row, notice, quiet, strong, styled }
 
@@ -37,12 +36,8 @@ pub fn round_rows(game: Game) -> List<List<Run>> {
 
   var lines: List<List<Run>> = [[styled(heading, quiet)]]
   for parcel in round.parcels_aboard() {
-    job = round.terms.jobs[parcel]
-    planned = round_dispatch.leg_rapidity(
-      game.berth, round.terms.posted_for, job.customer, round.supply.tank,
-    )
-    leg = Mission.with_fuel(job, planned, game.berth, game.gear, round.supply.tank)
-    lines.push(job_row(game, parcel + 1, job, leg.asked_rapidity()))
+    leg = Mission.for_leg(round, parcel, game.berth, game.gear)
+    lines.push(job_row(game, parcel + 1, leg.job, leg.asked_rapidity()))
   }
 
   fuel: List<Run> = [

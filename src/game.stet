@@ -182,10 +182,7 @@ pub fn Game.choose_stop(edit self, parcel: Parcel) {
   var round = @listed_round() else return
   if @phase is not :routing or not round.is_aboard(parcel) { return }
   round.choose(parcel)
-  job = round.terms.jobs[parcel]
-  planned =
-    round_dispatch.leg_rapidity(@berth, round.terms.posted_for, job.customer, round.supply.tank)
-  @phase = :flying(Mission.with_fuel(job, planned, @berth, @gear, round.supply.tank))
+  @phase = :flying(Mission.for_leg(round, parcel, @berth, @gear))
   @round = round
 }
 

@@ -6,6 +6,8 @@ import ./flight { Berth, Flight, Throttle }
 import ./gear { Gear }
 import ./navigation
 import ./relativity { Vector }
+import ./round_dispatch
+import ./rounds { Parcel, Round }
 
 // How many steps of the simulation each tick runs. The steps themselves never change.
 pub type Warp = Int where 1 <= it <= max_warp
@@ -35,6 +37,13 @@ pub type Mission {
 
 pub fn Mission.new(offer: Offer, berth: Berth, gear: Gear) -> Mission {
   Mission.with_fuel(offer.job, offer.planned_rapidity, berth, gear, gear.capacity())
+}
+
+// The leg that takes this parcel to its customer, on the fuel that the round has in the tank.
+pub fn Mission.for_leg(round: Round, parcel: Parcel, berth: Berth, gear: Gear) -> Mission {
+  (job, fuel) = (round.terms.jobs[parcel], round.supply.tank)
+  planned = round_dispatch.leg_rapidity(berth, round.terms.posted_for, job.customer, fuel)
+  Mission.with_fuel(job, planned, berth, gear, fuel)
 }
 
 pub fn Mission.with_fuel(
