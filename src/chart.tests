@@ -1,10 +1,11 @@
 // These tests read the map off the whole screen, and compare it with the model in sky.tests.
 import ./delivery { Job }
-import ./dispatch { Offer, Plan }
+import ./dispatch { Offer }
 import ./flight { Berth }
 import ./gear { Gear }
 import ./player { Player }
 import ./sky
+import ./trial_pilot { Plan }
 
 // A large screen, on which a column is about a sixth of a light-year.
 const columns = 180

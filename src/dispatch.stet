@@ -1,15 +1,12 @@
 // Makes up jobs, and offers only those that it has flown itself with the player's ship.
 import random { Rng }
-import ./calendar { Step, steps_in, steps_per_year }
+import ./calendar { steps_in }
 import ./delivery { Fee, Job, ShelfLife }
-import ./flight { Berth, Flight, Heading }
+import ./flight { Berth, Flight }
 import ./gear { Gear }
 import ./navigation
 import ./stations { Station }
-
-// A way to fly a job with the pilot's own controls: turn to `heading` and thrust, and then coast
-// and brake so many steps after leaving.
-pub data Plan { heading: Heading, coast_at: Step, brake_at: Step }
+import ./trial_pilot { Plan }
 
 // A job, a rapidity that's fast enough for it, and a plan that flies at that rapidity.
 pub data Offer { job: Job, planned_rapidity: F64, plan: Plan }
@@ -32,9 +29,6 @@ table cargoes(urgency: Urgency) -> List<Text> {
 // Customers are chosen from this many of the nearest stations.
 const neighborhood = 4
 
-// How long after the forecast a planned flight is given to dock.
-const patience = 5 * steps_per_year
-
 // Returns a job of each urgency, each for a different customer.
 pub fn post_offers(berth: Berth, gear: Gear, edit rng: Rng) -> List<Offer> {
   claim every offer in result { is_finishable(offer, berth, gear) }
@@ -56,7 +50,10 @@ pub fn replan(offers: [Offer], berth: Berth, gear: Gear) -> List<Offer> {
   offers
     .map(offer => Offer {
       ..offer,
-      plan: plan_for(Flight.new(berth, gear, offer.job.customer), offer.planned_rapidity),
+      plan: trial_pilot.plan_for(
+        Flight.new(berth, gear, offer.job.customer),
+        offer.planned_rapidity,
+      ),
     })
     .filter(offer => can_finish(offer, berth, gear))
 }
@@ -103,7 +100,8 @@ pub spec fn is_fair_after_sale(offer: Offer, berth: Berth, gear: Gear, board_rng
 
 spec fn has_time_to_spare(offer: Offer, berth: Berth, gear: Gear) -> Bool {
   (job, plan) = (offer.job, offer.plan)
-  trip = flown(Flight.new(berth, gear, job.customer), plan, plan.duration()) else return false
+  trip = trial_pilot.flown(Flight.new(berth, gear, job.customer), plan, plan.duration())
+    else return false
   age = calendar.reading_of(trip.ship_years) - calendar.reading_of(berth.ship_years)
   job.due - job.customer.clock(trip.step) >= 50 and job.shelf_life - age >= 50
 }
@@ -112,7 +110,7 @@ spec fn has_time_to_spare(offer: Offer, berth: Berth, gear: Gear) -> Bool {
 pub fn can_finish(offer: Offer, berth: Berth, gear: Gear) -> Bool {
   claim result == is_finishable(offer, berth, gear)
 
-  trip = fly(Flight.new(berth, gear, offer.job.customer), offer.plan)
+  trip = trial_pilot.fly(Flight.new(berth, gear, offer.job.customer), offer.plan)
   delivery.judge(offer.job, berth, trip) is some(receipt)
     and not receipt.is_late
     and not receipt.is_spoiled
@@ -122,7 +120,7 @@ pub fn can_finish(offer: Offer, berth: Berth, gear: Gear) -> Bool {
 // Following the offer's plan, from this berth and with this gear, ends in a good delivery.
 pub spec fn is_finishable(offer: Offer, berth: Berth, gear: Gear) -> Bool {
   start = Flight.new(berth, gear, offer.job.customer)
-  flown(start, offer.plan, offer.plan.duration()) is some(trip)
+  trial_pilot.flown(start, offer.plan, offer.plan.duration()) is some(trip)
     and is_good_delivery(offer.job, berth, trip)
 }
 
@@ -136,54 +134,6 @@ spec fn is_good_delivery(job: Job, berth: Berth, trip: Flight) -> Bool {
     and age <= job.shelf_life
     and delivery.judge(job, berth, trip) is some(receipt)
     and receipt.fee + receipt.tip > receipt.fuel_bill + receipt.tow_bill
-}
-
-// A flight after so many steps of a plan. The pilot touches only the heading and the throttle.
-pub spec fn flown(start: Flight, plan: Plan, steps: Int) -> Flight? {
-  if steps <= 0 { return start.turned_to(plan.heading).with_throttle(:thrust) }
-  (trip, step) = (try flown(start, plan, steps - 1), steps - 1)
-  if step == plan.brake_at {
-    trip.with_throttle(:brake).advanced()
-  } else if step == plan.coast_at and step < plan.brake_at {
-    trip.with_throttle(:coast).advanced()
-  } else {
-    trip.advanced()
-  }
-}
-
-// How many steps a plan is given to dock. It takes as long to stop as it did to speed up.
-pub fn Plan.duration(self) -> Step { @brake_at + @coast_at + patience }
-
-pub fn fly(take start: Flight, plan: Plan) -> Flight {
-  claim identical(flown(old start, plan, plan.duration()), some(result))
-
-  var trip = start
-  trip.turn(plan.heading - trip.heading)
-  trip.set_throttle(:thrust)
-  for step in 0..plan.duration() {
-    invariant identical(flown(old start, plan, step), some(trip))
-
-    // A short run goes straight from thrusting to braking.
-    if step == plan.coast_at and step < plan.brake_at { trip.set_throttle(:coast) }
-    if step == plan.brake_at { trip.set_throttle(:brake) }
-    trip.advance()
-  }
-
-  trip
-}
-
-// A short run has no room to reach the rapidity that was wanted.
-pub fn rapidity_with_room(start: Flight, wanted: F64) -> F64 {
-  (navigation.forecast(start, wanted).run.thrust_years * start.gear.acceleration()).asinh()
-}
-
-pub fn plan_for(start: Flight, rapidity: F64) -> Plan {
-  forecast = navigation.forecast(start, rapidity)
-  Plan {
-    heading: flight.heading_along(forecast.meeting - start.position),
-    coast_at: steps_in(forecast.run.thrust_years),
-    brake_at: steps_in(forecast.run.years - forecast.run.brake_years),
-  }
 }
 
 fn rounded(number: F64) -> Int {
@@ -202,7 +152,7 @@ fn draft(urgency: Urgency, start: Flight, edit rng: Rng) -> Offer {
   wanted = start.gear.capacity() * between(edit rng, urgency.least_share, urgency.most_share)
   forecast = navigation.forecast(start, wanted)
   run = forecast.run
-  rapidity = rapidity_with_room(start, wanted)
+  rapidity = navigation.rapidity_with_room(start, wanted)
   distance = (forecast.meeting - start.position).length()
   allowed_years = run.years + between(edit rng, 1.0, 3.0)
   shelf_years = run.ship_years + between(edit rng, 1.0, 2.0)
@@ -215,7 +165,7 @@ fn draft(urgency: Urgency, start: Flight, edit rng: Rng) -> Offer {
     fee: Fee(5 * rounded(4.0 + 1.2 * distance + 6.0 * rapidity * rapidity)),
   }
 
-  Offer { job, planned_rapidity: rapidity, plan: plan_for(start, rapidity) }
+  Offer { job, planned_rapidity: rapidity, plan: trial_pilot.plan_for(start, rapidity) }
 }
 
 fn between(edit rng: Rng, low: F64, high: F64) -> F64 { low + (high - low) * rng.float() }

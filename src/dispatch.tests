@@ -1,3 +1,4 @@
+import ./calendar { Step }
 import ./fixtures { berth_at, better_of, gear_for, offers_at }
 import ./flight { first_berth }
 import ./shop { Part }
@@ -72,7 +73,11 @@ test "a plan that misses the station doesn't finish the job" {
 
 fn trial_receipt(offer: Offer, berth: Berth, gear: Gear) -> delivery.Receipt? {
   trip = Flight.new(berth, gear, offer.job.customer)
-  delivery.judge(offer.job, berth, fly(trip, plan_for(trip, offer.planned_rapidity)))
+  delivery.judge(
+    offer.job,
+    berth,
+    trial_pilot.fly(trip, trial_pilot.plan_for(trip, offer.planned_rapidity)),
+  )
 }
 
 test "a lesser ship keeps each job that suits it, and gets its own version of any other" (

@@ -5,6 +5,7 @@ import ./fixtures { best_gear }
 import ./flight { Flight }
 import ./player { Player }
 import ./sky
+import ./trial_pilot
 
 fn Game.receipt(self) -> Receipt {
   :paid(receipt) = @phase else panic("the flight hasn't ended")
@@ -254,7 +255,7 @@ fn margin(job: Job, loaded: Berth, end: Flight) -> Int {
 fn expect_time_to_spare(game: Game) {
   expect game.offers.size == 3
   for offer in game.offers {
-    end = dispatch.fly(Flight.new(game.berth, game.gear, offer.job.customer), offer.plan)
+    end = trial_pilot.fly(Flight.new(game.berth, game.gear, offer.job.customer), offer.plan)
     expect margin(offer.job, game.berth, end) >= 50
   }
 
@@ -263,7 +264,7 @@ fn expect_time_to_spare(game: Game) {
   for stop, parcel in round.order {
     job = round.terms.jobs[parcel]
     start = Flight.with_fuel(berth, game.gear, job.customer, supply.tank)
-    end = dispatch.fly(start, round.plans[stop])
+    end = trial_pilot.fly(start, round.plans[stop])
     expect margin(job, game.berth, end) >= 50
     berth = end.arrival()
     supply = supply.after(end)

@@ -35,6 +35,11 @@ pub fn forecast(trip: Flight, wanted: F64) -> Forecast {
   rough_forecast(trip, wanted, (_, _) => false)
 }
 
+// A short run has no room to reach the rapidity that was wanted.
+pub fn rapidity_with_room(start: Flight, wanted: F64) -> F64 {
+  (forecast(start, wanted).run.thrust_years * start.gear.acceleration()).asinh()
+}
+
 // Whether the forecast's meeting place is more than `distance` ahead of a moving ship. Looking
 // ahead asks this at every step, so it narrows that place down no further than it has to.
 pub fn is_meeting_beyond(trip: Flight, wanted: F64, distance: F64) -> Bool {

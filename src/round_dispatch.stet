@@ -2,11 +2,13 @@
 import random { Rng }
 import ./calendar { Reading }
 import ./delivery { Fee, Job, ShelfLife }
-import ./dispatch { Offer, Plan }
+import ./dispatch { Offer }
 import ./flight { Berth, Flight }
 import ./gear { Gear, levels }
+import ./navigation
 import ./rounds { Parcel, Supply, Terms, parcel_count, parcels }
 import ./stations { Station }
+import ./trial_pilot { Plan }
 
 // The parcels, in the order that they're delivered.
 type Order = [Parcel; parcel_count] where it[0] != it[1] and it[1] != it[2] and it[2] != it[0]
@@ -42,7 +44,7 @@ const most_fuel_share = 0.45
 // The rapidity that's planned for a leg that starts with this fuel, in a round that was posted for
 // a ship with this gear. It's zero if the tank is empty.
 pub fn leg_rapidity(berth: Berth, posted_for: Gear, customer: Station, fuel: F64) -> F64 {
-  by_terms = dispatch.rapidity_with_room(
+  by_terms = navigation.rapidity_with_room(
     Flight.new(berth, posted_for, customer),
     tank_share * posted_for.capacity(),
   )
@@ -130,12 +132,13 @@ fn perfect_leg(
   claim if result is some(end) {
     (owed, planned) = (offer.terms.jobs[offer.order[stop]], offer.plans[stop])
     start = Flight.with_fuel(berth, gear, owed.customer, supply.tank)
-    identical(dispatch.flown(start, planned, planned.duration()), some(end))
+    identical(trial_pilot.flown(start, planned, planned.duration()), some(end))
       and is_perfect_delivery(owed, loaded, end)
   }
 
   job = offer.terms.jobs[offer.order[stop]]
-  trip = dispatch.fly(Flight.with_fuel(berth, gear, job.customer, supply.tank), offer.plans[stop])
+  trip =
+    trial_pilot.fly(Flight.with_fuel(berth, gear, job.customer, supply.tank), offer.plans[stop])
   receipt = try delivery.judge(job, loaded, trip)
   if receipt.is_perfect() { trip } else { none }
 }
@@ -179,8 +182,8 @@ fn fly_route(route: [Station], loaded: Berth, gear: Gear, posted_for: Gear) -> L
   var legs = List<TrialLeg>(), berth = loaded, supply = Supply.full(gear)
   for customer in route {
     start = Flight.with_fuel(berth, gear, customer, supply.tank)
-    plan = dispatch.plan_for(start, leg_rapidity(berth, posted_for, customer, supply.tank))
-    end = dispatch.fly(start, plan)
+    plan = trial_pilot.plan_for(start, leg_rapidity(berth, posted_for, customer, supply.tank))
+    end = trial_pilot.fly(start, plan)
     if end.stage is not :docked { return none }
     legs.push(TrialLeg { plan, end })
     berth = end.arrival()

@@ -4,11 +4,12 @@
 import extra/tui { Key }
 import ./app { App }
 import ./delivery { Job, Receipt }
-import ./dispatch { Offer, Plan }
+import ./dispatch { Offer }
 import ./flight { Flight, Heading, Throttle, notches }
 import ./game { Game }
 import ./round_dispatch { RoundOffer }
 import ./rounds { Parcel, Round, parcel_count }
+import ./trial_pilot { Plan }
 
 const job_keys: [Key; 3] = [:char('1'), :char('2'), :char('3')]
 
@@ -251,7 +252,7 @@ spec fn is_ready_to_launch(game: Game) -> Bool {
 // Since `earlier`, the player's flight has been the trial pilot's, step for step.
 spec fn has_flown(game: Game, earlier: Game, plan: Plan, steps: Int) -> Bool {
   earlier.phase is :flying(taken)
-    and dispatch.flown(taken.trip, plan, steps) is some(trip)
+    and trial_pilot.flown(taken.trip, plan, steps) is some(trip)
     and keeps_pace(game, earlier, taken.job, trip)
 }
 
