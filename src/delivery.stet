@@ -25,12 +25,6 @@ pub data Job {
   pays_if_towed: Bool = true,
 }
 
-// The same job with half a year off each limit, unless a limit has no room for that. A pilot who
-// could finish it has time to spare.
-pub fn Job.tightened(self) -> Job? {
-  Job { ..self, due: try @due.checked_sub(50), shelf_life: try ShelfLife.of(@shelf_life - 50) }
-}
-
 // One clock's readings at the start of a flight and at the end, or so far.
 pub data Span { start: Reading, end: Reading }
 

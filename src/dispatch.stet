@@ -11,8 +11,6 @@ import ./trial_pilot { Plan }
 // A job, a rapidity that's fast enough for it, and a plan that flies at that rapidity.
 pub data Offer { job: Job, planned_rapidity: F64, plan: Plan }
 
-fn Offer.tightened(self) -> Offer? { Offer { ..self, job: try @job.tightened() } }
-
 // How hard a job is. Its rapidity is a share of the tank, which has to pay for braking too.
 table Urgency | least_share: F64 | most_share: F64 {
   easy        | 0.2              | 0.25
@@ -56,54 +54,6 @@ pub fn replan(offers: [Offer], berth: Berth, gear: Gear) -> List<Offer> {
       ),
     })
     .filter(offer => can_finish(offer, berth, gear))
-}
-
-// Fits a board to a ship that has lost a part. A job stays if the ship can still reach its speed
-// and finish it with time to spare. Any other is posted again for this ship, from the draws that
-// made the board.
-pub fn revise(offers: [Offer], berth: Berth, gear: Gear, board_rng: Rng) -> List<Offer> {
-  claim every offer in result { is_finishable(offer, berth, gear) }
-  claim every offer in result { is_fair_after_sale(offer, berth, gear, board_rng) }
-
-  choices = worth_keeping(offers, berth, gear) + post_again(berth, gear, board_rng)
-  offers.filter_map(was => choices.first_where(offer => offer.job.customer == was.job.customer))
-}
-
-fn worth_keeping(offers: [Offer], berth: Berth, gear: Gear) -> List<Offer> {
-  claim every offer in result { is_finishable(offer, berth, gear) }
-  claim every offer in result { has_time_to_spare(offer, berth, gear) }
-
-  var kept = List<Offer>()
-  for offer in replan(
-    offers.filter(offer => 2.0 * offer.planned_rapidity <= gear.capacity()),
-    berth,
-    gear,
-  ) {
-    if offer.tightened() is some(tight) and can_finish(tight, berth, gear) { kept.push(offer) }
-  }
-
-  kept
-}
-
-fn post_again(berth: Berth, gear: Gear, board_rng: Rng) -> List<Offer> {
-  claim every offer in result { is_finishable(offer, berth, gear) }
-
-  var rng = copy board_rng
-  post_offers(berth, gear, edit rng)
-}
-
-// The job leaves the trial pilot time to spare, or else it's one that was posted for this ship.
-pub spec fn is_fair_after_sale(offer: Offer, berth: Berth, gear: Gear, board_rng: Rng) -> Bool {
-  has_time_to_spare(offer, berth, gear)
-    or any posted in post_again(berth, gear, board_rng) { posted.job == offer.job }
-}
-
-spec fn has_time_to_spare(offer: Offer, berth: Berth, gear: Gear) -> Bool {
-  (job, plan) = (offer.job, offer.plan)
-  trip = trial_pilot.flown(Flight.new(berth, gear, job.customer), plan, plan.duration())
-    else return false
-  age = calendar.reading_of(trip.ship_years) - calendar.reading_of(berth.ship_years)
-  job.due - job.customer.clock(trip.step) >= 50 and job.shelf_life - age >= 50
 }
 
 // Flies the offer's plan, and says whether the parcel arrives on time and fresh, at a profit.

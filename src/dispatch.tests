@@ -70,63 +70,3 @@ test "a plan that misses the station doesn't finish the job" {
   plan = Plan { ..offer.plan, heading: (offer.plan.heading + 45) % 180 }
   expect not can_finish(Offer { ..offer, plan }, first_berth, Gear {})
 }
-
-fn trial_receipt(offer: Offer, berth: Berth, gear: Gear) -> delivery.Receipt? {
-  trip = Flight.new(berth, gear, offer.job.customer)
-  delivery.judge(
-    offer.job,
-    berth,
-    trial_pilot.fly(trip, trial_pilot.plan_for(trip, offer.planned_rapidity)),
-  )
-}
-
-test "a lesser ship keeps each job that suits it, and gets its own version of any other" (
-  station: Station,
-  step: u32,
-  gear: Gear,
-  most: Gear,
-  seed: u16,
-) {
-  berth = berth_at(station, step)
-  lesser = Gear {
-    engine: min(gear.engine, most.engine),
-    tank: min(gear.tank, most.tank),
-    hook: min(gear.hook, most.hook),
-  }
-
-  (board, own) = (offers_at(berth, gear, seed), offers_at(berth, lesser, seed))
-  revised = revise(board, berth, lesser, random.new(seed))
-  expect revised.size == 3
-  for index, offer in revised {
-    was = board[index]
-    suits = was.planned_rapidity <= lesser.capacity() / 2.0
-      and trial_receipt(was, berth, lesser) is some(receipt)
-      and was.job.due - receipt.clocks.customer.end >= 50
-      and was.job.shelf_life - receipt.clocks.ship.elapsed() >= 50
-    expected = if suits { was } else { own[index] }
-    expect offer.job == expected.job and offer.planned_rapidity == expected.planned_rapidity
-    expect offer.job.cargo == was.job.cargo and offer.job.customer == was.job.customer
-    expect can_finish(offer, berth, lesser)
-  }
-}
-
-test "a board isn't emptied when none of its jobs could be finished" {
-  var board = offers_at(first_berth, Gear { engine: 3, tank: 3 }, 1)
-  for edit offer in board { offer.job.shelf_life = 8 }
-  expect revise(board, first_berth, Gear {}, random.new(1)) == offers_at(first_berth, Gear {}, 1)
-}
-
-test "a job is kept through a sale with 0.50 yr to spare on either limit, and not with 0.49" {
-  own = offers_at(first_berth, Gear {}, 1)[0]
-  clocks = (trial_receipt(own, first_berth, Gear {}) else panic("the trial failed")).clocks
-  spare = each(49, 50)
-  var offer = copy own
-  if each(true, false) {
-    offer.job.due = clocks.customer.end + spare
-  } else {
-    offer.job.shelf_life = ShelfLife(clocks.ship.elapsed() + spare)
-  }
-
-  expect revise([offer], first_berth, Gear {}, random.new(1))
-    == [if spare == 50 { offer } else { own }]
-}

@@ -1,5 +1,6 @@
 // A courier's career: take a job or a round, fly it, read each receipt, and take another.
 import random { Rng }
+import ./after_sale
 import ./calendar
 import ./delivery { Credits, Receipt }
 import ./dispatch { Offer }
@@ -234,19 +235,15 @@ pub fn Game.sell(edit self, part: Part) {
 
   // Work that's kept through a sale has half a year to spare on every limit.
   claim if @gear != old @gear {
-    every offer in @offers {
-      dispatch.is_fair_after_sale(offer, @berth, @gear, @board_rng)
-    }
-      and if @round_offer is some(round) {
-        round_dispatch.is_fair_after_sale(round, @offers, @berth, @gear)
-      }
+    every offer in @offers { after_sale.is_fair_job(offer, @berth, @gear, @board_rng) }
+      and if @round_offer is some(round) { after_sale.is_fair_round(round, @offers, @berth, @gear) }
   }
 
   sale = part.sale(@gear) else return
   if not @is_at_board() { return }
-  @offers = dispatch.revise(@offers, @berth, sale.gear, @board_rng)
+  @offers = after_sale.revise_jobs(@offers, @berth, sale.gear, @board_rng)
   if @round_offer is some(offer) {
-    @round_offer = round_dispatch.revise(offer, @offers, @berth, sale.gear)
+    @round_offer = after_sale.revise_round(offer, @offers, @berth, sale.gear)
   }
 
   @gear = sale.gear

@@ -4,29 +4,17 @@ import ./calendar { Reading }
 import ./delivery { Fee, Job, ShelfLife }
 import ./dispatch { Offer }
 import ./flight { Berth, Flight }
-import ./gear { Gear, levels }
+import ./gear { Gear }
 import ./navigation
 import ./rounds { Parcel, Supply, Terms, parcel_count, parcels }
 import ./stations { Station }
 import ./trial_pilot { Plan }
 
 // The parcels, in the order that they're delivered.
-type Order = [Parcel; parcel_count] where it[0] != it[1] and it[1] != it[2] and it[2] != it[0]
+pub type Order = [Parcel; parcel_count] where it[0] != it[1] and it[1] != it[2] and it[2] != it[0]
 
 // A round's terms, and a way to earn its bonus, with a plan for each leg. Only the terms are shown.
 pub data RoundOffer { terms: Terms, order: Order, plans: List<Plan> }
-
-fn RoundOffer.tightened(self) -> RoundOffer? {
-  claim if result is some(tight) {
-    every parcel, job in @terms.jobs {
-      tight.terms.jobs[parcel] == Job { ..job, due: job.due - 50, shelf_life: job.shelf_life - 50 }
-    }
-  }
-
-  [first, second, third] = @terms.jobs
-  jobs = [try first.tightened(), try second.tightened(), try third.tightened()]
-  RoundOffer { ..self, terms: Terms { ..@terms, jobs } }
-}
 
 // Each parcel, and how much its limits allow beyond the trial pilot's readings.
 table Cargo | title: Str     | time_to_spare: Reading | freshness: Reading {
@@ -73,40 +61,8 @@ pub fn replan(offer: RoundOffer, berth: Berth, gear: Gear) -> RoundOffer? {
   if can_earn_bonus(planned, berth, gear) { planned } else { none }
 }
 
-// Fits a round to a ship that has lost a part. Unless that could earn the bonus with time to spare,
-// the terms are set again for this ship and board.
-pub fn revise(offer: RoundOffer, board: [Offer], berth: Berth, gear: Gear) -> RoundOffer? {
-  claim if result is some(revised) { is_winnable(revised, berth, gear) }
-  claim if result is some(revised) { is_fair_after_sale(revised, board, berth, gear) }
-
-  // With a smaller tank than the round was posted for, a better engine can leave too little fuel
-  // for the last leg. Buying one mustn't lose the round, so those are tried too.
-  will_last = levels
-    .filter(engine => engine > gear.engine)
-    .all(engine => replan(offer, berth, Gear { ..gear, engine }) is not none)
-  if will_last
-      and replan(offer, berth, gear) is some(kept)
-      and kept.tightened() is some(tight)
-      and can_earn_bonus(tight, berth, gear) {
-    return kept
-  }
-
-  replan(try draft(board, offer.order, berth, gear), berth, gear)
-}
-
-// The round leaves the trial pilot time to spare, or else its terms were set for this ship.
-pub spec fn is_fair_after_sale(
-  offer: RoundOffer,
-  board: [Offer],
-  berth: Berth,
-  gear: Gear,
-) -> Bool {
-  (offer.tightened() is some(tight) and is_winnable(tight, berth, gear))
-    or draft(board, offer.order, berth, gear)?.terms == offer.terms
-}
-
 // Flies the offer's plans, and says whether every parcel arrives on time and fresh, with no tow.
-fn can_earn_bonus(offer: RoundOffer, loaded: Berth, gear: Gear) -> Bool {
+pub fn can_earn_bonus(offer: RoundOffer, loaded: Berth, gear: Gear) -> Bool {
   claim if result { is_winnable(offer, loaded, gear) }
 
   var berth = loaded, supply = Supply.full(gear)
@@ -193,8 +149,9 @@ fn fly_route(route: [Station], loaded: Berth, gear: Gear, posted_for: Gear) -> L
   legs
 }
 
-// Sets a round's terms by a trial flight in this order.
-fn draft(board: [Offer], order: Order, berth: Berth, gear: Gear) -> RoundOffer? {
+// Sets a round's terms by a trial flight in this order. It mustn't be offered until `replan` has
+// checked it.
+pub fn draft(board: [Offer], order: Order, berth: Berth, gear: Gear) -> RoundOffer? {
   if board.size < parcel_count { return none }
   fee = try board.map(offer => offer.job.fee).max()
   legs = try fly_route(order.map(parcel => board[parcel].job.customer), berth, gear, gear)

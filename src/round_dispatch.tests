@@ -2,7 +2,7 @@ import ./fixtures { berth_at, better_of, gear_for, offers_at }
 import ./flight { first_berth }
 import ./shop { Part }
 
-fn first_round(order: Order) -> RoundOffer {
+pub fn first_round(order: Order) -> RoundOffer {
   draft(offers_at(first_berth, Gear {}, 7), order, first_berth, Gear {})
     else panic("the trial failed")
 }
@@ -95,41 +95,4 @@ test "a leg asks for 0.3 of a full tank, or what it has room for" {
 test "a leg asks for at most 0.45 of the fuel in its tank" {
   (fuel, rapidity) = each((0.0, 0.0), (1.0, 0.45), (3.3, 1.485), (3.4, 1.5), (9.0, 1.5))
   expect leg_rapidity(first_berth, Gear {}, :kiln, fuel).is_near(rapidity, 1e-9)
-}
-
-test "a lesser ship keeps the round if it could earn the bonus, and otherwise gets new terms" {
-  (gear, is_kept) = each((Gear { hook: 1 }, true), (Gear { tank: 2 }, false))
-  offer = draft(offers_at(first_berth, gear, 7), [2, 1, 0], first_berth, gear)
-    else panic("the trial failed")
-  expected = if is_kept { offer } else { first_round([2, 1, 0]) }
-  expect revise(offer, offers_at(first_berth, Gear {}, 7), first_berth, Gear {})?.terms
-    == expected.terms
-}
-
-test "a lesser ship doesn't keep a round that a better engine would then lose" {
-  var rng = random.new(1549)
-  berth = berth_at(:kiln, 150_253)
-  (posted_for, lesser, better) =
-    (Gear { engine: 1, tank: 3 }, Gear { tank: 1 }, Gear { engine: 1, tank: 1 })
-  board = dispatch.post_offers(berth, posted_for, edit rng)
-  offer = post(board, berth, posted_for, edit rng) else panic("there's no round")
-  expect replan(offer, berth, lesser) is not none and replan(offer, berth, better) is none
-
-  revised = revise(offer, board, berth, lesser) else panic("the round was lost")
-  expect replan(revised, berth, better)?.terms == revised.terms
-}
-
-test "a round is kept through a sale with 0.50 yr to spare on any limit, and not with 0.49" {
-  own = first_round([2, 0, 1])
-  (parcel, spare) = (each(0..3), each(49, 50))
-  var offer = copy own
-  edit job = offer.terms.jobs[parcel]
-  if each(true, false) {
-    job.due -= [2000, 200, 200][parcel] - spare
-  } else {
-    job.shelf_life -= [150, 2000, 150][parcel] - spare
-  }
-
-  expected = if spare == 50 { offer } else { own }
-  expect revise(offer, offers_at(first_berth, Gear {}, 7), first_berth, Gear {}) == expected
 }
