@@ -1,6 +1,10 @@
-import ./fixtures { berth_at, offers_at }
+import ./fixtures { berth_at, best_gear, offers_at }
 import ./flight { first_berth }
+import ./game { Game, after_delivering, game_with, set_credits }
+import ./player { Player }
 import ./round_dispatch { first_round }
+import ./shop { Part }
+import ./sky
 import ./stations { Station }
 
 fn trial_receipt(offer: Offer, berth: Berth, gear: Gear) -> delivery.Receipt? {
@@ -100,4 +104,119 @@ test "a round is kept through a sale with 0.50 yr to spare on any limit, and not
 
   expected = if spare == 50 { offer } else { own }
   expect revise_round(offer, offers_at(first_berth, Gear {}, 7), first_berth, Gear {}) == expected
+}
+
+// What's left of the tighter of a job's two limits, for a ship that has docked with it.
+fn margin(job: Job, loaded: Berth, end: Flight) -> Int {
+  expect end.stage is :docked
+  age = sky.ship_clock(end.ship_years) - sky.ship_clock(loaded.ship_years)
+  min(job.due - sky.true_clock(job.customer, end.step), job.shelf_life - age)
+}
+
+fn expect_time_to_spare(game: Game) {
+  expect game.offers.size == 3
+  for offer in game.offers {
+    end = trial_pilot.fly(Flight.new(game.berth, game.gear, offer.job.customer), offer.plan)
+    expect margin(offer.job, game.berth, end) >= 50
+  }
+
+  round = game.round_offer else panic("the round was lost")
+  var berth = game.berth, supply = rounds.Supply.full(game.gear)
+  for stop, parcel in round.order {
+    job = round.terms.jobs[parcel]
+    start = Flight.with_fuel(berth, game.gear, job.customer, supply.tank)
+    end = trial_pilot.fly(start, round.plans[stop])
+    expect margin(job, game.berth, end) >= 50
+    berth = end.arrival()
+    supply = supply.after(end)
+  }
+}
+
+test "any sales leave the trial pilot half a year to spare on every limit" (
+  seed: u16,
+  sales: [Part; 4],
+) {
+  set_time_limit(120s)
+  var game = game_with(best_gear, seed)
+  for part in sales[..] + [Part.engine, :engine, :engine] {
+    game.sell(part)
+    expect_time_to_spare(game)
+  }
+}
+
+test "a courier in debt who sells the best ship's parts still has three jobs to fly, and a round" {
+  var game = game_with(best_gear, each(0..12))
+  set_credits(edit game, -5000)
+  before = game.offers.map(offer => offer.job)
+  for part in Part.all {
+    for _ in 0..3 { game.sell(part) }
+  }
+
+  round = game.listed_round() else panic("the round was lost")
+  expect game.gear == Gear {} and game.offers[2].job.fee < before[2].fee
+  for index, was in before {
+    :paid(receipt) = after_delivering(game, index).phase else panic("the flight hasn't ended")
+    expect receipt.is_perfect() and receipt.profit() > 0 and receipt.job.cargo == was.cargo
+    expect receipt.job.customer == was.customer and round.terms.jobs[index].customer == was.customer
+  }
+}
+
+test "no trading loses a job or the round, and no purchase changes their terms" (
+  gear: Gear,
+  seed: u8,
+  trades: [(Part, Bool); 10],
+) {
+  set_time_limit(120s)
+  var game = game_with(gear, seed)
+  set_credits(edit game, 10_000)
+  for (part, is_sale) in trades {
+    before = copy game
+    if is_sale { game.sell(part) } else { game.buy(part) }
+    expect game.offers.size == 3 and game.round_offer is not none
+    if game.gear == gear { expect game.credits <= 10_000 }
+    if not is_sale {
+      expect game.offers.map(offer => offer.job) == before.offers.map(offer => offer.job)
+      expect game.round_offer?.terms == before.round_offer?.terms
+    }
+  }
+}
+
+// The panel's rows, which list the jobs or the round.
+fn listing(edit player: Player) -> List<Text> { player.lines().last_items(5) }
+
+test "a sale that would leave a round little time to spare posts it again, and keeps the jobs" {
+  var player = Player.with_better_engine()
+  for number in "332121".chars { _ = player.press("{number}ty\r") }
+  expect player.sees("Docked at Kiln") and player.sees("map 124.04 yr")
+  jobs = listing(edit player)
+  _ = player.press("r")
+  round = listing(edit player)
+  for parcel, keeps in ["4.90", "30.10", "16.48"] {
+    expect round[parcel + 1].contains("{keeps} yr")
+  }
+
+  _ = player.press("us2u")
+  expect listing(edit player) == round
+  _ = player.press("us2u")
+  for parcel, (due, keeps) in [("27.65", "5.25"), ("24.51", "31.12"), ("36.38", "17.81")] {
+    row = listing(edit player)[parcel + 1]
+    expect row.contains("in {due} yr {keeps} yr") and row.ends_with(" 190")
+  }
+
+  _ = player.press("r")
+  expect listing(edit player) == jobs
+}
+
+test "a sale that leaves 0.7 yr to spare keeps the jobs and the round" {
+  var player = Player.with_better_engine()
+  _ = player.press("3ty\r")
+  expect player.sees("Docked at Orchard") and player.sees("map 38.74 yr")
+  jobs = listing(edit player)
+  _ = player.press("r")
+  round = listing(edit player)
+
+  _ = player.press("us22u")
+  expect player.app.game.gear.engine == 0 and listing(edit player) == round
+  _ = player.press("r")
+  expect listing(edit player) == jobs
 }

@@ -1,28 +1,24 @@
 import ./app { app_playing }
-import ./delivery { Job }
 import ./dock_panel
 import ./fixtures { best_gear }
-import ./flight { Flight }
 import ./player { Player }
-import ./sky
-import ./trial_pilot
 
 fn Game.receipt(self) -> Receipt {
   :paid(receipt) = @phase else panic("the flight hasn't ended")
   receipt
 }
 
-// Has a player take this job, and fly it to its receipt.
-fn Game.deliver(edit self, index: Size) {
-  var player = Player.of(app_playing(self))
+// The game once a player has taken this job, and flown it to its receipt.
+pub fn after_delivering(game: Game, index: Size) -> Game {
+  var player = Player.of(app_playing(game))
   _ = player.fly_by_plan(index)
-  self = player.app.game
+  player.app.game
 }
 
 test "a delivery pays, and the next jobs start from the customer" {
   var game = Game.new(7)
   customer = game.offers[0].job.customer
-  game.deliver(0)
+  game = after_delivering(game, 0)
   receipt = game.receipt()
   expect not receipt.is_late and not receipt.is_spoiled and receipt.job.cargo == "Peaches"
   expect game.credits == receipt.profit() and game.deliveries == 1
@@ -60,14 +56,14 @@ test "a courier who is deep in debt can still fly every job, and earn" {
   }
 
   expect game.credits == -500
-  game.deliver(each(0..3))
+  game = after_delivering(game, each(0..3))
   expect game.credits > -500
 }
 
 test "thirty good deliveries pay for every upgrade" {
   var game = Game.new(each(1..=3))
   for round in 0..30 {
-    game.deliver(round % 3)
+    game = after_delivering(game, round % 3)
     expect not game.receipt().is_late and not game.receipt().is_spoiled
     game.show_offers()
     for part in Part.all { game.buy(part) }
@@ -204,81 +200,4 @@ pub fn set_credits(edit game: Game, credits: Int) { game.credits = credits }
 // Gives a job on the board a speed that no dispatcher would.
 pub fn set_planned_rapidity(edit game: Game, index: Size, rapidity: F64) {
   game.offers[index].planned_rapidity = rapidity
-}
-
-test "a courier in debt who sells the best ship's parts still has three jobs to fly, and a round" {
-  var game = game_with(best_gear, each(0..12))
-  game.credits = -5000
-  before = game.offers.map(offer => offer.job)
-  for part in Part.all {
-    for _ in 0..3 { game.sell(part) }
-  }
-
-  round = game.listed_round() else panic("the round was lost")
-  expect game.gear == Gear {} and game.offers[2].job.fee < before[2].fee
-  for index, was in before {
-    var flown = copy game
-    flown.deliver(index)
-    receipt = flown.receipt()
-    expect receipt.is_perfect() and receipt.profit() > 0 and receipt.job.cargo == was.cargo
-    expect receipt.job.customer == was.customer and round.terms.jobs[index].customer == was.customer
-  }
-}
-
-test "no trading loses a job or the round, and no purchase changes their terms" (
-  gear: Gear,
-  seed: u8,
-  trades: [(Part, Bool); 10],
-) {
-  set_time_limit(120s)
-  var game = game_with(gear, seed)
-  game.credits = 10_000
-  for (part, is_sale) in trades {
-    before = copy game
-    if is_sale { game.sell(part) } else { game.buy(part) }
-    expect game.offers.size == 3 and game.round_offer is not none
-    if game.gear == gear { expect game.credits <= 10_000 }
-    if not is_sale {
-      expect game.offers.map(offer => offer.job) == before.offers.map(offer => offer.job)
-      expect game.round_offer?.terms == before.round_offer?.terms
-    }
-  }
-}
-
-// What's left of the tighter of a job's two limits, for a ship that has docked with it.
-fn margin(job: Job, loaded: Berth, end: Flight) -> Int {
-  expect end.stage is :docked
-  age = sky.ship_clock(end.ship_years) - sky.ship_clock(loaded.ship_years)
-  min(job.due - sky.true_clock(job.customer, end.step), job.shelf_life - age)
-}
-
-fn expect_time_to_spare(game: Game) {
-  expect game.offers.size == 3
-  for offer in game.offers {
-    end = trial_pilot.fly(Flight.new(game.berth, game.gear, offer.job.customer), offer.plan)
-    expect margin(offer.job, game.berth, end) >= 50
-  }
-
-  round = game.round_offer else panic("the round was lost")
-  var berth = game.berth, supply = rounds.Supply.full(game.gear)
-  for stop, parcel in round.order {
-    job = round.terms.jobs[parcel]
-    start = Flight.with_fuel(berth, game.gear, job.customer, supply.tank)
-    end = trial_pilot.fly(start, round.plans[stop])
-    expect margin(job, game.berth, end) >= 50
-    berth = end.arrival()
-    supply = supply.after(end)
-  }
-}
-
-test "any sales leave the trial pilot half a year to spare on every limit" (
-  seed: u16,
-  sales: [Part; 4],
-) {
-  set_time_limit(120s)
-  var game = game_with(best_gear, seed)
-  for part in sales[..] + [Part.engine, :engine, :engine] {
-    game.sell(part)
-    expect_time_to_spare(game)
-  }
 }

@@ -69,43 +69,3 @@ test "every row keeps its amount apart, and is 64 columns wide" {
   row = selling_row(part, Gear { has_computer: level > 0, engine: level, tank: level, hook: level })
   expect tui.row_width(row) == 64 and row[1].text.ends_with(" ")
 }
-
-// The panel's rows, which list the jobs or the round.
-fn listing(edit player: Player) -> List<Text> { player.lines().last_items(5) }
-
-test "a sale that would leave a round little time to spare posts it again, and keeps the jobs" {
-  var player = Player.with_better_engine()
-  for number in "332121".chars { _ = player.press("{number}ty\r") }
-  expect player.sees("Docked at Kiln") and player.sees("map 124.04 yr")
-  jobs = listing(edit player)
-  _ = player.press("r")
-  round = listing(edit player)
-  for parcel, keeps in ["4.90", "30.10", "16.48"] {
-    expect round[parcel + 1].contains("{keeps} yr")
-  }
-
-  _ = player.press("us2u")
-  expect listing(edit player) == round
-  _ = player.press("us2u")
-  for parcel, (due, keeps) in [("27.65", "5.25"), ("24.51", "31.12"), ("36.38", "17.81")] {
-    row = listing(edit player)[parcel + 1]
-    expect row.contains("in {due} yr {keeps} yr") and row.ends_with(" 190")
-  }
-
-  _ = player.press("r")
-  expect listing(edit player) == jobs
-}
-
-test "a sale that leaves 0.7 yr to spare keeps the jobs and the round" {
-  var player = Player.with_better_engine()
-  _ = player.press("3ty\r")
-  expect player.sees("Docked at Orchard") and player.sees("map 38.74 yr")
-  jobs = listing(edit player)
-  _ = player.press("r")
-  round = listing(edit player)
-
-  _ = player.press("us22u")
-  expect player.app.game.gear.engine == 0 and listing(edit player) == round
-  _ = player.press("r")
-  expect listing(edit player) == jobs
-}
