@@ -114,13 +114,13 @@ fn margin(job: Job, loaded: Berth, end: Flight) -> Int {
 }
 
 fn expect_time_to_spare(game: Game) {
-  expect game.offers.size == 3
-  for offer in game.offers {
+  expect game.board.offers.size == 3
+  for offer in game.board.offers {
     end = trial_pilot.fly(Flight.new(game.berth, game.gear, offer.job.customer), offer.plan)
     expect margin(offer.job, game.berth, end) >= 50
   }
 
-  round = game.round_offer else panic("the round was lost")
+  round = game.board.round_offer else panic("the round was lost")
   var berth = game.berth, supply = rounds.Supply.full(game.gear)
   for stop, parcel in round.order {
     job = round.terms.jobs[parcel]
@@ -147,13 +147,13 @@ test "any sales leave the trial pilot half a year to spare on every limit" (
 test "a courier in debt who sells the best ship's parts still has three jobs to fly, and a round" {
   var game = game_with(best_gear, each(0..12))
   set_credits(edit game, -5000)
-  before = game.offers.map(offer => offer.job)
+  before = game.board.offers.map(offer => offer.job)
   for part in Part.all {
     for _ in 0..3 { game.sell(part) }
   }
 
   round = game.listed_round() else panic("the round was lost")
-  expect game.gear == Gear {} and game.offers[2].job.fee < before[2].fee
+  expect game.gear == Gear {} and game.board.offers[2].job.fee < before[2].fee
   for index, was in before {
     :paid(receipt) = after_delivering(game, index).phase else panic("the flight hasn't ended")
     expect receipt.is_perfect() and receipt.profit() > 0 and receipt.job.cargo == was.cargo
@@ -172,11 +172,12 @@ test "no trading loses a job or the round, and no purchase changes their terms" 
   for (part, is_sale) in trades {
     before = copy game
     if is_sale { game.sell(part) } else { game.buy(part) }
-    expect game.offers.size == 3 and game.round_offer is not none
+    expect game.board.offers.size == 3 and game.board.round_offer is not none
     if game.gear == gear { expect game.credits <= 10_000 }
     if not is_sale {
-      expect game.offers.map(offer => offer.job) == before.offers.map(offer => offer.job)
-      expect game.round_offer?.terms == before.round_offer?.terms
+      expect game.board.offers.map(offer => offer.job)
+        == before.board.offers.map(offer => offer.job)
+      expect game.board.round_offer?.terms == before.board.round_offer?.terms
     }
   }
 }

@@ -70,7 +70,7 @@ fn place_on_list(game: Game, station: Station) -> Int? {
       parcel => listed.is_aboard(parcel) and listed.terms.jobs[parcel].customer == station
     )
   } else {
-    game.offers.find_where(offer => offer.job.customer == station)
+    game.board.offers.find_where(offer => offer.job.customer == station)
   }
 }
 

@@ -12,7 +12,7 @@ const heading = "   Cargo        For           Away  Due: their clock  Keeps: yo
 
 pub fn rows(game: Game) -> List<List<Run>> {
   var lines: List<List<Run>> = [[styled(heading, quiet)]]
-  for index, offer in game.offers {
+  for index, offer in game.board.offers {
     taken = Mission.new(offer, game.berth, game.gear)
     lines.push(job_row(game, index + 1, offer.job, taken.asked_rapidity()))
   }

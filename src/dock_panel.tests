@@ -3,7 +3,7 @@ import ./sky { written }
 
 fn expect_true_terms(edit player: Player) {
   (here, step) = player.whereabouts()
-  offers = copy player.app.game.offers
+  offers = copy player.app.game.board.offers
   expect offers.size == 3
   for index, offer in offers {
     job = offer.job
@@ -31,7 +31,7 @@ test "a number takes the job on its row, with the time left that the board gave"
   var player = Player.new(each(0..4))
   _ = player.press("2ty\r")
   index = each(0..3)
-  job = copy player.app.game.offers[index].job
+  job = copy player.app.game.board.offers[index].job
   now = sky.true_clock(job.customer, player.app.game.berth.step)
   expect player.sees("in {written(job.due - now)} yr {written(job.shelf_life)} yr")
 
@@ -46,7 +46,7 @@ test "the widest terms keep apart, and fit 80 columns" {
   _ = player.fly_by_plan(0)
   _ = player.press("\r2ty\r")
   game = player.app.game
-  job = Job { ..game.offers[0].job, cargo: "Wedding cake", customer: :bellwether, fee: 600 }
+  job = Job { ..game.board.offers[0].job, cargo: "Wedding cake", customer: :bellwether, fee: 600 }
 
   // That's the rapidity of a rush job for the largest tank.
   row = job_row(game, 1, job, 3.87)
@@ -76,7 +76,7 @@ test "r switches between the jobs and the round, and both keep their terms if it
 test "a round's list and map have just the parcels aboard, with what's left of each limit" {
   var player = Player.new(each(0..6), (120, 40))
   _ = player.press("2ty\rr")
-  offer = copy player.app.game.round_offer else panic("there's no round")
+  offer = copy player.app.game.board.round_offer else panic("there's no round")
   loaded = sky.ship_clock(player.app.game.berth.ship_years)
   order = each([0, 1, 2], [2, 0, 1], [1, 2, 0])
   for stop, next in order {

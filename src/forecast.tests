@@ -47,7 +47,7 @@ test "the outlook is the receipt of a pilot who coasts and brakes on cue" (gear:
 
 test "a ship that wouldn't dock within 100 years has no outlook until it would" {
   berth = Berth { station: :kiln, step: 0, ship_years: 0.0 }
-  var offer = copy Game.new(7).offers[0]
+  var offer = copy Game.new(7).board.offers[0]
   offer.job.customer = :orchard
   var current = Mission.new(offer, berth, Gear {})
   hold(edit current, :thrust, 1)

@@ -1,13 +1,12 @@
 // A courier's career: take a job or a round, fly it, read each receipt, and take another.
-import random { Rng }
-import ./after_sale
+import ./board { Board }
 import ./calendar
 import ./delivery { Credits, Receipt }
-import ./dispatch { Offer }
+import ./dispatch
 import ./flight { Berth, first_berth }
 import ./gear { Gear }
 import ./mission { Mission }
-import ./round_dispatch { RoundOffer }
+import ./round_dispatch
 import ./rounds { Parcel, Round, parcel_count }
 import ./shop { Part }
 
@@ -18,23 +17,17 @@ pub type Game {
   // Where the ship last docked. Time stands still there, so the offers never go stale.
   pub readonly berth: Berth,
   pub readonly gear: Gear,
-  pub readonly offers: List<Offer>,
-  pub readonly round_offer: RoundOffer?,
+  pub readonly board: Board,
   // The round in hand, from the choice of its first stop until its last receipt is dismissed.
   pub readonly round: Round? = none,
   pub readonly phase: Phase = :choosing,
   // This can go below zero, since stations sell fuel on credit.
   pub readonly credits: Credits = 0,
   pub readonly deliveries: Int = 0,
-  rng: Rng,
-  // What `rng` was before it drew this board, so that a sale can post its jobs again.
-  board_rng: Rng,
-  // Rounds have their own generator, so that drawing one changes no single job.
-  round_rng: Rng,
 }
-  claim every offer in @offers { dispatch.is_finishable(offer, @berth, @gear) }
-  claim @offers.size <= 3
-  claim if @round_offer is some(offer) { round_dispatch.is_winnable(offer, @berth, @gear) }
+  claim every offer in @board.offers { dispatch.is_finishable(offer, @berth, @gear) }
+  claim @board.offers.size <= 3
+  claim if @board.round_offer is some(offer) { round_dispatch.is_winnable(offer, @berth, @gear) }
   claim if @round is some(round) { round.gear == @gear and suits_phase(round, @phase) }
 
   // Every change to a game keeps these rules, including any that's added later.
@@ -60,7 +53,7 @@ spec fn suits_phase(round: Round, phase: Phase) -> Bool {
 // gear.
 spec fn starts_fairly(before: Game, after: Game) -> Bool {
   if before.phase is not :flying(_) and after.phase is :flying(current) {
-    (after.round is not none or any offer in after.offers { offer.job == current.job })
+    (after.round is not none or any offer in after.board.offers { offer.job == current.job })
       and current.trip.gear == after.gear
       and current.trip.target == current.job.customer
       and current.trip.step == after.berth.step
@@ -90,7 +83,7 @@ spec fn keeps_the_round(before: Game, after: Game) -> Bool {
   match (before.round, after.round) {
     (none, none) => true
     (none, some(round)) => before.phase is :routing
-      and before.round_offer is some(offer)
+      and before.board.round_offer is some(offer)
       and round.terms == offer.terms
       and identical(round.loaded, after.berth)
       and not round.has_begun()
@@ -141,12 +134,7 @@ spec fn settles_fairly(before: Game, after: Game) -> Bool {
 pub spec fn Game.worth(self) -> Int { @credits + shop.resale_value(@gear) }
 
 pub fn Game.new(seed: Int) -> Game {
-  var rng = random.new(seed), round_rng = random.stream(seed, 1)
-  berth = first_berth
-  board_rng = copy rng
-  offers = dispatch.post_offers(berth, Gear {}, edit rng)
-  round_offer = round_dispatch.post(offers, berth, Gear {}, edit round_rng)
-  Game { berth, gear: Gear {}, offers, round_offer, rng, board_rng, round_rng }
+  Game { berth: first_berth, gear: Gear {}, board: Board.first(seed, first_berth, Gear {}) }
 }
 
 // Whether the ship is in dock with nothing aboard, and is free to take any work or an upgrade.
@@ -158,7 +146,7 @@ pub fn Game.loaded_at(self) -> Berth { @round?.loaded else @berth }
 // The round in hand, or else the one on offer as it would be loaded.
 pub fn Game.listed_round(self) -> Round? {
   if @round is not none { return @round }
-  Round.new((try @round_offer).terms, @berth, @gear)
+  Round.new((try @board.round_offer).terms, @berth, @gear)
 }
 
 // Switches the board between the single jobs and the round's list.
@@ -169,11 +157,11 @@ pub fn Game.switch_list(edit self) {
 }
 
 pub fn Game.take_job(edit self, index: Size) {
-  claim if old @phase is :choosing and (old @offers).get(index) is some(offer) {
+  claim if old @phase is :choosing and (old @board.offers).get(index) is some(offer) {
     @phase is :flying(current) and current.job == offer.job
   }
 
-  if @phase is :choosing and @offers.get(index) is some(offer) {
+  if @phase is :choosing and @board.offers.get(index) is some(offer) {
     @phase = :flying(Mission.new(offer, @berth, @gear))
   }
 }
@@ -212,15 +200,11 @@ pub fn Game.buy(edit self, part: Part) {
     identical(self, old self)
   }
 
-  claim if @round_offer is some(offer) { (old @round_offer)?.terms == offer.terms }
+  claim if @board.round_offer is some(offer) { (old @board.round_offer)?.terms == offer.terms }
 
   upgrade = part.upgrade(@gear) else return
   if not @is_at_board() or upgrade.price > @credits { return }
-  @offers = dispatch.replan(@offers, @berth, upgrade.gear)
-  if @round_offer is some(offer) {
-    @round_offer = round_dispatch.replan(offer, @berth, upgrade.gear)
-  }
-
+  @board.refit(:buying, @berth, upgrade.gear)
   @gear = upgrade.gear
   @credits -= upgrade.price
 }
@@ -234,18 +218,11 @@ pub fn Game.sell(edit self, part: Part) {
   }
 
   // Work that's kept through a sale has half a year to spare on every limit.
-  claim if @gear != old @gear {
-    every offer in @offers { after_sale.is_fair_job(offer, @berth, @gear, @board_rng) }
-      and if @round_offer is some(round) { after_sale.is_fair_round(round, @offers, @berth, @gear) }
-  }
+  claim if @gear != old @gear { @board.is_fair_after_sale(@berth, @gear) }
 
   sale = part.sale(@gear) else return
   if not @is_at_board() { return }
-  @offers = after_sale.revise_jobs(@offers, @berth, sale.gear, @board_rng)
-  if @round_offer is some(offer) {
-    @round_offer = after_sale.revise_round(offer, @offers, @berth, sale.gear)
-  }
-
+  @board.refit(:selling, @berth, sale.gear)
   @gear = sale.gear
   @credits += sale.refund
 }
@@ -279,12 +256,9 @@ fn Game.settle_up(edit self) {
   receipt = judged else return
   @berth = current.trip.arrival()
   if @round is some(round) and not round.is_over() {
-    @offers = []
-    @round_offer = none
+    @board = @board.emptied()
   } else {
-    @board_rng = copy @rng
-    @offers = dispatch.post_offers(@berth, @gear, edit @rng)
-    @round_offer = round_dispatch.post(@offers, @berth, @gear, edit @round_rng)
+    @board = @board.next(@berth, @gear)
   }
 
   @credits += receipt.profit() + (@round?.bonus_earned() else 0)

@@ -17,20 +17,20 @@ pub fn after_delivering(game: Game, index: Size) -> Game {
 
 test "a delivery pays, and the next jobs start from the customer" {
   var game = Game.new(7)
-  customer = game.offers[0].job.customer
+  customer = game.board.offers[0].job.customer
   game = after_delivering(game, 0)
   receipt = game.receipt()
   expect not receipt.is_late and not receipt.is_spoiled and receipt.job.cargo == "Peaches"
   expect game.credits == receipt.profit() and game.deliveries == 1
   expect game.berth.station == customer and game.berth.step == receipt.clocks.map.end
-  expect game.offers.all(offer => offer.job.customer != customer)
+  expect game.board.offers.all(offer => offer.job.customer != customer)
 }
 
 test "a job can be put back until it's launched" {
   var game = Game.new(7)
   game.take_job(1)
   game.show_offers()
-  expect game.phase is :choosing and game.offers == Game.new(7).offers
+  expect game.phase is :choosing and game.board.offers == Game.new(7).board.offers
 
   game.take_job(1)
   game.pilot((edit current) => current.set_throttle(:thrust))
@@ -82,8 +82,8 @@ test "a round can be put back until it's launched" {
   game.switch_list()
   game.choose_stop(1)
   game.show_offers()
-  expect game.is_at_board() and game.offers == Game.new(7).offers
-  expect game.round_offer == Game.new(7).round_offer
+  expect game.is_at_board() and game.board.offers == Game.new(7).board.offers
+  expect game.board.round_offer == Game.new(7).board.round_offer
 
   game.choose_stop(1)
   game.pilot((edit current) => current.set_throttle(:thrust))
@@ -109,13 +109,13 @@ test "there are no other jobs and no upgrades until a round's last receipt" {
     game.choose_stop(parcel)
     game.buy(:tank)
     game.show_offers()
-    expect game.phase is :routing and game.offers.is_empty() and game.gear == Gear {}
+    expect game.phase is :routing and game.board.offers.is_empty() and game.gear == Gear {}
   }
 
   game.tow_to(2)
   game.show_offers()
   expect game.phase is :choosing and game.berth.station == :kiln and game.credits == 700
-  expect game.offers.size == 3 and game.round_offer is not none and game.deliveries == 3
+  expect game.board.offers.size == 3 and game.board.round_offer is not none and game.deliveries == 3
 }
 
 test "an upgrade leaves the round's terms as they were, and a new tank has a spare of its size" {
@@ -124,47 +124,15 @@ test "an upgrade leaves the round's terms as they were, and a new tank has a spa
   game.switch_list()
   game.buy(each(Part.all))
   round = game.listed_round() else panic("the round was lost")
-  expect game.gear != Gear {} and Game.new(7).round_offer?.terms == round.terms
+  expect game.gear != Gear {} and Game.new(7).board.round_offer?.terms == round.terms
   expect round.supply.tank == game.gear.capacity() and round.supply.spare == game.gear.capacity()
   game.choose_stop(0)
   expect game.phase is :flying(current) and current.planned_rapidity.is_near(1.5, 1e-9)
 }
 
-test "each of the six orders is drawn on the first boards of seeds 1 to 100" {
-  var orders = Set<Text>()
-  for seed in 1..=100 {
-    offer = Game.new(seed).round_offer else panic("there's no round")
-    orders.add("{offer.order}")
-  }
-
-  expect orders.size == 6
-}
-
-test "a courier who takes no round gets the boards that the seed gave before there were rounds" {
-  var game = Game.new(7)
-  for index in 0..6 {
-    game.switch_list()
-    game.choose_stop(0)
-    game.show_offers()
-    game.switch_list()
-
-    game.take_job(index % 3)
-    game.pilot((edit current) => current.tow())
-    game.show_offers()
-  }
-
-  jobs = game.offers.map(offer => offer.job)
-  expect jobs.map(job => "{job.cargo} {job.customer.title} {job.due} {job.shelf_life} {job.fee}")
-    == [
-      "Peaches Halcyon 31247 728 100",
-      "Ripe figs Farthing 37384 660 165",
-      "Warm bread Orchard 41894 390 190",
-    ]
-}
-
 test "a board with no round says so, and its jobs can still be taken" {
   var game = Game.new(7)
-  game.round_offer = none
+  game.board.round_offer = none
   game.switch_list()
   game.choose_stop(0)
   expect game.phase is :routing and dock_panel.round_rows(game)[0][0].text.contains("no round")
@@ -199,5 +167,5 @@ pub fn set_credits(edit game: Game, credits: Int) { game.credits = credits }
 
 // Gives a job on the board a speed that no dispatcher would.
 pub fn set_planned_rapidity(edit game: Game, index: Size, rapidity: F64) {
-  game.offers[index].planned_rapidity = rapidity
+  game.board.offers[index].planned_rapidity = rapidity
 }

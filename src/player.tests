@@ -84,7 +84,7 @@ pub fn Player.fly_by_plan(edit self, index: Size) -> Text {
 
 // Does the same, and calls `look` before the launch and then every so many steps until it docks.
 pub fn Player.fly_and_look(edit self, index: Size, steps_apart: Int, look: fn(edit Player)) {
-  plan = @app.game.offers[index].plan
+  plan = @app.game.board.offers[index].plan
   _ = @press("{index + 1}")
   while @trip().heading != plan.heading { _ = @app.press(:left) }
   for step in 0..longest_flight {

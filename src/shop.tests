@@ -13,7 +13,8 @@ test "an upgrade takes its full price, and leaves the jobs as they were" {
   set_credits(edit game, 200)
   game.buy(:engine)
   expect game.gear == Gear { engine: 1 } and game.credits == 0
-  expect game.offers.map(offer => offer.job) == Game.new(7).offers.map(offer => offer.job)
+  expect game.board.offers.map(offer => offer.job)
+    == Game.new(7).board.offers.map(offer => offer.job)
 }
 
 test "nothing can be bought once a job is taken" {
@@ -57,7 +58,7 @@ test "nothing can be sold in flight, at a receipt or between a round's stops" {
 fn next_board(take game: Game) -> (List<Offer>, RoundOffer?) {
   game.take_job(0)
   game.pilot((edit current) => current.tow())
-  (game.offers, game.round_offer)
+  (game.board.offers, game.board.round_offer)
 }
 
 test "buying a level and selling it back changes nothing but the purse" (gear: Gear, seed: u8) {
@@ -69,7 +70,8 @@ test "buying a level and selling it back changes nothing but the purse" (gear: G
     game.buy(part)
     game.sell(part)
     expect game.credits * 2 == upgrade.price and game.gear == gear and game.berth == before.berth
-    expect game.offers == before.offers and game.round_offer == before.round_offer
+    expect game.board.offers == before.board.offers
+      and game.board.round_offer == before.board.round_offer
     expect next_board(game) == next_board(before)
   }
 }

@@ -67,33 +67,35 @@ pub fn trade(edit app: App, keys: [Key]) {
 
 // Takes a job, and types the dispatcher's plan for it.
 pub fn deliver(edit app: App, index: Size) {
-  require app.game.phase is :choosing and app.dialog is none and index < app.game.offers.size
+  require app.game.phase is :choosing and app.dialog is none and index < app.game.board.offers.size
 
   // In any game, each job on the board ends on time, fresh and at a profit.
   claim app.game.phase is :paid(receipt)
-    and receipt.job == (old app).game.offers[index].job
+    and receipt.job == (old app).game.board.offers[index].job
     and not receipt.is_late
     and not receipt.is_spoiled
     and app.game.credits > (old app).game.credits
 
-  plan = app.game.offers[index].plan
-  prove dispatch.is_finishable(app.game.offers[index], app.game.berth, app.game.gear)
+  plan = app.game.board.offers[index].plan
+  prove dispatch.is_finishable(app.game.board.offers[index], app.game.berth, app.game.gear)
   take_job(edit app, index)
   fly_by_plan(edit app, plan)
 }
 
 // Takes the round, and types the trial pilot's plan for each of its legs.
 pub fn deliver_round(edit app: App) {
-  require app.game.phase is :choosing and app.dialog is none and app.game.round_offer is not none
+  require app.game.phase is :choosing
+    and app.dialog is none
+    and app.game.board.round_offer is not none
 
   // In any game, the round on offer ends with three perfect receipts, and its bonus.
   claim app.game.phase is :paid(_)
     and app.game.round is some(round)
-    and (old app).game.round_offer?.terms == round.terms
+    and (old app).game.board.round_offer?.terms == round.terms
     and round.bonus_earned() == round.terms.bonus
     and every parcel in 0..parcel_count { has_perfect_receipt(round, parcel) }
 
-  offer = copy app.game.round_offer else return
+  offer = copy app.game.board.round_offer else return
   prove round_dispatch.is_winnable(offer, app.game.berth, app.game.gear)
   _ = app.press(:char('r'))
   fly_leg(edit app, offer, 0)
@@ -151,9 +153,11 @@ fn fly_by_plan(edit app: App, plan: Plan) {
 }
 
 fn take_job(edit app: App, index: Size) {
-  proved require app.game.phase is :choosing and app.dialog is none and index < app.game.offers.size
+  proved require app.game.phase is :choosing
+    and app.dialog is none
+    and index < app.game.board.offers.size
   spec docked = old app.game
-  spec job = docked.offers[index].job
+  spec job = docked.board.offers[index].job
   claim is_playing(app)
   claim has_in_hand(app.game, docked, job, Flight.new(docked.berth, docked.gear, job.customer))
 

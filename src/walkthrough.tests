@@ -7,7 +7,7 @@ test "the walkthrough finishes each job as the ship is upgraded" {
   var app = App.new(each(0..4))
   _ = app.press(:enter)
   for round in 0..24 {
-    expect app.game.offers.size == 3
+    expect app.game.board.offers.size == 3
     deliver(edit app, round % 3)
     expect app.game.phase is :paid(receipt) and not receipt.is_late and not receipt.is_spoiled
 
@@ -41,7 +41,7 @@ test "a courier who is in debt and adrift with an empty tank can get back, and e
     return_to_board(edit app)
   }
 
-  expect app.game.credits == -400 and app.game.offers.size == 3
+  expect app.game.credits == -400 and app.game.board.offers.size == 3
   deliver(edit app, 0)
   expect app.game.credits > -400
 }
@@ -54,7 +54,7 @@ fn type_keys(edit app: App, keys: Str) {
 
 // Flies the round on a copy of the game, and returns what each receipt had left of its limits.
 fn margins_with_bonus(take app: App) -> List<(Int, Int)> {
-  (purse, fee) = (app.game.credits, app.game.offers.map(offer => offer.job.fee).max())
+  (purse, fee) = (app.game.credits, app.game.board.offers.map(offer => offer.job.fee).max())
   deliver_round(edit app)
   round = app.game.round else panic("the round is gone")
   receipts = round.receipts.filter_map(receipt => receipt)
@@ -85,7 +85,7 @@ test "the trial pilot's keys earn the bonus, at every station and with every shi
     while visited.size < Station.all.size {
       deliver(
         edit app,
-        app.game.offers.find_where(offer => not visited.has(offer.job.customer)) else 2,
+        app.game.board.offers.find_where(offer => not visited.has(offer.job.customer)) else 2,
       )
       type_keys(edit app, "\r")
       if visited.has(app.game.berth.station) { continue }
@@ -96,7 +96,7 @@ test "the trial pilot's keys earn the bonus, at every station and with every shi
     // round_dispatch.tests tries every upgrade at every station, without the keys.
     var upgraded = copy app
     type_keys(edit upgraded, "u{4 - hook}u")
-    expect upgraded.game.round_offer?.terms == app.game.round_offer?.terms
+    expect upgraded.game.board.round_offer?.terms == app.game.board.round_offer?.terms
     expect margins_with_bonus(upgraded).size == 3
     type_keys(edit app, "u4u")
   }
@@ -107,7 +107,7 @@ test "a courier can get back to the board from any point of a round" {
   var app = App.new(7)
   type_keys(edit app, keys[..each(0..=keys.size)])
   return_to_board(edit app)
-  expect app.game.phase is :choosing and app.dialog is none and app.game.offers.size == 3
+  expect app.game.phase is :choosing and app.dialog is none and app.game.board.offers.size == 3
   expect app.game.deliveries is 0 | 3
 }
 

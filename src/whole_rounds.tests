@@ -24,7 +24,7 @@ test "after a round's first stop, there's nothing to do but choose the next" {
   expect player.sees("enter choose the next stop") and not player.sees("Round's total")
 
   list = player.press("\r")
-  offer = Game.new(7).round_offer else panic("there's no round")
+  offer = Game.new(7).board.round_offer else panic("there's no round")
   for job in offer.terms.jobs[..2] {
     expect player.sees("{written(job.shelf_life - 267)} yr 0.905c")
   }
@@ -50,7 +50,7 @@ test "a round at the speed that's asked for is forecast exactly, and ends with i
     "Fuel -47 cr",
   ])
 
-  offer = Game.new(7).round_offer else panic("there's no round")
+  offer = Game.new(7).board.round_offer else panic("there's no round")
   peaches = offer.terms.jobs[0]
   for screen in [coasting, braking] {
     expect screen.contains(forecast_text(peaches.shelf_life - 761, "fresh", "spoiled"))
@@ -111,7 +111,7 @@ test "a round that's towed all the way earns nothing, even for a fresh parcel" {
   player.expect_to_see(["Map time 0.00 20.33", "Aged 16.26", "Total -100 cr"])
 
   _ = player.press("\r")
-  offer = Game.new(7).round_offer else panic("there's no round")
+  offer = Game.new(7).board.round_offer else panic("there's no round")
   expect player.sees("spoiled") and player.sees("late") == (offer.order[0] == 2)
   _ = player.press("3ty")
   player.expect_to_see(["Map time 0.00 36.73", "Aged 29.38", "Total -100 cr"])
@@ -196,7 +196,7 @@ test "whatever the keys, each parcel gets one receipt, on two tankfuls at most" 
   var player = Player.new(seed)
   _ = player.press("2ty\rr")
   edit app = player.app
-  offer = copy app.game.round_offer else panic("there's no round")
+  offer = copy app.game.board.round_offer else panic("there's no round")
   var tally = Tally { loaded: app.game.berth, owed: copy offer.terms.jobs[..] }
   for leg, inputs in legs {
     tally.play(edit app, "{(leg + seed) % 3 + 1}fo", 800 * Int(inputs[0].ticks % 6))
