@@ -247,21 +247,36 @@ fn Game.settle_up(edit self) {
   }
 
   :flying(current) = @phase else return
-  judged = if edit @round is some(round) {
-    round.deliver(current.trip)
-  } else {
-    delivery.judge(current.job, @berth, current.trip)
-  }
-
-  receipt = judged else return
+  receipt = hand_over(current, @berth, edit @round) else return
   @berth = current.trip.arrival()
-  if @round is some(round) and not round.is_over() {
-    @board = @board.emptied()
-  } else {
-    @board = @board.next(@berth, @gear)
-  }
-
-  @credits += receipt.profit() + (@round?.bonus_earned() else 0)
+  @board = board_on_arrival(@board, @round, @berth, @gear)
+  @credits += earnings(receipt, @round)
   @deliveries += 1
   @phase = :paid(receipt)
+}
+
+// Judges the delivery if the ship has docked, and enters it in any round that the parcel is part
+// of.
+fn hand_over(current: Mission, berth: Berth, edit round: Round?) -> Receipt? {
+  proved require if round is some(in_hand) { in_hand.has_fueled(current.trip) }
+
+  if edit round is some(in_hand) {
+    in_hand.deliver(current.trip)
+  } else {
+    delivery.judge(current.job, berth, current.trip)
+  }
+}
+
+// There's no other work between a round's stops.
+fn board_on_arrival(last: Board, round: Round?, berth: Berth, gear: Gear) -> Board {
+  if round is some(in_hand) and not in_hand.is_over() {
+    last.emptied()
+  } else {
+    last.next(berth, gear)
+  }
+}
+
+// `round` is as it stands after this receipt, so its bonus comes with the last one.
+fn earnings(receipt: Receipt, round: Round?) -> Credits {
+  receipt.profit() + (round?.bonus_earned() else 0)
 }
