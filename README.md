@@ -115,9 +115,9 @@ customers on terms that suit your ship, which may pay less. The rest stays as it
 again doesn't bring the old terms back.
 
 ## What's proved, and what's only tested
-A rule that's *proved* holds in every game. One that's *checked* is tried by the program each time that it
-matters, and one that's *only tested* has held in the cases that the tests try. To run them all, use
-`stet prove --thorough` and `stet test --thorough --scripts`.
+A rule that's *proved* holds in every game, within any limits that are given here. One that's *checked* is
+tried by the program as it runs, and one that's *only tested* has held in the cases that the tests try. To
+run the proofs and the tests, use `stet prove --thorough` and `stet test --thorough --scripts`.
 
 No proof rules out a crash or a hang, and none is about what the screen shows. So all that's drawn is only
 tested, including the advice, the lists and how a receipt is printed. So is what each key does, except
@@ -176,7 +176,7 @@ where a proof below names keys.
 - **Trading can't make you rich.** It's proved that an upgrade costs its price, and never puts you in debt.
   It's also proved that wherever you can buy, you can sell any upgraded part, even in debt, and that a sale
   takes one level off that part alone, pays exactly half of that level's price, and moves no clock. So is
-  that no keys in the upgrades box leave you richer with the ship that you had.
+  that no buying and selling that ends with the ship you had leaves you richer.
 
 ### The work on offer
 - **You could finish every job.** This is checked: a trial pilot flies each job from your berth with your
