@@ -84,7 +84,7 @@ These are the ones that neither SPEC.md nor README.md gives.
   then says that fuel is short, and names t. In the last two cases it also says when the ship would dock
   with no more keys, even from rest, if that's within 100 years. A ship at rest that ↑ can't move has no ◆,
   but a moving one keeps it.
-- Whenever ↑ can't launch the ship, the row of keys names t in its place. Then, and whenever the fuel
-  limit would stop ↑ in flight, it names o, unless the tank is dry.
+- Until the launch, the row of keys names t in place of ↑ if that can't move the ship. Whenever the fuel
+  limit would stop ↑, before the launch or in flight, it names o, unless the tank is dry.
 - Hiding the estimates hides the two warnings, and the forecast unless the tank is empty or the ship is
   caught. It leaves the cue to brake, the advice for a stranded ship and the ◆.
