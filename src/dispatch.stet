@@ -1,4 +1,4 @@
-// Makes up jobs, and offers only those that it has flown itself with the player's ship.
+// Makes up jobs, and offers only those that the trial pilot has flown with the player's ship.
 import random { Rng }
 import ./calendar { steps_in }
 import ./delivery { Fee, Job, ShelfLife }
@@ -45,15 +45,12 @@ pub fn post_offers(berth: Berth, gear: Gear, edit rng: Rng) -> List<Offer> {
 pub fn replan(offers: [Offer], berth: Berth, gear: Gear) -> List<Offer> {
   claim every offer in result { is_finishable(offer, berth, gear) }
 
-  offers
-    .map(offer => Offer {
-      ..offer,
-      plan: trial_pilot.plan_for(
-        Flight.new(berth, gear, offer.job.customer),
-        offer.planned_rapidity,
-      ),
-    })
-    .filter(offer => can_finish(offer, berth, gear))
+  offers.map(offer => replanned(offer, berth, gear)).filter(offer => can_finish(offer, berth, gear))
+}
+
+fn replanned(offer: Offer, berth: Berth, gear: Gear) -> Offer {
+  start = Flight.new(berth, gear, offer.job.customer)
+  Offer { ..offer, plan: trial_pilot.plan_for(start, offer.planned_rapidity) }
 }
 
 // Flies the offer's plan, and says whether the parcel arrives on time and fresh, at a profit.

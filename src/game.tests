@@ -1,3 +1,4 @@
+// Taking work, putting it back and being paid for it. Other tests set up their games here too.
 import ./app { app_playing }
 import ./dock_panel
 import ./fixtures { best_gear }
@@ -6,6 +7,35 @@ import ./player { Player }
 fn Game.receipt(self) -> Receipt {
   :paid(receipt) = @phase else panic("the flight hasn't ended")
   receipt
+}
+
+// A game with no money, at the first board, whose ship has just been fitted with this gear.
+pub fn first_board_with(gear: Gear, seed: Int = 7) -> Game {
+  var game = Game.new(seed)
+  game.credits = 10_000
+  if gear.has_computer { game.buy(:computer) }
+  for _ in 0..gear.engine { game.buy(:engine) }
+  for _ in 0..gear.tank { game.buy(:tank) }
+  for _ in 0..gear.hook { game.buy(:hook) }
+  game.credits = 0
+  game
+}
+
+// A game with no money, at a board that was posted for this gear.
+pub fn game_with(gear: Gear, seed: Int = 7) -> Game {
+  var game = first_board_with(gear, seed)
+  game.take_job(seed % 3)
+  game.pilot((edit current) => current.tow())
+  game.show_offers()
+  game.credits = 0
+  game
+}
+
+pub fn set_credits(edit game: Game, credits: Int) { game.credits = credits }
+
+// Gives a job on the board a speed that no dispatcher would.
+pub fn set_planned_rapidity(edit game: Game, index: Size, rapidity: F64) {
+  game.board.offers[index].planned_rapidity = rapidity
 }
 
 // The game once a player has taken this job, and flown it to its receipt.
@@ -139,33 +169,4 @@ test "a board with no round says so, and its jobs can still be taken" {
   game.switch_list()
   game.take_job(0)
   expect game.phase is :flying(_)
-}
-
-// A game with no money, at the first board, whose ship has just been fitted with this gear.
-pub fn first_board_with(gear: Gear, seed: Int = 7) -> Game {
-  var game = Game.new(seed)
-  game.credits = 10_000
-  if gear.has_computer { game.buy(:computer) }
-  for _ in 0..gear.engine { game.buy(:engine) }
-  for _ in 0..gear.tank { game.buy(:tank) }
-  for _ in 0..gear.hook { game.buy(:hook) }
-  game.credits = 0
-  game
-}
-
-// A game with no money, at a board that was posted for this gear.
-pub fn game_with(gear: Gear, seed: Int = 7) -> Game {
-  var game = first_board_with(gear, seed)
-  game.take_job(seed % 3)
-  game.pilot((edit current) => current.tow())
-  game.show_offers()
-  game.credits = 0
-  game
-}
-
-pub fn set_credits(edit game: Game, credits: Int) { game.credits = credits }
-
-// Gives a job on the board a speed that no dispatcher would.
-pub fn set_planned_rapidity(edit game: Game, index: Size, rapidity: F64) {
-  game.board.offers[index].planned_rapidity = rapidity
 }

@@ -1,4 +1,5 @@
-// Makes up a board's round, and offers it only if it has earned the bonus with the player's ship.
+// Makes up a board's round, and offers it only if the trial pilot has earned its bonus with the
+// player's ship.
 import random { Rng }
 import ./calendar { Reading }
 import ./delivery { Fee, Job, ShelfLife }
