@@ -68,7 +68,8 @@ pub fn advise(current: Mission, uses_estimates: Bool) -> Advice {
 // The first that fits wins. Looking ahead asks this at every step, so it flies no steps itself.
 fn situation(trip: Flight, asked: F64) -> Situation {
   if trip.stage is not :flying { return :caught }
-  if not can_slow_to_be_caught(trip) { return :cannot_slow_down }
+  fuel_to_slow_down = trip.momentum.rapidity() - trip.gear.catch_speed().atanh()
+  if trip.fuel < fuel_to_slow_down { return :cannot_slow_down }
   if trip.fuel <= 0.0 { return :dry }
   if is_stopped(trip) and not trip.can_thrust() { return :stopped_at_limit }
   if trip.throttle is :brake { return :braking }
@@ -84,10 +85,6 @@ fn before_launch(trip: Flight, asked: F64) -> Advice {
 }
 
 fn is_stopped(trip: Flight) -> Bool { trip.momentum.speed() < crawl }
-
-fn can_slow_to_be_caught(trip: Flight) -> Bool {
-  trip.fuel >= trip.momentum.rapidity() - trip.gear.catch_speed().atanh()
-}
 
 fn is_past_the_meeting(trip: Flight, asked: F64) -> Bool {
   trip.momentum.course() is not none
